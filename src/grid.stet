@@ -1,0 +1,129 @@
+// The triangle of failures, by production week and age.
+//
+// A unit's age is the week that it failed in minus the week that it was made in. So each cell lies
+// in exactly one calendar week, and each calendar week is exactly one diagonal.
+import ./calls { Failure }
+import ./weeks { Day, Week }
+
+pub type Units = Int where it >= 0
+
+// One week's production. `failures` has an item for each age that the batch has reached.
+pub data Batch { week: Week, made: Units, failures: List<Int> }
+
+// The batches are in order of their weeks. The log ends with the day `as_of`.
+pub type Grid { pub readonly as_of: Day, pub readonly batches: List<Batch> }
+  // A batch has a cell for every age that it has reached, and for no other.
+  claim every batch in @batches {
+    batch.failures.size == max(weeks.of(@as_of) - batch.week + 1, 0)
+  }
+
+  // No batch has more failures than units.
+  claim every batch in @batches { batch.failures.sum() <= batch.made }
+
+// The ways in which the calls can contradict the production figures.
+pub type Mismatch = never_made(Failure) | failed_before_made(Failure) | too_many_failures(Week)
+
+// Counts the failures up to the day `as_of`. `production` has the number made in each week.
+pub fn Grid.new(production: Map<Week, Units>, failures: [Failure], as_of: Day) -> Grid {
+  // A cell counts the failures of its own production week and age, and no others.
+  claim if succeeds {
+    every batch in result.batches {
+      every age in 0..batch.failures.size {
+        batch.failures[age] == count_in_cell(failures, as_of, batch.week, batch.week + age)
+      }
+    }
+  }
+
+  // Every failure belongs to a batch in the grid, and isn't older than it. So none is dropped.
+  claim if succeeds {
+    every failure in failures {
+      weeks.of(failure.failed_on) >= failure.made_in
+        and any batch in result.batches { batch.week == failure.made_in }
+    }
+  }
+
+  for failure in failures {
+    if not production.has(failure.made_in) { fail Mismatch.never_made(failure) }
+    if weeks.of(failure.failed_on) < failure.made_in { fail Mismatch.failed_before_made(failure) }
+  }
+
+  counts = count_by_cell(failures, as_of)
+  var batches = List<Batch>()
+  for week, made in production {
+    invariant every done, _ in production {
+      _rest.has(done) or any batch in batches { batch.week == done }
+    }
+
+    ages = max(weeks.of(as_of) - week + 1, 0)
+    by_age = List.filled_by(ages, age => counts.get((week, week + age)) else 0)
+    if by_age.sum() > made { fail Mismatch.too_many_failures(week) }
+    batches.push(Batch { week, made, failures: by_age })
+  }
+
+  batches.sort_by(batch => batch.week)
+  Grid { as_of, batches }
+}
+
+spec fn count_in_cell(failures: [Failure], as_of: Day, made_in: Int, failed_in: Int) -> Int {
+  failures.count(
+    failure => failure.made_in == made_in
+      and weeks.of(failure.failed_on) == failed_in
+      and failure.failed_on.day_number() <= as_of.day_number()
+  )
+}
+
+// The keys are the production week and the week of failure.
+fn count_by_cell(failures: [Failure], as_of: Day) -> Map<(Int, Int), Int> {
+  claim every made_in: Int, failed_in: Int {
+    (result.get((made_in, failed_in)) else 0) == count_in_cell(failures, as_of, made_in, failed_in)
+  }
+
+  var counts = Map<(Int, Int), Int>()
+  for failure in failures {
+    if failure.failed_on.day_number() <= as_of.day_number() {
+      counts.increment((failure.made_in, weeks.of(failure.failed_on)))
+    }
+  }
+
+  counts
+}
+
+// What one batch did in one calendar week.
+pub data Cell {
+  batch: Week,
+  week: Week,
+  failures: Int,
+  working: Int,  // the units that hadn't failed before this week
+  days: Int,     // how much of the week the log covers
+}
+
+pub fn Cell.age(self) -> Int { @week - @batch }
+
+// The time in service, in unit-weeks. A unit can fail only once, so failed ones are left out.
+pub fn Cell.exposure(self) -> F64 { F64(@working) * F64(@days) / 7.0 }
+
+// Failures a week for each 1,000 working units.
+pub fn Cell.rate(self) -> F64 { 1000.0 * F64(@failures) / @exposure() }
+
+// Lists the cells that have a rate, by batch and then by age. All rates are worked out from these.
+pub fn Grid.cells(self) -> List<Cell> {
+  // No cell is in the future or is empty of units.
+  claim every cell in result {
+    cell.batch <= cell.week <= weeks.of(@as_of) and cell.working > 0
+  }
+
+  now = weeks.of(@as_of)
+  var cells = List<Cell>()
+  for batch in @batches {
+    var working: Int = batch.made
+    for age, failures in batch.failures {
+      if working <= 0 { break }
+      week = batch.week + age
+      days = if week == now { @as_of.weekday() } else { 7 }
+      cells.push(Cell { batch: batch.week, week, failures, working, days })
+      working -= failures
+    }
+  }
+
+  cells
+}
