@@ -1,0 +1,47 @@
+fn production_problem(rows: Str) -> Text {
+  _ = read_production("week,made\n{rows}") catch e { return e.message }
+  ""
+}
+
+fn calls_problem(rows: Str) -> Text {
+  _ = read_calls("serial,week,failed\n{rows}") catch e { return e.message }
+  ""
+}
+
+test "columns are found by name, as a spreadsheet saves them" {
+  text = "\u{feff}Plant; Made ;WEEK\r\nA; 40 ;1970-W02\r\n;;\r\nB;0;1970-01-14\r\n"
+  expect read_production(text) == Map.of_pairs([(1, 40), (2, 0)])
+}
+
+test "a serial number's case and surrounding spaces don't matter" {
+  log = read_calls("serial,week,failed\n ab1 ,1970-W01,1970-01-04\nAB1,1970-W01,1970-01-04\n")
+  call = Call { serial: "AB1", failure: Failure { made_in: 0, failed_on: weeks.sunday(0) } }
+  expect log == [call, call]
+}
+
+test "a mistake in the production figures is refused" {
+  expect production_problem("7,1") == `line 2: expected a week such as 2026-W07, but found "7"`
+  expect production_problem("2026-W07,-1") == `line 2: expected a number of units, but found "-1"`
+  expect production_problem("2026-W07,1\n2026-02-10,1") == "line 3: 2026-W07 is listed twice"
+  expect production_problem(each("", "2026-W07,0")) == "no units were made"
+  expect production_problem("2026-W07,9223372036854775807\n2026-W08,1")
+    == "line 3: too many units to add up"
+}
+
+test "a mistake in the calls is refused" {
+  expect calls_problem(" ,2026-W07,2026-03-01") == "line 2: the serial number is blank"
+  expect calls_problem("A,2026-W07,2026-02-30")
+    == `line 2: expected a date such as 2026-02-10, but found "2026-02-30"`
+  expect calls_problem("A,2026-W07").starts_with("line 2: ")
+  expect read_calls("serial,week\n") fails Invalid {
+    message: "the header has no column named failed",
+  }
+}
+
+test "damaged input is read or refused" (position: u16, new_byte: u8?) {
+  var damaged =
+    copy "serial,week,failed\n\"A\",2026-W07,2026-03-01\nB,2026-02-10,2026-03-01\n".bytes
+  at = Int(position) % damaged.size
+  if new_byte is some(byte) { damaged[at] = byte } else { damaged.truncate(at) }
+  _ = read_calls(damaged.utf8_lossy()) catch _ { return }
+}
