@@ -127,3 +127,15 @@ pub fn Grid.cells(self) -> List<Cell> {
 
   cells
 }
+
+// The first and last batches that have cells, and the week in which the log ends.
+pub data Extent { first: Week, last: Week, now: Week }
+
+pub fn Extent.oldest_age(self) -> Int { @now - @first }
+
+// Returns none if nothing had been made by the end of the log.
+pub fn Grid.extent(self) -> Extent? {
+  now = weeks.of(@as_of)
+  made = @batches.filter_map(batch => if batch.made > 0 and batch.week <= now { batch.week } else { none })
+  Extent { first: try made.first(), last: try made.last(), now }
+}
