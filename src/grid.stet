@@ -136,6 +136,11 @@ pub fn Extent.oldest_age(self) -> Int { @now - @first }
 // Returns none if nothing had been made by the end of the log.
 pub fn Grid.extent(self) -> Extent? {
   now = weeks.of(@as_of)
-  made = @batches.filter_map(batch => if batch.made > 0 and batch.week <= now { batch.week } else { none })
+  made = @batches.filter_map(batch => if batch.made > 0 and batch.week <= now {
+    batch.week
+  } else {
+    none
+  })
+
   Extent { first: try made.first(), last: try made.last(), now }
 }

@@ -34,8 +34,10 @@ pub fn round_up(value: F64) -> F64 {
   require value > 0.0
 
   exponent = value.log10().floor().to_int() else panic("the value is finite")
-  [1, 2, 3, 4, 5, 6, 8, 10, 20].map(digits => F64.from_decimal(digits, exponent))
-    .first_where(round => round >= value) else panic("the value is below the next power of ten")
+  [1, 2, 3, 4, 5, 6, 8, 10, 20]
+      .map(digits => F64.from_decimal(digits, exponent))
+      .first_where(round => round >= value)
+    else panic("the value is below the next power of ten")
 }
 
 // Shows a rate or a ratio to about three digits.
