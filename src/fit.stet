@@ -1,0 +1,158 @@
+// Fits the three effects by maximum likelihood. A cell's failures are Poisson, with the mean
+//
+//     exposure × rate at its age × effect of its batch × effect of its calendar week
+import ./grid { Cell, Extent }
+import ./weeks { Week }
+
+// `batch` and `week` are indexed from the week `first`. Where there were no cells to fit, an age's
+// rate is 0 and the other effects are 1.
+pub data Model { first: Week, age: List<F64>, batch: List<F64>, week: List<F64> }
+
+// Failures that were seen, against those that a model expects.
+pub data Tally { observed: F64 = 0.0, expected: F64 = 0.0 }
+
+pub fn Tally.plus(self, other: Tally) -> Tally {
+  Tally { observed: @observed + other.observed, expected: @expected + other.expected }
+}
+
+pub fn Tally.ratio(self) -> F64? {
+  if @expected > 0.0 { @observed / @expected } else { none }
+}
+
+// Twice the log-likelihood that's lost by expecting anything but what was seen.
+pub fn Tally.deviance(self) -> F64 {
+  if @observed == 0.0 { return 2.0 * @expected }
+  2.0 * (@observed * (@observed / @expected).ln() - @observed + @expected)
+}
+
+pub fn Model.expected(self, cell: Cell) -> F64 {
+  cell.exposure() * @age[cell.age()] * @batch[cell.batch - @first] * @week[cell.week - @first]
+}
+
+pub fn Model.tally(self, cell: Cell) -> Tally {
+  Tally { observed: F64(cell.failures), expected: @expected(cell) }
+}
+
+// Each cell is given this share of the overall rate on top of its own failures. Without that, a
+// sparse corner of the triangle can drive one effect to 0 and another to infinity.
+const smoothing = 0.001
+
+// The fit has settled when a round improves the deviance by about this much or less.
+const tolerance = 0.0001
+
+// A fit that's still moving by then is sliding along a direction that the data hardly decides.
+const max_rounds = 2000
+
+// Gives each batch an effect of its own.
+pub fn each_batch(cells: [Cell], extent: Extent) -> Model {
+  grouped(cells, extent, batch => batch - extent.first)
+}
+
+// Gives one effect to each group of batches. The groups are numbered from 0.
+pub fn grouped(cells: [Cell], extent: Extent, group_of: fn(Week) -> Int) -> Model {
+  size = extent.oldest_age() + 1
+  groups = List.filled_by(extent.last - extent.first + 1, at => group_of(extent.first + at))
+  total = F64(cells.sum(cell => cell.failures))
+  floor = smoothing * total / cells.sum(cell => cell.exposure())
+  failures = cells.map(cell => F64(cell.failures) + floor * cell.exposure())
+
+  var age = Factor(size, cells.map(cell => cell.age()), failures)
+  var week = Factor(size, cells.map(cell => cell.week - extent.first), failures)
+  var group = Factor(size + 1, cells.map(cell => groups[cell.batch - extent.first]), failures)
+  var fitted = cells.map(cell => cell.exposure())
+  if total > 0.0 {
+    for _ in 0..max_rounds {
+      gain = age.adjust(edit fitted) + week.adjust(edit fitted) + group.adjust(edit fitted)
+      if gain < tolerance { break }
+    }
+  }
+
+  Model {
+    first: extent.first,
+    age: List.filled_by(size, at => if age.observed[at] > 0.0 { age.effects[at] } else { 0.0 }),
+    batch: groups.map(at => group.effects[at]),
+    week: week.effects,
+  }
+}
+
+// One of the three effects during a fit. A level is one age, one week or one group.
+type Factor { level_of_cell: List<Int>, observed: List<F64>, effects: List<F64> }
+
+fn Factor.new(size: Int, take level_of_cell: List<Int>, failures: [F64]) -> Factor {
+  var observed = List.filled(size, 0.0)
+  for at, level in level_of_cell { observed[level] += failures[at] }
+  Factor { level_of_cell, observed, effects: List.filled(size, 1.0) }
+}
+
+// Scales each level so that its fitted total is its observed one (iterative proportional fitting).
+// Returns roughly how much the deviance improved.
+fn Factor.adjust(edit self, edit fitted: [F64]) -> F64 {
+  var totals = List.filled(@effects.size, 0.0)
+  for at, level in @level_of_cell { totals[level] += fitted[at] }
+
+  var scales = List.filled(@effects.size, 1.0), gain = 0.0
+  for level, total in totals {
+    if total == 0.0 { continue }
+    scales[level] = @observed[level] / total
+    @effects[level] *= scales[level]
+    gain += (@observed[level] - total).powi(2) / total
+  }
+
+  for at, level in @level_of_cell { fitted[at] *= scales[level] }
+  gain
+}
+
+// Age, batch and week determine each other, so no data can say which of them a steady trend belongs
+// to: multiplying batches and ages by g^n, and dividing weeks by it, changes no expected count.
+// This settles it by taking the ordinary batches to be alike, at 1. Weeks and ages get the trend.
+pub fn Model.level_batches(edit self, cells: [Cell], is_ordinary: fn(Week) -> Bool) {
+  var fitted = Map<Int, F64>()
+  for cell in cells {
+    if is_ordinary(cell.batch) and @expected(cell) > 0.0 {
+      fitted.get_or_insert(cell.batch - @first, 0.0) += @expected(cell)
+    }
+  }
+
+  if fitted.is_empty() { return }
+
+  // Each batch is shrunk toward 1 by one failure, since thin ones are mostly noise. That hides a
+  // part of the slope, so it takes a few rounds to remove.
+  for _ in 0..8 {
+    @center_batches(fitted)
+    logs = fitted.map((at, count) => (at, ((count + 1.0) / (count / @batch[at] + 1.0)).ln()))
+    @move_trend(median_slope(logs))
+  }
+
+  @center_batches(fitted)
+}
+
+// `fitted` has the failures of each ordinary batch.
+fn Model.center_batches(edit self, fitted: Map<Int, F64>) {
+  level = fitted.values().sum() / fitted.map((at, count) => count / @batch[at]).sum()
+  for edit effect in @batch { effect /= level }
+  for edit rate in @age { rate *= level }
+}
+
+fn Model.move_trend(edit self, slope: F64) {
+  for at in 0..@batch.size { @batch[at] /= (slope * F64(at)).exp() }
+  for at in 0..@age.size {
+    @age[at] /= (slope * F64(at)).exp()
+    @week[at] *= (slope * F64(at)).exp()
+  }
+}
+
+// The Theil-Sen slope, which a few bad batches can't tilt.
+fn median_slope(points: [(Int, F64)]) -> F64 {
+  var slopes = List<F64>()
+  for at, (x, y) in points {
+    for (other_x, other_y) in points[..at] { slopes.push((y - other_y) / F64(x - other_x)) }
+  }
+
+  median(slopes) else 0.0
+}
+
+pub fn median(values: [F64]) -> F64? {
+  sorted = values.sorted_by(value => value)
+  upper = try sorted.get(sorted.size / 2)
+  (sorted[(sorted.size - 1) / 2] + upper) / 2.0
+}

@@ -1,0 +1,42 @@
+import ./planted { Bump, Wear, World }
+
+fn is_close(found: F64, planted: F64) -> Bool { (found / planted - 1.0).abs() < 0.02 }
+
+test "the fit separates a bad run, wear and a surge" {
+  world = World {
+    usual: 1000.0,
+    wear: each(Wear.flat, Wear.rising, Wear.early),
+    runs: [Bump { first: 25, last: 29, size: 3.0 }],
+    surges: [Bump { first: each(12, 27, 38), last: 38, size: 4.0 }],
+  }
+
+  cells = world.cells()
+  var model = each_batch(cells, world.extent())
+  model.level_batches(cells, batch => not (25 <= batch <= 29))
+  for at in 0..40 {
+    is_surge = world.surges[0].first <= at <= 38
+    expect is_close(model.batch[at], if 25 <= at <= 29 { 3.0 } else { 1.0 })
+    expect is_close(model.week[at] / model.week[5], if is_surge { 4.0 } else { 1.0 })
+    expect is_close(model.age[at] * model.week[5], world.wear.at(at) / 1000.0)
+  }
+}
+
+test "batches in one group share an effect" {
+  world = World { usual: 1000.0, runs: [Bump { first: 10, last: 14, size: 3.0 }] }
+  model = grouped(world.cells(), world.extent(), batch => if 10 <= batch <= 14 { 1 } else { 0 })
+  expect model.batch[10] == model.batch[14]
+  expect is_close(model.batch[10] / model.batch[0], 3.0)
+}
+
+test "leveling the batches changes no expected count, however sparse the log" (seed: u8) {
+  world = World { batches: 8, weeks: 10, usual: each(0.0, 0.05, 5.0), seed }
+  cells = world.cells()
+  before = each_batch(cells, world.extent())
+  var after = copy before
+  after.level_batches(cells, _ => true)
+  for cell in cells {
+    expect after.expected(cell).is_near(before.expected(cell), 1e-6)
+  }
+}
+
+expect [median([]), median([3.0, 1.0, 2.0]), median([4.0, 1.0])] == [none, 2.0, 2.5]
