@@ -15,6 +15,12 @@ pub fn Tally.plus(self, other: Tally) -> Tally {
   Tally { observed: @observed + other.observed, expected: @expected + other.expected }
 }
 
+pub fn total(tallies: [Tally]) -> Tally {
+  var sum = Tally {}
+  for tally in tallies { sum = sum.plus(tally) }
+  sum
+}
+
 pub fn Tally.ratio(self) -> F64? {
   if @expected > 0.0 { @observed / @expected } else { none }
 }
@@ -52,15 +58,15 @@ pub fn each_batch(cells: [Cell], extent: Extent) -> Model {
 pub fn grouped(cells: [Cell], extent: Extent, group_of: fn(Week) -> Int) -> Model {
   size = extent.oldest_age() + 1
   groups = List.filled_by(extent.last - extent.first + 1, at => group_of(extent.first + at))
-  total = F64(cells.sum(cell => cell.failures))
-  floor = smoothing * total / cells.sum(cell => cell.exposure())
+  all_failures = F64(cells.sum(cell => cell.failures))
+  floor = smoothing * all_failures / cells.sum(cell => cell.exposure())
   failures = cells.map(cell => F64(cell.failures) + floor * cell.exposure())
 
   var age = Factor(size, cells.map(cell => cell.age()), failures)
   var week = Factor(size, cells.map(cell => cell.week - extent.first), failures)
   var group = Factor(size + 1, cells.map(cell => groups[cell.batch - extent.first]), failures)
   var fitted = cells.map(cell => cell.exposure())
-  if total > 0.0 {
+  if all_failures > 0.0 {
     for _ in 0..max_rounds {
       gain = age.adjust(edit fitted) + week.adjust(edit fitted) + group.adjust(edit fitted)
       if gain < tolerance { break }
@@ -87,15 +93,15 @@ fn Factor.new(size: Int, take level_of_cell: List<Int>, failures: [F64]) -> Fact
 // Scales each level so that its fitted total is its observed one (iterative proportional fitting).
 // Returns roughly how much the deviance improved.
 fn Factor.adjust(edit self, edit fitted: [F64]) -> F64 {
-  var totals = List.filled(@effects.size, 0.0)
-  for at, level in @level_of_cell { totals[level] += fitted[at] }
+  var sums = List.filled(@effects.size, 0.0)
+  for at, level in @level_of_cell { sums[level] += fitted[at] }
 
   var scales = List.filled(@effects.size, 1.0), gain = 0.0
-  for level, total in totals {
-    if total == 0.0 { continue }
-    scales[level] = @observed[level] / total
+  for level, sum in sums {
+    if sum == 0.0 { continue }
+    scales[level] = @observed[level] / sum
     @effects[level] *= scales[level]
-    gain += (@observed[level] - total).powi(2) / total
+    gain += (@observed[level] - sum).powi(2) / sum
   }
 
   for at, level in @level_of_cell { fitted[at] *= scales[level] }

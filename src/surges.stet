@@ -1,0 +1,84 @@
+// Finds the calendar weeks in which calls rose across the batches, as they do after news.
+import ./fit { Model, Tally }
+import ./grid { Cell, Extent }
+import ./weeks { Week }
+
+// A week's usual level is the median of this many weeks around it. So a wave of up to half as many
+// is a surge, and a rise that lasts longer is the new normal.
+const window = 17
+
+// A diagonal is cut into this many stretches of batches. A bad run crosses only one or two of them.
+const stretch_count = 4
+
+// Calls wander by about this share from week to week without any news.
+const wobble = 0.15
+
+// In standard deviations.
+const threshold = 3.0
+
+// Returns the weeks in order.
+pub fn find(cells: [Cell], extent: Extent) -> List<Week> {
+  // A surge distorts the fit that it's measured against, so look again without those found so far.
+  var found = List<Week>()
+  for _ in 0..3 {
+    quiet = without(cells, found)
+    var model = fit.each_batch(quiet, extent)
+    model.level_batches(quiet, _ => true)
+    next = find_against(model, cells)
+    if next == found { break }
+    found = next
+  }
+
+  found
+}
+
+// Leaves out the cells of some calendar weeks.
+pub fn without(cells: [Cell], set_aside: [Week]) -> List<Cell> {
+  claim every cell in result { not set_aside.has(cell.week) and cells.has(cell) }
+  claim every cell in cells { set_aside.has(cell.week) or result.has(cell) }
+
+  cells.filter(cell => not set_aside.has(cell.week))
+}
+
+// One calendar week's cells, by batch, against what their ages and batches alone would lead to.
+type Diagonal { week: Week, tallies: List<Tally>, level: F64 }
+
+fn find_against(model: Model, cells: [Cell]) -> List<Week> {
+  var by_week = Map<Week, List<Tally>>()
+  for cell in cells {
+    expected = model.expected(cell) / model.week[cell.week - model.first]
+    if expected > 0.0 {
+      by_week.get_or_insert(cell.week, []).push(Tally { observed: F64(cell.failures), expected })
+    }
+  }
+
+  var diagonals = by_week.map((week, tallies) => {
+    Diagonal { week, tallies, level: fit.total(tallies).ratio() else panic("some were expected") }
+  })
+
+  diagonals.sort_by(diagonal => diagonal.week)
+  var found = List<Week>()
+  for at, diagonal in diagonals {
+    start = (at - window / 2).clamp(0, max(diagonals.size - window, 0))
+    nearby = diagonals[start..].first_items(window).map(other => other.level)
+    usual = fit.median(nearby) else panic("a week is near itself")
+    if is_up_across_batches(diagonal.tallies, usual) { found.push(diagonal.week) }
+  }
+
+  found
+}
+
+// The stretch that's up the most doesn't count, since that alone may be a bad run.
+fn is_up_across_batches(tallies: [Tally], usual: F64) -> Bool {
+  stretches = min(stretch_count, tallies.size)
+  if stretches < 2 { return false }
+
+  var scores = List.filled_by(stretches, at => {
+    stretch = fit.total(tallies[tallies.size * at / stretches..tallies.size * (at + 1) / stretches])
+    expected = stretch.expected * usual
+    (stretch.observed - expected) / (1.0 + expected + (wobble * expected).powi(2)).sqrt()
+  })
+
+  scores.sort_by(score => score)
+  scores[..stretches - 1].sum() / F64(stretches - 1).sqrt() >= threshold
+}

@@ -1,0 +1,26 @@
+import ./planted { Bump, Shape, Wear, World }
+
+fn found_in(world: World) -> List<Week> { find(world.cells(), world.extent()) }
+
+test "a surge is found in the week that it happened" {
+  week = each(15, 27, 39)
+  surges = [Bump { first: week, last: week, size: 5.0 }]
+  expect found_in(World { surges, wear: each(Wear.all), shape: each(Shape.all), seed: 1 }) == [week]
+}
+
+test "a wave that lasts several weeks is found whole" {
+  first = each(20, 36)
+  surges = [Bump { first, last: first + 3, size: 4.0 }]
+  world = World { surges, wear: each(Wear.all), shape: each(Shape.all), seed: 2 }
+  expect found_in(world) == [first, first + 1, first + 2, first + 3]
+}
+
+test "wear and bad runs aren't surges" {
+  first = each(0, 17, 35)
+  runs = [Bump { first, last: first + 4, size: 6.0 }]
+  expect found_in(World { runs, wear: each(Wear.all), usual: each(0.1, 5.0, 500.0), seed: 3 }) == []
+}
+
+test "a lasting rise is the new normal" {
+  expect found_in(World { surges: [Bump { first: 20, last: 39, size: 3.0 }], usual: 100.0 }) == []
+}
