@@ -15,6 +15,12 @@ pub fn Tally.plus(self, other: Tally) -> Tally {
   Tally { observed: @observed + other.observed, expected: @expected + other.expected }
 }
 
+pub fn Tally.minus(self, other: Tally) -> Tally {
+  Tally { observed: @observed - other.observed, expected: @expected - other.expected }
+}
+
+pub fn Tally.scaled(self, factor: F64) -> Tally { Tally { ..self, expected: @expected * factor } }
+
 pub fn total(tallies: [Tally]) -> Tally {
   var sum = Tally {}
   for tally in tallies { sum = sum.plus(tally) }
@@ -37,6 +43,15 @@ pub fn Model.expected(self, cell: Cell) -> F64 {
 
 pub fn Model.tally(self, cell: Cell) -> Tally {
   Tally { observed: F64(cell.failures), expected: @expected(cell) }
+}
+
+// These two leave one effect out of what's expected, so that their ratio measures it.
+pub fn Model.batch_tally(self, cell: Cell) -> Tally {
+  @tally(cell).scaled(1.0 / @batch[cell.batch - @first])
+}
+
+pub fn Model.week_tally(self, cell: Cell) -> Tally {
+  @tally(cell).scaled(1.0 / @week[cell.week - @first])
 }
 
 // Each cell is given this share of the overall rate on top of its own failures. Without that, a

@@ -46,10 +46,8 @@ type Diagonal { week: Week, tallies: List<Tally>, level: F64 }
 fn find_against(model: Model, cells: [Cell]) -> List<Week> {
   var by_week = Map<Week, List<Tally>>()
   for cell in cells {
-    expected = model.expected(cell) / model.week[cell.week - model.first]
-    if expected > 0.0 {
-      by_week.get_or_insert(cell.week, []).push(Tally { observed: F64(cell.failures), expected })
-    }
+    tally = model.week_tally(cell)
+    if tally.expected > 0.0 { by_week.get_or_insert(cell.week, []).push(tally) }
   }
 
   var diagonals = by_week.map((week, tallies) => {

@@ -1,0 +1,87 @@
+// Proposes the run of production weeks that looks the worst. The module suspects judges it.
+import ./fit { Model, Tally }
+import ./grid { Cell, Extent }
+import ./weeks { Week }
+
+pub data Run { first: Week, last: Week }
+
+pub fn Run.has(self, batch: Week) -> Bool { @first <= batch <= @last }
+
+// Fits one effect for the run and one for all the other batches.
+pub fn Run.fit(self, cells: [Cell], extent: Extent) -> Model {
+  fit.grouped(cells, extent, batch => if @has(batch) { 1 } else { 0 })
+}
+
+// A change in production starts and ends somewhere, while news acts smoothly from one age to the
+// next. So the few batches inside each end of a run have to fail this much more than those outside.
+const min_step = 1.25
+const step_batches = 4
+
+// Returns a run that has at most `max_batches` batches with cells.
+pub fn propose(cells: [Cell], extent: Extent, max_batches: Int) -> Run? {
+  var run = try scan(Columns(cells, fit.grouped(cells, extent, _ => 0)), max_batches)
+
+  // That fit put some of the run down to age and news, so look again with the run allowed for.
+  for _ in 0..3 {
+    next = try scan(Columns(cells, run.fit(cells, extent)), max_batches)
+    if next == run { break }
+    run = next
+  }
+
+  run
+}
+
+// The batches in order, against what age and calendar week alone would lead to. `before[n]` is the
+// total of the first n.
+type Columns { batches: List<Week>, before: List<Tally> }
+
+fn Columns.new(cells: [Cell], model: Model) -> Columns {
+  var batches = List<Week>(), before: List<Tally> = [Tally {}]
+  for column in cells.chunks_by(cell => cell.batch) {
+    batches.push(column[0].batch)
+    before.push(
+      before[before.size - 1].plus(fit.total(column.map(cell => model.batch_tally(cell))))
+    )
+  }
+
+  Columns { batches, before }
+}
+
+fn Columns.between(self, from: Int, to: Int) -> Tally { @before[to].minus(@before[from]) }
+
+// Tries every run, for the one whose own rate would improve the likelihood the most.
+fn scan(columns: Columns, max_batches: Int) -> Run? {
+  count = columns.batches.size
+  whole = columns.between(0, count)
+  level = try whole.ratio()
+  var best: Run? = none, best_score = 0.0
+  for from in 0..count {
+    for to in from + 1..=min(from + max_batches, count) {
+      inside = columns.between(from, to)
+      if inside.observed <= inside.expected * level or not columns.has_steps(from, to) { continue }
+
+      outside = columns.between(0, from).plus(columns.between(to, count))
+      score = inside.scaled(level).deviance() + outside.scaled(level).deviance()
+      if score > best_score {
+        best = Run { first: columns.batches[from], last: columns.batches[to - 1] }
+        best_score = score
+      }
+    }
+  }
+
+  best
+}
+
+fn Columns.has_steps(self, from: Int, to: Int) -> Bool {
+  count = @batches.size
+  inward = min(step_batches, to - from)
+  starts = from == 0
+    or is_step_up(@between(from, from + inward), @between(max(from - step_batches, 0), from))
+  ends = to == count
+    or is_step_up(@between(to - inward, to), @between(to, min(to + step_batches, count)))
+  starts and ends
+}
+
+fn is_step_up(inside: Tally, outside: Tally) -> Bool {
+  inside.ratio() is some(high) and high > min_step * (outside.ratio() else 0.0)
+}
