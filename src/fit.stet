@@ -58,6 +58,16 @@ pub fn Model.week_tally(self, cell: Cell) -> Tally {
 // sparse corner of the triangle can drive one effect to 0 and another to infinity.
 const smoothing = 0.001
 
+pub fn smoothed_failures(cells: [Cell]) -> List<F64> {
+  floor = smoothing * overall_rate(cells)
+  cells.map(cell => F64(cell.failures) + floor * cell.exposure())
+}
+
+// Failures for each unit-week.
+pub fn overall_rate(cells: [Cell]) -> F64 {
+  F64(cells.sum(cell => cell.failures)) / cells.sum(cell => cell.exposure())
+}
+
 // The fit has settled when a round improves the deviance by about this much or less.
 const tolerance = 0.0001
 
@@ -73,15 +83,13 @@ pub fn each_batch(cells: [Cell], extent: Extent) -> Model {
 pub fn grouped(cells: [Cell], extent: Extent, group_of: fn(Week) -> Int) -> Model {
   size = extent.oldest_age() + 1
   groups = List.filled_by(extent.last - extent.first + 1, at => group_of(extent.first + at))
-  all_failures = F64(cells.sum(cell => cell.failures))
-  floor = smoothing * all_failures / cells.sum(cell => cell.exposure())
-  failures = cells.map(cell => F64(cell.failures) + floor * cell.exposure())
+  failures = smoothed_failures(cells)
 
   var age = Factor(size, cells.map(cell => cell.age()), failures)
   var week = Factor(size, cells.map(cell => cell.week - extent.first), failures)
   var group = Factor(size + 1, cells.map(cell => groups[cell.batch - extent.first]), failures)
   var fitted = cells.map(cell => cell.exposure())
-  if all_failures > 0.0 {
+  if cells.any(cell => cell.failures > 0) {
     for _ in 0..max_rounds {
       gain = age.adjust(edit fitted) + week.adjust(edit fitted) + group.adjust(edit fitted)
       if gain < tolerance { break }
@@ -97,22 +105,31 @@ pub fn grouped(cells: [Cell], extent: Extent, group_of: fn(Week) -> Int) -> Mode
 }
 
 // One of the three effects during a fit. A level is one age, one week or one group.
-type Factor { level_of_cell: List<Int>, observed: List<F64>, effects: List<F64> }
+pub type Factor { level_of_cell: List<Int>, observed: List<F64>, effects: List<F64> }
 
-fn Factor.new(size: Int, take level_of_cell: List<Int>, failures: [F64]) -> Factor {
-  var observed = List.filled(size, 0.0)
-  for at, level in level_of_cell { observed[level] += failures[at] }
-  Factor { level_of_cell, observed, effects: List.filled(size, 1.0) }
+pub fn Factor.new(size: Int, take level_of_cell: List<Int>, failures: [F64]) -> Factor {
+  var factor = Factor { level_of_cell, observed: [], effects: List.filled(size, 1.0) }
+  factor.observed = factor.sum_by_level(failures)
+  factor
+}
+
+// Adjusts the factor to other failures than it had before.
+pub fn Factor.refit(edit self, failures: [F64], edit fitted: [F64]) {
+  @observed = @sum_by_level(failures)
+  _ = @adjust(edit fitted)
+}
+
+fn Factor.sum_by_level(self, by_cell: [F64]) -> List<F64> {
+  var sums = List.filled(@effects.size, 0.0)
+  for at, level in @level_of_cell { sums[level] += by_cell[at] }
+  sums
 }
 
 // Scales each level so that its fitted total is its observed one (iterative proportional fitting).
 // Returns roughly how much the deviance improved.
 fn Factor.adjust(edit self, edit fitted: [F64]) -> F64 {
-  var sums = List.filled(@effects.size, 0.0)
-  for at, level in @level_of_cell { sums[level] += fitted[at] }
-
   var scales = List.filled(@effects.size, 1.0), gain = 0.0
-  for level, sum in sums {
+  for level, sum in @sum_by_level(fitted) {
     if sum == 0.0 { continue }
     scales[level] = @observed[level] / sum
     @effects[level] *= scales[level]

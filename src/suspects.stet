@@ -1,0 +1,88 @@
+// Decides which runs of production weeks are outlined.
+import ./added_news
+import ./fit
+import ./grid { Cell, Extent }
+import ./runs { Run }
+import ./surges
+import ./weeks { Week }
+
+// With enough calls any difference is significant, so a run also has to be this much worse.
+const min_ratio = 1.5
+
+// Roughly the share of harmless logs in which some run would pass the test by chance. The rival fit
+// only gives a second opinion, so it's held to less.
+const false_alarms = 0.01
+const rival_false_alarms = 0.1
+
+// Returns the runs in order. `quiet` has the cells of the weeks that had no surge.
+pub fn find(quiet: [Cell], extent: Extent) -> List<Run> {
+  // A quarter of the batches are always left to say what's ordinary.
+  batches = batch_count(quiet)
+  reserved = batches.ceil_div(4)
+  needed = score_needed(batches, false_alarms)
+
+  var found = List<Run>(), cells = copy quiet
+  while runs.propose(cells, extent, batch_count(cells) - reserved) is some(run) {
+    week = strongest_week_if_convincing(run, cells, extent, needed) else break
+
+    // No one calendar week may decide it, in case that was a surge that went unnoticed. If it does,
+    // search again without that week, since it may be hiding a real run.
+    other_weeks = surges.without(cells, [week])
+    if strongest_week_if_convincing(run, other_weeks, extent, needed) is none {
+      cells = other_weeks
+      continue
+    }
+
+    if added_news.score(run, other_weeks, extent) < score_needed(batches, rival_false_alarms) {
+      break
+    }
+
+    found.push(run)
+    cells.retain(cell => not run.has(cell.batch))
+  }
+
+  join_neighbors(found)
+}
+
+// A long run may be found in pieces, its worst part first.
+fn join_neighbors(pieces: [Run]) -> List<Run> {
+  var joined = List<Run>()
+  for piece in pieces.sorted_by(piece => piece.first) {
+    if edit joined.last() is some(run) and piece.first <= run.last + 1 {
+      run.last = max(run.last, piece.last)
+    } else {
+      joined.push(piece)
+    }
+  }
+
+  joined
+}
+
+// More batches give chance more runs to choose from.
+fn score_needed(batches: Int, chance: F64) -> F64 { 2.0 * (F64(batches) / chance).ln() }
+
+fn batch_count(cells: [Cell]) -> Int { cells.chunks_by(cell => cell.batch).size }
+
+// Compares a fit in which all batches are alike with one in which the run differs, by their
+// likelihood ratio. Both give every age and every calendar week an effect of its own, so neither
+// wear nor news is evidence, and it doesn't matter which effect a steady trend is put down to.
+// Returns the calendar week that adds the most to the score, or none if the run doesn't pass.
+fn strongest_week_if_convincing(run: Run, cells: [Cell], extent: Extent, needed: F64) -> Week? {
+  other = try cells.first_where(cell => not run.has(cell.batch))
+  apart = run.fit(cells, extent)
+  ratio = apart.batch[run.first - extent.first] / apart.batch[other.batch - extent.first]
+  if ratio < min_ratio { return none }
+
+  alike = fit.grouped(cells, extent, _ => 0)
+  var gains = Map<Week, F64>(), misfits = List<F64>()
+  for cell in cells {
+    misfit = apart.tally(cell).deviance()
+    gains.get_or_insert(cell.week, 0.0) += alike.tally(cell).deviance() - misfit
+    if not run.has(cell.batch) { misfits.push(misfit) }
+  }
+
+  // Where the other batches scatter more than chance allows, the evidence counts for less.
+  scatter = max(misfits.sum() / F64(misfits.size), 1.0)
+  if gains.values().sum() / scatter < needed { return none }
+  gains.entry_list().max_by(entry => entry.value)?.key
+}

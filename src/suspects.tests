@@ -1,0 +1,122 @@
+import ./planted { Bump, Shape, Wear, World }
+
+fn outlined_in(cells: [Cell], extent: Extent) -> List<Run> {
+  find(surges.without(cells, surges.find(cells, extent)), extent)
+}
+
+fn outlined(world: World) -> List<Run> { outlined_in(world.cells(), world.extent()) }
+
+test "a bad run is outlined exactly, through wear and a surge" {
+  set_time_limit(120s)
+  (first, last) = each((0, 3), (17, 17), (10, 21), (34, 39), (15, 39))
+  runs = [Bump { first, last, size: 3.0 }]
+  news = [Bump { first: 30, last: 31, size: 6.0 }]
+  world = World {
+    runs,
+    surges: news,
+    shape: :adds_to_rate,
+    wear: each(Wear.all),
+    usual: 1000.0,
+    seed: 1,
+  }
+
+  expect outlined(world) == [Run { first, last }]
+}
+
+test "a bad run is found at one failure to a cell" {
+  world = World { runs: [Bump { first: 12, last: 15, size: 3.0 }], usual: 1.0, seed: each(0..6) }
+  expect outlined(world) == [Run { first: 12, last: 15 }]
+}
+
+test "two bad runs are both outlined" {
+  runs = [Bump { first: 5, last: 7, size: 2.0 }, Bump { first: 20, last: 21, size: 5.0 }]
+  expect outlined(World { runs, seed: 1 })
+    == [Run { first: 5, last: 7 }, Run { first: 20, last: 21 }]
+}
+
+test "a run that's only slightly worse, or is better, isn't outlined" {
+  runs = [Bump { first: each(0, 12), last: 15, size: each(1.4, 0.8) }]
+  expect outlined(World { runs, usual: 1000.0, seed: 1 }) == []
+}
+
+type WeekOfSmallWorld = Int where 0 <= it < 16
+type Strength = Int where 0 <= it <= 9
+
+test "a surge in one week is never outlined" (
+  week: WeekOfSmallWorld,
+  strength: Strength,
+  shape: Shape,
+  wear: Wear,
+  is_sparse: Bool,
+  seed: u8,
+) {
+  set_time_limit(120s)
+  news = [Bump { first: week, last: week, size: 1.0 + 0.25 * 2.0.powi(strength) }]
+  usual = if is_sparse { 0.5 } else { 50.0 }
+  world = World { batches: 16, weeks: 16, usual, surges: news, shape, wear, seed }
+
+  // A batch may be unlucky in the other weeks, but then it's outlined without the surge too.
+  found = outlined(world)
+  if not found.is_empty() {
+    expect found == outlined_in(surges.without(world.cells(), [week]), world.extent())
+  }
+}
+
+test "chance alone seldom outlines anything" {
+  set_time_limit(120s)
+  worlds = List.filled_by(200, seed => {
+    World {
+      batches: 16,
+      weeks: 16,
+      usual: [0.5, 5.0, 50.0][seed % 3],
+      wear: Wear.all[seed % 4],
+      seed,
+    }
+  })
+
+  expect worlds.count(world => not outlined(world).is_empty()) == 0
+}
+
+test "a surge in the last week isn't outlined, though the newest batch has seen nothing else" {
+  news = [Bump { first: 39, last: 39, size: each(1.3, 50.0) }]
+  world = World {
+    surges: news,
+    shape: each(Shape.all),
+    wear: each(Wear.all),
+    usual: 200.0,
+    seed: 1,
+  }
+
+  expect outlined(world) == []
+}
+
+// Without the rival fit, about half of these are outlined.
+test "news that adds calls at every age for months isn't outlined" {
+  set_time_limit(120s)
+  (wear, first, size, usual) = each((Wear.steep, 32, 1.2, 5.0), (Wear.early, 26, 3.0, 1.5))
+  news = [Bump { first, last: 39, size }]
+  expect outlined(World { surges: news, shape: :adds_to_rate, wear, usual, seed: each(0..8) }) == []
+}
+
+test "a spike in one cell isn't outlined, and doesn't hide a real run" {
+  world = World { runs: [Bump { first: 20, last: 23, size: 2.0 }], seed: 1 }
+  var cells = world.cells()
+  cells[100].failures = 5000
+  expect outlined_in(cells, world.extent()) == [Run { first: 20, last: 23 }]
+}
+
+test "the only batch to compare with may be in the week that's left out" {
+  world = World {
+    batches: 4,
+    weeks: 4,
+    usual: 1000.0,
+    runs: [Bump { first: 3, last: 3, size: 0.0 }],
+  }
+
+  expect outlined(world) == []
+}
+
+test "pieces that touch or overlap are one run" {
+  pieces = [(4, 5), (9, 9), (2, 6), (0, 1)].map(((first, last)) => Run { first, last })
+  expect join_neighbors(pieces) == [Run { first: 0, last: 6 }, Run { first: 9, last: 9 }]
+}
