@@ -41,13 +41,22 @@ pub fn Model.expected(self, cell: Cell) -> F64 {
   cell.exposure() * @age[cell.age()] * @batch[cell.batch - @first] * @week[cell.week - @first]
 }
 
+pub fn Model.batch_ratio(self, batch: Week, other: Week) -> F64 {
+  @batch[batch - @first] / @batch[other - @first]
+}
+
 pub fn Model.tally(self, cell: Cell) -> Tally {
   Tally { observed: F64(cell.failures), expected: @expected(cell) }
 }
 
-// These two leave one effect out of what's expected, so that their ratio measures it.
+// These three leave one effect out of what's expected, so that their ratio measures it.
 pub fn Model.batch_tally(self, cell: Cell) -> Tally {
   @tally(cell).scaled(1.0 / @batch[cell.batch - @first])
+}
+
+pub fn Model.age_tally(self, cell: Cell) -> Tally {
+  expected = cell.exposure() * @batch[cell.batch - @first] * @week[cell.week - @first]
+  Tally { observed: F64(cell.failures), expected }
 }
 
 pub fn Model.week_tally(self, cell: Cell) -> Tally {
@@ -171,6 +180,13 @@ fn Model.center_batches(edit self, fitted: Map<Int, F64>) {
   for edit rate in @age { rate *= level }
 }
 
+// Scales the calendar weeks so that those of `cells` are 1 on average.
+pub fn Model.center_weeks(edit self, cells: [Cell]) {
+  level = total(cells.map(cell => @week_tally(cell))).ratio() else return
+  for edit effect in @week { effect /= level }
+  for edit rate in @age { rate *= level }
+}
+
 fn Model.move_trend(edit self, slope: F64) {
   for at in 0..@batch.size { @batch[at] /= (slope * F64(at)).exp() }
   for at in 0..@age.size {
@@ -179,11 +195,15 @@ fn Model.move_trend(edit self, slope: F64) {
   }
 }
 
-// The Theil-Sen slope, which a few bad batches can't tilt.
+// The median slope between nearby points. Few such pairs straddle the end of a bad run, so even a
+// long run can't tilt it.
 fn median_slope(points: [(Int, F64)]) -> F64 {
+  reach = max(points.size / 4, 2)
   var slopes = List<F64>()
   for at, (x, y) in points {
-    for (other_x, other_y) in points[..at] { slopes.push((y - other_y) / F64(x - other_x)) }
+    for (other_x, other_y) in points[..at].last_items(reach) {
+      slopes.push((y - other_y) / F64(x - other_x))
+    }
   }
 
   median(slopes) else 0.0

@@ -40,13 +40,14 @@ fn run(options: Options) {
     refuse_to_replace(options.calls, out)
   }
 
-  findings = Report(production, log, options.as_of) catch e { fail Problem.bad_data(e.message) }
-  drawn = picture.draw(findings.cells, findings.extent, findings.caption)
+  outcome = Report(production, log, options.as_of) catch e { fail Problem.bad_data(e.message) }
+  drawn = picture.draw(outcome.cells, outcome.extent, outcome.caption)
   io.save_or_print(options.out?.path(), add => add(drawn)) catch e {
     fail Problem.write_failed("couldn't write the picture: {e}")
   }
 
-  for line in findings.summary() { io.print_error(line) }
+  io.print_error(outcome.caption)
+  for line in outcome.findings() { io.print_error(line) }
 }
 
 // Prints the message on standard error, with any control characters escaped, and returns the code.

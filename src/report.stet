@@ -1,4 +1,5 @@
 // Works out all that the command has to say about a log.
+import ./analysis { Analysis }
 import ./calls { Call, Failure }
 import ./grid { Cell, Extent, Grid, Mismatch, Units }
 import ./input { Invalid }
@@ -7,6 +8,7 @@ import ./weeks { Day, Week }
 pub data Report {
   cells: List<Cell>,
   extent: Extent,
+  analysis: Analysis,
   caption: Text,  // what was counted
 }
 
@@ -28,7 +30,7 @@ pub fn Report.new(production: Map<Week, Units>, log: [Call], given_end: Day?) ->
     caption += ", {(failures.size - shown).with_commas()} failed later"
   }
 
-  Report { cells, extent, caption: caption + ")." }
+  Report { cells, extent, analysis: Analysis(cells, extent), caption: caption + ")." }
 }
 
 // The log ends with the week of its latest failure, or of the last batch if nothing has failed.
@@ -64,5 +66,9 @@ fn unit(failure: Failure, log: [Call]) -> Text {
   "serial {call.serial} was made in {weeks.name(failure.made_in)}"
 }
 
-// The report in words, a sentence to a line.
-pub fn Report.summary(self) -> List<Text> { [@caption] }
+// What was found, a sentence to a line.
+pub fn Report.findings(self) -> List<Text> {
+  var lines = @analysis.suspects.map(suspect => suspect.describe())
+  if lines.is_empty() { lines.push("No run of production weeks stands out.") }
+  lines + @analysis.waves.map(wave => wave.describe())
+}

@@ -19,9 +19,12 @@ const step_batches = 4
 
 // Returns a run that has at most `max_batches` batches with cells.
 pub fn propose(cells: [Cell], extent: Extent, max_batches: Int) -> Run? {
-  var run = try scan(Columns(cells, fit.grouped(cells, extent, _ => 0)), max_batches)
+  // A fit with all batches alike would turn a long run into a slope, so start with each on its own.
+  var model = fit.each_batch(cells, extent)
+  model.level_batches(cells, _ => true)
+  var run = try scan(Columns(cells, model), max_batches)
 
-  // That fit put some of the run down to age and news, so look again with the run allowed for.
+  // Ages and weeks are measured better once the other batches are pooled, so look again.
   for _ in 0..3 {
     next = try scan(Columns(cells, run.fit(cells, extent)), max_batches)
     if next == run { break }

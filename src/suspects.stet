@@ -70,8 +70,7 @@ fn batch_count(cells: [Cell]) -> Int { cells.chunks_by(cell => cell.batch).size 
 fn strongest_week_if_convincing(run: Run, cells: [Cell], extent: Extent, needed: F64) -> Week? {
   other = try cells.first_where(cell => not run.has(cell.batch))
   apart = run.fit(cells, extent)
-  ratio = apart.batch[run.first - extent.first] / apart.batch[other.batch - extent.first]
-  if ratio < min_ratio { return none }
+  if apart.batch_ratio(run.first, other.batch) < min_ratio { return none }
 
   alike = fit.grouped(cells, extent, _ => 0)
   var gains = Map<Week, F64>(), misfits = List<F64>()

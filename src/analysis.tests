@@ -1,0 +1,82 @@
+import ./calls { Failure }
+import ./grid { Grid, Units }
+import ./planted { Bump, Shape, Wear, World }
+
+fn analyze(world: World) -> Analysis { Analysis(world.cells(), world.extent()) }
+
+fn is_close(found: F64, planted: F64) -> Bool { (found / planted - 1.0).abs() < 0.03 }
+
+test "each profile shows its own cause and no other" {
+  wear = each(Wear.flat, Wear.rising, Wear.early)
+  shape = each(Shape.all)
+  runs = [Bump { first: 12, last: 15, size: 3.0 }]
+  found = analyze(World {
+    usual: 1000.0,
+    wear,
+    shape,
+    runs,
+    surges: [Bump { first: 30, last: 31, size: 5.0 }],
+  })
+
+  expect [found.batches.size, found.ages.size, found.weeks.size] == [40, 40, 40]
+  for bar in found.batches {
+    expect is_close(bar.value, if 12 <= bar.at <= 15 { 3.0 } else { 1.0 })
+  }
+
+  for bar in found.ages { expect is_close(bar.value, wear.at(bar.at)) }
+  for bar in found.weeks {
+    if not (30 <= bar.at <= 31) { expect is_close(bar.value, 1.0) }
+  }
+
+  expect found.waves.map(wave => (wave.first, wave.last)) == [(30, 31)]
+  if shape == :multiplies { expect is_close(found.waves[0].peak, 5.0) }
+  expect found.suspects.map(suspect => suspect.describe())
+    == ["Suspect run: units made in 1970-W13 to 1970-W16 fail at 3.0× the rate of the others."]
+}
+
+test "a fault that was never fixed isn't put down to news" {
+  (first, last) = each((15, 39), (25, 39), (0, 19))
+  found = analyze(World { usual: 1000.0, runs: [Bump { first, last, size: each(3.0, 10.0) }] })
+  expect found.suspects.map(suspect => suspect.run) == [Run { first, last }]
+  expect found.waves.is_empty()
+}
+
+test "a batch that has only seen a surge has no bar" {
+  found = analyze(World { usual: 100.0, surges: [Bump { first: 39, last: 39, size: 5.0 }] })
+  expect found.batches.last()?.at == 38
+  expect found.weeks.last()?.at == 39
+}
+
+test "young batches aren't flattered by the ages that they haven't reached" {
+  found = analyze(World { usual: 1000.0, wear: :rising, batches: 10, weeks: each(10, 60) })
+  expect found.batches.all(bar => is_close(bar.value, 1.0))
+}
+
+type Small = Int where 0 <= it <= 7
+
+// `drawn` has a production week, an age and a number of failures. `spare` units never fail.
+fn check_small_log(drawn: [(Small, Small, u8)], spare: [u16], now: Week) {
+  var made = Map<Week, Units>(), failures = List<Failure>()
+  for week, units in spare { made[week] = units }
+  for (made_in, age, count) in drawn {
+    failures.grow_by(count, Failure { made_in, failed_on: weeks.sunday(made_in + age) })
+    made.get_or_insert(made_in, 0) += count
+  }
+
+  counted = Grid(made, failures, weeks.sunday(now))
+  found = Analysis(counted.cells(), counted.extent() else return)
+  for bar in found.batches + found.ages + found.weeks {
+    expect 0.0 <= bar.low <= bar.value < bar.high and bar.high.is_finite()
+  }
+
+  expect found.suspects.all(suspect => suspect.ratio.is_finite() and suspect.ratio > 1.0)
+}
+
+test "any small log gives finite profiles" (drawn: List<(Small, Small, u8)>, spare: [u16; 8]) {
+  set_time_limit(120s)
+  check_small_log(drawn, spare, each(3, 7, 12))
+}
+
+test "a suspect run is never reported as better than the others" {
+  check_small_log([(3, 1, 13), (2, 3, 2), (4, 2, 8), (3, 0, 53), (0, 5, 29), (5, 2, 1)], [], 7)
+}
