@@ -52,7 +52,7 @@ fn describe(cell: Cell) -> Text {
 }
 
 fn axes(extent: Extent) -> List<Html> {
-  var parts = layout.week_labels(layout.batches(extent), map.bottom())
+  var parts = layout.week_labels(layout.batches(extent), map.bottom(), "Production week")
   ages = layout.ages(extent)
   for age in ages.ticks(36.0) {
     y = ages.middle(age)
@@ -60,8 +60,7 @@ fn axes(extent: Extent) -> List<Html> {
     parts.push(svg.text("tick end", map.left - 8.0, y + 4.0, "{age}"))
   }
 
-  parts.push(svg.text("label end", map.left - 8.0, map.top - 6.0, "Age"))
-  parts.push(svg.text("label end", map.right(), map.bottom() + 36.0, "Production week"))
+  parts.push(svg.text("note end", map.left - 8.0, map.top - 6.0, "Age in weeks"))
   parts
 }
 

@@ -5,11 +5,18 @@ import ./svg { Area, Point }
 import ./weeks { Week }
 
 pub const width = 1100.0
-pub const height = 1090.0
+pub const height = 1080.0
 pub const margin = 32.0
 
 // Production weeks run to the right, and ages run upward.
 pub const map = Area { left: 260.0, top: 290.0, width: 790.0, height: 560.0 }
+
+// The profiles are above, below and to the left of it.
+pub const bar_height = 100.0
+pub const batch_baseline = map.top - 24.0
+pub const week_baseline = map.bottom() + 70.0 + bar_height
+pub const age_baseline = map.left - 40.0
+pub const age_depth = age_baseline - margin
 
 // Equal slots for the whole numbers from `first` to `last`.
 pub data Axis { first: Int, last: Int, start: F64, length: F64 }
@@ -17,6 +24,8 @@ pub data Axis { first: Int, last: Int, start: F64, length: F64 }
 pub fn batches(extent: Extent) -> Axis {
   Axis { first: extent.first, last: extent.last, start: map.left, length: map.width }
 }
+
+pub fn calendar(extent: Extent) -> Axis { Axis { ..batches(extent), last: extent.now } }
 
 pub fn ages(extent: Extent) -> Axis {
   Axis { first: 0, last: extent.oldest_age(), start: map.bottom(), length: -map.height }
@@ -50,8 +59,8 @@ pub fn cell(extent: Extent, batch: Week, age: Int) -> Area {
 }
 
 // Labels a horizontal axis of weeks, below the line at `y`.
-pub fn week_labels(axis: Axis, y: F64) -> List<Html> {
-  var labels = List<Html>()
+pub fn week_labels(axis: Axis, y: F64, name: Str) -> List<Html> {
+  var labels: List<Html> = [svg.text("note end", map.right(), y + 35.0, name)]
   for week in axis.ticks(72.0) {
     x = axis.middle(week)
     labels.push(svg.line("axis", Point { x, y }, Point { x, y: y + 4.0 }))

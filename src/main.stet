@@ -41,7 +41,7 @@ fn run(options: Options) {
   }
 
   outcome = Report(production, log, options.as_of) catch e { fail Problem.bad_data(e.message) }
-  drawn = picture.draw(outcome.cells, outcome.extent, outcome.caption)
+  drawn = picture.draw(outcome)
   io.save_or_print(options.out?.path(), add => add(drawn)) catch e {
     fail Problem.write_failed("couldn't write the picture: {e}")
   }

@@ -21,7 +21,7 @@ test "the picture is printed or saved, and repeat calls count once" with scenari
     drawn = run_command("made calls").stdout
     expect drawn.contains("Made 2026-W52, age 1: 1 of 100 failed in 2026-W53")
     expect drawn.contains("Made 2026-W52, age 2: 1 of 99 failed in 2027-W01")
-    expect drawn.count("<title>Made ") == 6
+    expect drawn.count(", age ") == 6
     expect caption("made calls -o map.svg")
       == "2 failures up to 2027-01-10, from 3 calls (1 repeat)."
     expect read_file("map.svg") == drawn
@@ -30,7 +30,7 @@ test "the picture is printed or saved, and repeat calls count once" with scenari
 
 test "--as-of leaves out later failures, ages and batches" with scenarios {
   with_tool(() => {
-    expect run_command("made calls --as-of 2027-01-03").stdout.count("<title>Made ") == 3
+    expect run_command("made calls --as-of 2027-01-03").stdout.count(", age ") == 3
     expect caption("made calls --as-of 2027-01-03")
       == "1 failure up to 2027-01-03, from 3 calls (1 repeat, 1 failed later)."
     expect run_command("made calls --as-of 2026-01-01")

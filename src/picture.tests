@@ -1,18 +1,48 @@
-import ./calls { Failure }
-import ./grid { Grid, Units }
-import ./weeks { Week }
+import ./analysis { Analysis }
+import ./calls { Call, Failure }
+import ./planted { Bump, World }
+import ./weeks
 
-fn picture_of(production: Map<Week, Units>, failures: [Failure], now: Week) -> Text {
-  counted = Grid(production, failures, weeks.sunday(now))
-  draw(counted.cells(), counted.extent() else panic("something was made"), "")
+fn picture_of(world: World) -> Text {
+  (cells, extent) = (world.cells(), world.extent())
+  draw(Report { cells, extent, analysis: Analysis(cells, extent), caption: "" })
 }
 
 test "only the ages that a batch has reached are shaded" {
   failure = Failure { made_in: 0, failed_on: weeks.sunday(1) }
-  drawn = picture_of(Map.of_pairs([(0, 100), (1, 100), (2, 100)]), [failure], 1)
-  expect drawn.lines().filter(line => line.contains("<title>Made ")) == [
+  drawn = draw(
+    Report(Map.of_pairs([(0, 100), (1, 100), (2, 100)]), [Call { serial: "A", failure }], none)
+  )
+  expect drawn.lines().filter(line => line.contains(", age ")) == [
     "<rect x='260' y='570' width='395' height='280' fill='#fdf0cf'><title>Made 1970-W01, age 0: 0 of 100 failed in 1970-W01</title></rect>",
     "<rect x='260' y='290' width='395' height='280' fill='#2e1038'><title>Made 1970-W01, age 1: 1 of 100 failed in 1970-W02</title></rect>",
     "<rect x='655' y='570' width='395' height='280' fill='#fdf0cf'><title>Made 1970-W02, age 0: 0 of 100 failed in 1970-W02</title></rect>",
   ]
+}
+
+test "each effect has a profile, with the suspect run and the surge in their own colors" {
+  drawn = picture_of(World {
+    batches: 20,
+    weeks: 25,
+    usual: 1000.0,
+    runs: [Bump { first: 5, last: 7, size: 3.0 }],
+    surges: [Bump { first: 15, last: 16, size: 4.0 }],
+  })
+
+  expect ["× an ordinary batch (", "× a quiet week (", "<title>Age "].map(tip => drawn.count(tip))
+    == [20, 25, 25]
+  expect drawn.count("fill='#0b7a75'><title>Made") == 3
+  expect drawn.count("fill='#2f6fde'><title>Failed") == 2
+}
+
+test "a tiny or empty log is still drawn with real numbers" {
+  batches = each(1, 2, 5)
+  drawn = picture_of(World {
+    batches,
+    weeks: batches + each(0, 3),
+    usual: each(0.0, 0.2, 50.0),
+    seed: each(0..3),
+  })
+
+  expect not drawn.lower_ascii().contains("nan") and not drawn.contains("inf")
 }

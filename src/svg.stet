@@ -9,6 +9,16 @@ pub fn Area.right(self) -> F64 { @left + @width }
 
 pub fn Area.bottom(self) -> F64 { @top + @height }
 
+// The rectangle with these opposite corners.
+pub fn between(a: Point, b: Point) -> Area {
+  Area {
+    left: min(a.x, b.x),
+    top: min(a.y, b.y),
+    width: (a.x - b.x).abs(),
+    height: (a.y - b.y).abs(),
+  }
+}
+
 // Rounds a coordinate to keep the file small.
 pub fn short(length: F64) -> F64 { length.round_to(2) }
 
