@@ -96,6 +96,8 @@ fn join_into_waves(surge_weeks: [Estimate]) -> List<Wave> {
   waves
 }
 
+pub const no_suspect = "No run of production weeks stands out."
+
 pub fn Suspect.describe(self) -> Text {
   span = weeks.span_name(@run.first, @run.last)
   "Suspect run: units made in {span} fail at {@ratio.to_fixed(1)}× the rate of the others."

@@ -65,7 +65,7 @@ fn axes(extent: Extent) -> List<Html> {
 }
 
 fn legend(darkest: F64) -> List<Html> {
-  bar = Area { left: layout.margin, top: 172.0, width: 168.0, height: 12.0 }
+  bar = Area { left: layout.margin, top: 184.0, width: 168.0, height: 12.0 }
   step = bar.width / F64(legend_steps)
   tiles = List.filled_by(legend_steps, at => {
     share = (F64(at) / F64(legend_steps - 1)).powi(2)
@@ -82,6 +82,7 @@ fn legend(darkest: F64) -> List<Html> {
     svg.text("tick middle", bar.left + bar.width / 2.0, below, svg.number(darkest / 4.0)),
     svg.text("tick end", bar.right(), below, "{svg.number(darkest)}+"),
     svg.text("note", bar.left, below + 20.0, "Blank: no units of that age"),
+    svg.text("note", bar.left, below + 36.0, "Thin lines: 95% ranges"),
   ]
 }
 

@@ -1,7 +1,9 @@
 // Puts the whole SVG file together.
 import markup
+import ./analysis { Analysis }
 import ./heat_map
 import ./layout { height, margin, width }
+import ./marks
 import ./profiles
 import ./report { Report }
 import ./svg
@@ -15,10 +17,34 @@ pub fn draw(shown: Report) -> Text {
     <title>{title}</title>
     {style}<rect width='100%' height='100%' fill='white'/>
     {svg.text("title", margin, 46.0, title)}{svg.text("note", margin, 68.0, shown.caption)}
+    {headlines(shown.analysis)}
     {heat_map.draw(shown.cells, shown.extent)}
     {profiles.draw(shown.analysis, shown.extent)}
+    {marks.draw(shown.analysis, shown.extent)}
     </svg>
 
     """
   page.xml()
+}
+
+// There's room for the worst run and the highest surge.
+fn headlines(found: Analysis) -> List<Html> {
+  var lines = List<Html>()
+  if found.suspects.max_by(suspect => suspect.ratio) is some(worst) {
+    words = worst.describe() + others(found.suspects.size, "outlined")
+    lines.push(svg.text("finding suspect", margin, 96.0, words))
+  } else {
+    lines.push(svg.text("finding", margin, 96.0, analysis.no_suspect))
+  }
+
+  if found.waves.max_by(wave => wave.peak) is some(highest) {
+    words = highest.describe() + others(found.waves.size, "marked")
+    lines.push(svg.text("finding surge", margin, 118.0, words))
+  }
+
+  lines
+}
+
+fn others(count: Int, how: Str) -> Text {
+  if count > 1 { " ({count - 1} more {how})" } else { "" }
 }

@@ -46,3 +46,22 @@ test "a tiny or empty log is still drawn with real numbers" {
 
   expect not drawn.lower_ascii().contains("nan") and not drawn.contains("inf")
 }
+
+// With 10 weeks, a cell is 79 wide and 56 high.
+test "the outline goes around the run's cells and no others" {
+  runs = [Bump { first: 2, last: 3, size: 3.0 }]
+  drawn = picture_of(World { batches: 10, weeks: 10, usual: 1000.0, runs })
+  expect drawn.lines().filter(line => line.contains("class='outline'")) == [
+    "<path class='outline' stroke-width='3' d='M418 850V402H497V458H576V850Z'><title>Suspect run: 1970-W03 to 1970-W04</title></path>",
+  ]
+}
+
+test "a surge gets a tab at each end, and no outline" {
+  surges = [Bump { first: 7, last: 7, size: 9.0 }]
+  (batches, far_end) = each((10, "M813 853L892 853"), (5, "M1053 682L1053 626"))
+  drawn = picture_of(World { batches, weeks: 10, usual: 1000.0, surges })
+  expect drawn.lines().filter(line => line.contains("class='tab'"))
+    == ["<path class='tab' d='M257 458L257 402'/>", "<path class='tab' d='{far_end}'/>"]
+  expect not drawn.contains("class='outline'")
+  expect drawn.contains("No run of production weeks stands out.")
+}

@@ -69,6 +69,6 @@ fn unit(failure: Failure, log: [Call]) -> Text {
 // What was found, a sentence to a line.
 pub fn Report.findings(self) -> List<Text> {
   var lines = @analysis.suspects.map(suspect => suspect.describe())
-  if lines.is_empty() { lines.push("No run of production weeks stands out.") }
+  if lines.is_empty() { lines.push(analysis.no_suspect) }
   lines + @analysis.waves.map(wave => wave.describe())
 }
