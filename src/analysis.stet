@@ -100,10 +100,15 @@ pub const no_suspect = "No run of production weeks stands out."
 
 pub fn Suspect.describe(self) -> Text {
   span = weeks.span_name(@run.first, @run.last)
-  "Suspect run: units made in {span} fail at {@ratio.to_fixed(1)}× the rate of the others."
+  "Suspect run: units made in {span} fail at {times(@ratio)} the rate of the others."
 }
 
 pub fn Wave.describe(self) -> Text {
   span = weeks.span_name(@first, @last)
-  "Surge: failures across the batches rose to {@peak.to_fixed(1)}× a quiet week's in {span}."
+  "Surge: failures across the batches rose to {times(@peak)} a quiet week's in {span}."
+}
+
+// A ratio to almost no failures has no meaningful digits.
+fn times(ratio: F64) -> Text {
+  if ratio > 100.0 { "over 100×" } else { "{ratio.to_fixed(1)}×" }
 }

@@ -80,3 +80,36 @@ test "any small log gives finite profiles" (drawn: List<(Small, Small, u8)>, spa
 test "a suspect run is never reported as better than the others" {
   check_small_log([(3, 1, 13), (2, 3, 2), (4, 2, 8), (3, 0, 53), (0, 5, 29), (5, 2, 1)], [], 7)
 }
+
+// Gives 20 failures to the chosen cells, and none to the rest.
+fn analyze_only(is_hit: fn(Cell) -> Bool) -> Analysis {
+  world = World { batches: 20, weeks: 20 }
+  cells = world.cells().map(cell => Cell { ..cell, failures: if is_hit(cell) { 20 } else { 0 } })
+  Analysis(cells, world.extent())
+}
+
+test "a log with nothing but a surge has a surge and no suspect" {
+  week = each(4, 12, 19)
+  found = analyze_only(cell => cell.week == week)
+  expect found.suspects.is_empty()
+  expect found.waves.map(wave => (wave.first, wave.last)) == [(week, week)]
+}
+
+test "a log with nothing but a bad run has a suspect and no surge" {
+  (first, last) = each((0, 0), (0, 2), (8, 8), (8, 11), (16, 19))
+  found = analyze_only(cell => first <= cell.batch <= last)
+  expect found.suspects.map(suspect => suspect.run) == [Run { first, last }]
+  expect found.suspects[0].describe().contains("over 100×")
+  expect found.waves.is_empty()
+}
+
+test "a log with nothing but wear has neither" {
+  age = each(0, 6, 15)
+  found = analyze_only(cell => cell.age() == age)
+  expect found.suspects.is_empty() and found.waves.is_empty()
+}
+
+test "a bad run that only fails at certain ages is still a bad run" {
+  found = analyze_only(cell => 5 <= cell.batch <= 8 and 3 <= cell.age() <= 4)
+  expect found.suspects.map(suspect => suspect.run) == [Run { first: 5, last: 8 }]
+}

@@ -45,7 +45,7 @@ pub fn Model.batch_ratio(self, batch: Week, other: Week) -> F64 {
   @batch[batch - @first] / @batch[other - @first]
 }
 
-pub fn Model.tally(self, cell: Cell) -> Tally {
+fn Model.tally(self, cell: Cell) -> Tally {
   Tally { observed: F64(cell.failures), expected: @expected(cell) }
 }
 
@@ -63,12 +63,15 @@ pub fn Model.week_tally(self, cell: Cell) -> Tally {
   @tally(cell).scaled(1.0 / @week[cell.week - @first])
 }
 
-// Each cell is given this share of the overall rate on top of its own failures. Without that, a
-// sparse corner of the triangle can drive one effect to 0 and another to infinity.
-const smoothing = 0.001
+// The cells are given a few imaginary failures, spread evenly over their units. Without them, a
+// sparse corner of the triangle can drive one effect to 0 and another to infinity, and a log in
+// which only the first batch fails is fitted perfectly by an infinitely steep trend.
+const imaginary_share = 0.001
+const least_imaginary = 0.5
 
 pub fn smoothed_failures(cells: [Cell]) -> List<F64> {
-  floor = smoothing * overall_rate(cells)
+  imaginary = max(imaginary_share * F64(cells.sum(cell => cell.failures)), least_imaginary)
+  floor = imaginary / cells.sum(cell => cell.exposure())
   cells.map(cell => F64(cell.failures) + floor * cell.exposure())
 }
 
@@ -98,11 +101,9 @@ pub fn grouped(cells: [Cell], extent: Extent, group_of: fn(Week) -> Int) -> Mode
   var week = Factor(size, cells.map(cell => cell.week - extent.first), failures)
   var group = Factor(size + 1, cells.map(cell => groups[cell.batch - extent.first]), failures)
   var fitted = cells.map(cell => cell.exposure())
-  if cells.any(cell => cell.failures > 0) {
-    for _ in 0..max_rounds {
-      gain = age.adjust(edit fitted) + week.adjust(edit fitted) + group.adjust(edit fitted)
-      if gain < tolerance { break }
-    }
+  for _ in 0..max_rounds {
+    gain = age.adjust(edit fitted) + week.adjust(edit fitted) + group.adjust(edit fitted)
+    if gain < tolerance { break }
   }
 
   Model {
@@ -153,21 +154,26 @@ fn Factor.adjust(edit self, edit fitted: [F64]) -> F64 {
 // to: multiplying batches and ages by g^n, and dividing weeks by it, changes no expected count.
 // This settles it by taking the ordinary batches to be alike, at 1. Weeks and ages get the trend.
 pub fn Model.level_batches(edit self, cells: [Cell], is_ordinary: fn(Week) -> Bool) {
-  var fitted = Map<Int, F64>()
+  var fitted = Map<Int, F64>(), with_failures = Set<Int>()
   for cell in cells {
-    if is_ordinary(cell.batch) and @expected(cell) > 0.0 {
-      fitted.get_or_insert(cell.batch - @first, 0.0) += @expected(cell)
-    }
+    if not is_ordinary(cell.batch) { continue }
+    fitted.get_or_insert(cell.batch - @first, 0.0) += @expected(cell)
+    if cell.failures > 0 { with_failures.add(cell.batch - @first) }
   }
 
   if fitted.is_empty() { return }
 
-  // Each batch is shrunk toward 1 by one failure, since thin ones are mostly noise. That hides a
-  // part of the slope, so it takes a few rounds to remove.
+  // Shrinking the batches hides a part of the slope, so it takes a few rounds to remove.
   for _ in 0..8 {
     @center_batches(fitted)
-    logs = fitted.map((at, count) => (at, ((count + 1.0) / (count / @batch[at] + 1.0)).ln()))
-    @move_trend(median_slope(logs))
+    levels = fitted.map((at, count) => BatchLevel {
+      at,
+      log_effect: @batch[at].ln(),
+      shrunk: ((count + 1.0) / (count / @batch[at] + 1.0)).ln(),
+      has_failures: with_failures.has(at),
+    })
+
+    @move_trend(median_slope(levels))
   }
 
   @center_batches(fitted)
@@ -183,6 +189,7 @@ fn Model.center_batches(edit self, fitted: Map<Int, F64>) {
 // Scales the calendar weeks so that those of `cells` are 1 on average.
 pub fn Model.center_weeks(edit self, cells: [Cell]) {
   level = total(cells.map(cell => @week_tally(cell))).ratio() else return
+  if level == 0.0 { return }
   for edit effect in @week { effect /= level }
   for edit rate in @age { rate *= level }
 }
@@ -195,14 +202,24 @@ fn Model.move_trend(edit self, slope: F64) {
   }
 }
 
-// The median slope between nearby points. Few such pairs straddle the end of a bad run, so even a
+// `shrunk` is pulled toward an effect of 1 by one failure, since thin batches are mostly noise.
+type BatchLevel { at: Int, log_effect: F64, shrunk: F64, has_failures: Bool }
+
+// The median slope between nearby batches. Few such pairs straddle the end of a bad run, so even a
 // long run can't tilt it.
-fn median_slope(points: [(Int, F64)]) -> F64 {
-  reach = max(points.size / 4, 2)
+fn median_slope(levels: [BatchLevel]) -> F64 {
+  reach = max(levels.size / 4, 2)
   var slopes = List<F64>()
-  for at, (x, y) in points {
-    for (other_x, other_y) in points[..at].last_items(reach) {
-      slopes.push((y - other_y) / F64(x - other_x))
+  for index, later in levels {
+    for earlier in levels[..index].last_items(reach) {
+      // Two batches that never failed have no noise, and shrinking would make them look different.
+      rise = if later.has_failures or earlier.has_failures {
+        later.shrunk - earlier.shrunk
+      } else {
+        later.log_effect - earlier.log_effect
+      }
+
+      slopes.push(rise / F64(later.at - earlier.at))
     }
   }
 

@@ -1,6 +1,6 @@
 // Decides which runs of production weeks are outlined.
 import ./added_news
-import ./fit
+import ./fit { Tally }
 import ./grid { Cell, Extent }
 import ./runs { Run }
 import ./surges
@@ -74,9 +74,11 @@ fn strongest_week_if_convincing(run: Run, cells: [Cell], extent: Extent, needed:
 
   alike = fit.grouped(cells, extent, _ => 0)
   var gains = Map<Week, F64>(), misfits = List<F64>()
-  for cell in cells {
-    misfit = apart.tally(cell).deviance()
-    gains.get_or_insert(cell.week, 0.0) += alike.tally(cell).deviance() - misfit
+  for at, observed in fit.smoothed_failures(cells) {
+    cell = cells[at]
+    misfit = Tally { observed, expected: apart.expected(cell) }.deviance()
+    gain = Tally { observed, expected: alike.expected(cell) }.deviance() - misfit
+    gains.get_or_insert(cell.week, 0.0) += gain
     if not run.has(cell.batch) { misfits.push(misfit) }
   }
 
