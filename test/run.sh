@@ -32,3 +32,10 @@ expect_text err 'no such file or folder'
 
 expect_exit 0 "$PROGRAM" --help
 expect_text out usage
+
+# The sample was made up with a 3.2× run in weeks 15 to 18, and news in weeks 29 to 31.
+sample=$(dirname "$0")/../sample
+expect_exit 0 "$PROGRAM" "$sample/production.csv" "$sample/calls.csv"
+expect_text err 'units made in 2026-W15 to 2026-W18 fail at 3.2×'
+expect_text err 'in 2026-W29 to 2026-W31.'
+expect_text out 'Suspect run: 2026-W15 to 2026-W18'
