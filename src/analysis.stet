@@ -41,7 +41,7 @@ pub fn Analysis.new(cells: [Cell], extent: Extent) -> Analysis {
     ages: profile(quiet, cell => cell.age(), cell => model.age_tally(cell).scaled(0.001)),
     weeks: by_week,
     suspects: measure(bad_runs, quiet, extent),
-    waves: join_into_waves(by_week.filter(week => surge_weeks.has(week.at))),
+    waves: join_into_waves(by_week.filter(week => surge_weeks.has(Week(week.at)))),
   }
 }
 
