@@ -12,3 +12,15 @@
 4. A surge that hits all batches in the same calendar week is never outlined as a bad batch.
 5. A run of weeks that plainly fails more than the others is outlined, even with wear and news on top of it.
 6. The picture never replaces an input file.
+
+## Other rules
+- A unit's age is the ISO week that it failed in minus the one that it was made in, so it starts at 0.
+- If the log ends partway through a week, that week's rates are scaled by the days that it covers.
+- A week with no production is a blank column. So is the rest of a column once all its units have failed.
+- Serial numbers are compared without surrounding spaces or ASCII case, and column names likewise. Commas, semicolons, tabs and bars all work as separators.
+- These stop the run, with nothing drawn: a row that can't be read, a production week that's listed twice, a failure from an unlisted week or from before its week, and more failures than units. Of the calls about one serial number, only the one that counts is checked against production.
+- Without `--as-of`, ten years with no production and no failure is refused as a mistyped year.
+- Several separate runs may be outlined, and at least a quarter of the batches never are. The picture's heading names the worst run and the highest surge, and standard error lists them all.
+- A surge lasts up to about eight weeks. A longer rise shows in the news profile, but isn't marked.
+- A batch or an age that has only been seen during a surge has no bar in its profile, and such a batch isn't judged.
+- The darkest shade covers about the top 1% of the cells that have failures. A bar that's too long for its chart is cut off with a white slash.
