@@ -23,16 +23,17 @@ pub fn find(quiet: [Cell], extent: Extent) -> List<Run> {
 
   var found = List<Run>(), cells = copy quiet
   while runs.propose(cells, extent, batch_count(cells) - reserved) is some(run) {
-    week = strongest_week_if_convincing(run, cells, extent, needed) else break
+    evidence = weigh(run, cells, extent) else break
+    if evidence.score < needed { break }
 
-    // No one calendar week may decide it, in case that was a surge that went unnoticed. If it does,
-    // search again without that week, since it may be hiding a real run.
-    other_weeks = surges.without(cells, [week])
-    if strongest_week_if_convincing(run, other_weeks, extent, needed) is none {
-      cells = other_weeks
+    // No one calendar week may decide it, in case that was a surge that went unnoticed. If one
+    // does, search again without that week, since it may be hiding a real run.
+    if deciding_week(run, cells, extent, evidence.strongest_week, needed) is some(week) {
+      cells = surges.without(cells, [week])
       continue
     }
 
+    other_weeks = surges.without(cells, [evidence.strongest_week])
     if added_news.score(run, other_weeks, extent) < score_needed(batches, rival_false_alarms) {
       break
     }
@@ -63,11 +64,34 @@ fn score_needed(batches: Int, chance: F64) -> F64 { 2.0 * (F64(batches) / chance
 
 fn batch_count(cells: [Cell]) -> Int { cells.chunks_by(cell => cell.batch).size }
 
+// Returns a calendar week without which the run wouldn't pass.
+fn deciding_week(run: Run, cells: [Cell], extent: Extent, strongest: Week, needed: F64) -> Week? {
+  score = score_without(strongest, run, cells, extent)
+  if score < needed { return strongest }
+
+  // A week also acts through the fitted ages, so in a close call a weaker one may be what decides.
+  // Trying them all takes two fits each, which a clear case is spared.
+  if score >= 2.0 * needed { return none }
+  Set.of(cells.map(cell => cell.week))
+    .keys()
+    .first_where(week => score_without(week, run, cells, extent) < needed)
+}
+
+// The score is 0 if the run is no longer bad enough to count.
+fn score_without(week: Week, run: Run, cells: [Cell], extent: Extent) -> F64 {
+  weigh(run, surges.without(cells, [week]), extent)?.score else 0.0
+}
+
+type Evidence {
+  score: F64,
+  strongest_week: Week,  // the calendar week that adds the most to the score
+}
+
 // Compares a fit in which all batches are alike with one in which the run differs, by their
 // likelihood ratio. Both give every age and every calendar week an effect of its own, so neither
 // wear nor news is evidence, and it doesn't matter which effect a steady trend is put down to.
-// Returns the calendar week that adds the most to the score, or none if the run doesn't pass.
-fn strongest_week_if_convincing(run: Run, cells: [Cell], extent: Extent, needed: F64) -> Week? {
+// Returns none if the run isn't much worse than the other batches, or there are none.
+fn weigh(run: Run, cells: [Cell], extent: Extent) -> Evidence? {
   other = try cells.first_where(cell => not run.has(cell.batch))
   apart = run.fit(cells, extent)
   if apart.batch_ratio(run.first, other.batch) < min_ratio { return none }
@@ -84,6 +108,6 @@ fn strongest_week_if_convincing(run: Run, cells: [Cell], extent: Extent, needed:
 
   // Where the other batches scatter more than chance allows, the evidence counts for less.
   scatter = max(misfits.sum() / F64(misfits.size), 1.0)
-  if gains.values().sum() / scatter < needed { return none }
-  gains.entry_list().max_by(entry => entry.value)?.key
+  strongest = gains.entry_list().max_by(entry => entry.value) else panic("there are cells")
+  Evidence { score: gains.values().sum() / scatter, strongest_week: strongest.key }
 }

@@ -55,11 +55,25 @@ test "a surge in one week is never outlined" (
   usual = if is_sparse { 0.5 } else { 50.0 }
   world = World { batches: 16, weeks: 16, usual, surges: news, shape, wear, seed }
 
-  // A batch may be unlucky in the other weeks, but then it's outlined without the surge too.
-  found = outlined(world)
-  if not found.is_empty() {
-    expect found == outlined_in(surges.without(world.cells(), [week]), world.extent())
+  // Some batches may be unlucky in the other weeks, but then the surge isn't what outlined them.
+  for run in outlined(world) {
+    expect score_without(week, run, world.cells(), world.extent()) >= score_needed(16, false_alarms)
   }
+}
+
+test "a faint surge can't tip a close call, even if another week adds more to the score" {
+  news = [Bump { first: 15, last: 15, size: 3.0 }]
+  world = World {
+    batches: 16,
+    weeks: 16,
+    usual: 0.5,
+    surges: news,
+    shape: :adds_to_rate,
+    wear: :early,
+    seed: 105,
+  }
+
+  expect outlined(world) == []
 }
 
 test "chance alone seldom outlines anything" {
