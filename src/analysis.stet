@@ -1,17 +1,13 @@
 // Tells bad batches, wear and news apart, and measures each.
 import ./fit { Tally }
 import ./grid { Cell, Extent }
-import ./runs { Run }
 import ./surges
-import ./suspects
+import ./suspects { Suspect }
 import ./weeks { Week }
 
 // One bar of a profile, for the week or the age `at`. Counting noise alone could put it anywhere
 // from `low` to `high`, with about 95% confidence.
 pub data Estimate { at: Int, value: F64, low: F64, high: F64 }
-
-// `ratio` compares the run with the ordinary batches, at the same ages and in the same weeks.
-pub data Suspect { run: Run, ratio: F64 }
 
 // Surges in consecutive weeks. `peak` compares the highest with an average quiet week.
 pub data Wave { first: Week, last: Week, peak: F64 }
@@ -32,7 +28,7 @@ pub fn Analysis.new(cells: [Cell], extent: Extent) -> Analysis {
   bad_runs = suspects.find(quiet, extent)
 
   var model = fit.each_batch(quiet, extent)
-  model.level_batches(quiet, batch => not bad_runs.any(run => run.has(batch)))
+  model.level_batches(quiet, batch => not bad_runs.any(suspect => suspect.run.has(batch)))
   model.center_weeks(quiet)
 
   by_week = profile(cells, cell => cell.week, cell => model.week_tally(cell))
@@ -40,7 +36,7 @@ pub fn Analysis.new(cells: [Cell], extent: Extent) -> Analysis {
     batches: profile(quiet, cell => cell.batch, cell => model.batch_tally(cell)),
     ages: profile(quiet, cell => cell.age(), cell => model.age_tally(cell).scaled(0.001)),
     weeks: by_week,
-    suspects: measure(bad_runs, quiet, extent),
+    suspects: bad_runs,
     waves: join_into_waves(by_week.filter(week => surge_weeks.has(Week(week.at)))),
   }
 }
@@ -68,21 +64,6 @@ fn estimate(at: Int, tally: Tally) -> Estimate {
   }
 }
 
-// The ordinary batches are pooled, as they were when the runs were judged.
-fn measure(bad_runs: [Run], cells: [Cell], extent: Extent) -> List<Suspect> {
-  if bad_runs.is_empty() { return [] }
-
-  group_of_ordinary = bad_runs.size
-  model = fit.grouped(
-    cells,
-    extent,
-    batch => bad_runs.find_where(run => run.has(batch)) else group_of_ordinary,
-  )
-  ordinary = cells.first_where(cell => not bad_runs.any(run => run.has(cell.batch)))
-    else panic("some batches are always left")
-  bad_runs.map(run => Suspect { run, ratio: model.batch_ratio(run.first, ordinary.batch) })
-}
-
 fn join_into_waves(surge_weeks: [Estimate]) -> List<Wave> {
   var waves = List<Wave>()
   for week in surge_weeks {
@@ -98,14 +79,14 @@ fn join_into_waves(surge_weeks: [Estimate]) -> List<Wave> {
 
 pub const no_suspect = "No run of production weeks stands out."
 
-pub fn Suspect.describe(self) -> Text {
-  span = weeks.span_name(@run.first, @run.last)
-  "Suspect run: units made in {span} fail at {times(@ratio)} the rate of the others."
+pub fn describe_suspect(suspect: Suspect) -> Text {
+  span = weeks.span_name(suspect.run.first, suspect.run.last)
+  "Suspect run: units made in {span} fail at {times(suspect.ratio)} the rate of the others."
 }
 
-pub fn Wave.describe(self) -> Text {
-  span = weeks.span_name(@first, @last)
-  "Surge: failures across the batches rose to {times(@peak)} a quiet week's in {span}."
+pub fn describe_wave(wave: Wave) -> Text {
+  span = weeks.span_name(wave.first, wave.last)
+  "Surge: failures across the batches rose to {times(wave.peak)} a quiet week's in {span}."
 }
 
 // A ratio to almost no failures has no meaningful digits.

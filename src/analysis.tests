@@ -1,6 +1,7 @@
 import ./calls { Failure }
 import ./grid { Grid, Units }
 import ./planted { Bump, Shape, Wear, World }
+import ./runs { Run }
 
 fn analyze(world: World) -> Analysis { Analysis(world.cells(), world.extent()) }
 
@@ -30,7 +31,7 @@ test "each profile shows its own cause and no other" {
 
   expect found.waves.map(wave => (wave.first, wave.last)) == [(30, 31)]
   if shape == :multiplies { expect is_close(found.waves[0].peak, 5.0) }
-  expect found.suspects.map(suspect => suspect.describe())
+  expect found.suspects.map(suspect => describe_suspect(suspect))
     == ["Suspect run: units made in 1970-W13 to 1970-W16 fail at 3.0× the rate of the others."]
 }
 
@@ -69,7 +70,7 @@ fn check_small_log(drawn: [(Small, Small, u8)], spare: [u16], now: Week) {
     expect 0.0 <= bar.low <= bar.value < bar.high and bar.high.is_finite()
   }
 
-  expect found.suspects.all(suspect => suspect.ratio.is_finite() and suspect.ratio > 1.0)
+  expect found.suspects.all(suspect => suspect.ratio.is_finite() and suspect.ratio >= 1.5)
 }
 
 test "any small log gives finite profiles" (drawn: List<(Small, Small, u8)>, spare: [u16; 8]) {
@@ -79,6 +80,11 @@ test "any small log gives finite profiles" (drawn: List<(Small, Small, u8)>, spa
 
 test "a suspect run is never reported as better than the others" {
   check_small_log([(3, 1, 13), (2, 3, 2), (4, 2, 8), (3, 0, 53), (0, 5, 29), (5, 2, 1)], [], 7)
+  check_small_log(
+    [(4, 1, 6), (3, 0, 94), (5, 1, 62), (0, 0, 1), (6, 0, 19), (1, 1, 4)],
+    [0, 0, 68, 0, 6, 49],
+    7,
+  )
 }
 
 // Gives 20 failures to the chosen cells, and none to the rest.
@@ -99,7 +105,7 @@ test "a log with nothing but a bad run has a suspect and no surge" {
   (first, last) = each((0, 0), (0, 2), (8, 8), (8, 11), (16, 19))
   found = analyze_only(cell => first <= cell.batch <= last)
   expect found.suspects.map(suspect => suspect.run) == [Run { first, last }]
-  expect found.suspects[0].describe().contains("over 100×")
+  expect describe_suspect(found.suspects[0]).contains("over 100×")
   expect found.waves.is_empty()
 }
 

@@ -31,14 +31,14 @@ pub fn draw(shown: Report) -> Text {
 fn headlines(found: Analysis) -> List<Html> {
   var lines = List<Html>()
   if found.suspects.max_by(suspect => suspect.ratio) is some(worst) {
-    words = worst.describe() + others(found.suspects.size, "outlined")
+    words = analysis.describe_suspect(worst) + others(found.suspects.size, "outlined")
     lines.push(svg.text("finding suspect", margin, 96.0, words))
   } else {
     lines.push(svg.text("finding", margin, 96.0, analysis.no_suspect))
   }
 
   if found.waves.max_by(wave => wave.peak) is some(highest) {
-    words = highest.describe() + others(found.waves.size, "marked")
+    words = analysis.describe_wave(highest) + others(found.waves.size, "marked")
     lines.push(svg.text("finding surge", margin, 118.0, words))
   }
 

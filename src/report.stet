@@ -68,7 +68,7 @@ fn unit(failure: Failure, log: [Call]) -> Text {
 
 // What was found, a sentence to a line.
 pub fn Report.findings(self) -> List<Text> {
-  var lines = @analysis.suspects.map(suspect => suspect.describe())
+  var lines = @analysis.suspects.map(suspect => analysis.describe_suspect(suspect))
   if lines.is_empty() { lines.push(analysis.no_suspect) }
-  lines + @analysis.waves.map(wave => wave.describe())
+  lines + @analysis.waves.map(wave => analysis.describe_wave(wave))
 }

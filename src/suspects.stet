@@ -6,6 +6,9 @@ import ./runs { Run }
 import ./surges
 import ./weeks { Week }
 
+// `ratio` compares the run with the ordinary batches, at the same ages and in the same weeks.
+pub data Suspect { run: Run, ratio: F64 }
+
 // With enough calls any difference is significant, so a run also has to be this much worse.
 const min_ratio = 1.5
 
@@ -15,13 +18,13 @@ const false_alarms = 0.01
 const rival_false_alarms = 0.1
 
 // Returns the runs in order. `quiet` has the cells of the weeks that had no surge.
-pub fn find(quiet: [Cell], extent: Extent) -> List<Run> {
+pub fn find(quiet: [Cell], extent: Extent) -> List<Suspect> {
   // A quarter of the batches are always left to say what's ordinary.
   batches = batch_count(quiet)
   reserved = batches.ceil_div(4)
   needed = score_needed(batches, false_alarms)
 
-  var found = List<Run>(), cells = copy quiet
+  var found = List<Run>(), set_aside = List<Week>(), cells = copy quiet
   while runs.propose(cells, extent, batch_count(cells) - reserved) is some(run) {
     evidence = weigh(run, cells, extent) else break
     if evidence.score < needed { break }
@@ -29,6 +32,7 @@ pub fn find(quiet: [Cell], extent: Extent) -> List<Run> {
     // No one calendar week may decide it, in case that was a surge that went unnoticed. If one
     // does, search again without that week, since it may be hiding a real run.
     if deciding_week(run, cells, extent, evidence.strongest_week, needed) is some(week) {
+      set_aside.push(week)
       cells = surges.without(cells, [week])
       continue
     }
@@ -42,7 +46,25 @@ pub fn find(quiet: [Cell], extent: Extent) -> List<Run> {
     cells.retain(cell => not run.has(cell.batch))
   }
 
-  join_neighbors(found)
+  measure(join_neighbors(found), surges.without(quiet, set_aside), extent)
+}
+
+// Compares all the runs at once with the batches that are left, and drops any that's no longer bad
+// enough. Each was judged alone, against batches that may since have turned out to be bad too.
+fn measure(bad_runs: [Run], cells: [Cell], extent: Extent) -> List<Suspect> {
+  if bad_runs.is_empty() { return [] }
+  ordinary = cells.first_where(cell => not bad_runs.any(run => run.has(cell.batch))) else return []
+
+  group_of_ordinary = bad_runs.size
+  model = fit.grouped(
+    cells,
+    extent,
+    batch => bad_runs.find_where(run => run.has(batch)) else group_of_ordinary,
+  )
+  measured =
+    bad_runs.map(run => Suspect { run, ratio: model.batch_ratio(run.first, ordinary.batch) })
+  still_bad = measured.filter(suspect => suspect.ratio >= min_ratio).map(suspect => suspect.run)
+  if still_bad.size == bad_runs.size { measured } else { measure(still_bad, cells, extent) }
 }
 
 // A long run may be found in pieces, its worst part first.

@@ -1,7 +1,7 @@
 import ./planted { Bump, Shape, Wear, World }
 
 fn outlined_in(cells: [Cell], extent: Extent) -> List<Run> {
-  find(surges.without(cells, surges.find(cells, extent)), extent)
+  find(surges.without(cells, surges.find(cells, extent)), extent).map(suspect => suspect.run)
 }
 
 fn outlined(world: World) -> List<Run> { outlined_in(world.cells(), world.extent()) }
