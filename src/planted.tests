@@ -1,6 +1,10 @@
-// Makes up grids whose causes are known, for the tests to find.
+// Makes up logs whose causes are known, for the tests to find.
 import random
-import ./grid { Cell, Extent }
+import time { Date }
+import ./calls { Call, Failure }
+import ./grid { Cell, Extent, Units }
+import ./report { Report }
+import ./weeks { Day, Week }
 
 // How the rate changes with age. Each is about 1 on average over a year.
 pub type Wear = flat | rising | steep | early
@@ -27,39 +31,88 @@ fn size_at(bumps: [Bump], week: Int) -> F64 {
 pub data World {
   batches: Int = 40,
   weeks: Int = 40,
-  usual: F64 = 5.0,  // failures in an ordinary cell
+  units: Int = 1_000_000,  // in a batch of the usual size
+  usual: F64 = 5.0,        // failures in an ordinary cell, while all its units still work
   wear: Wear = :rising,
   runs: List<Bump> = [],
   surges: List<Bump> = [],
   shape: Shape = :multiplies,
-  seed: Int? = none,  // without one, each cell gets its mean
+  shutdown: List<Week> = [],  // weeks in which nothing was made
+  last_days: Int = 7,         // how much of its last week the log covers
+  seed: Int? = none,          // without one, each cell gets its mean
 }
 
-pub const units = 1_000_000
+fn volume(batch: Week) -> F64 { [1.0, 1.5, 0.5, 1.25, 0.75][batch % 5] }
 
-pub fn World.extent(self) -> Extent { Extent { first: 0, last: @batches - 1, now: @weeks - 1 } }
+fn World.made(self, batch: Week) -> Units {
+  if @shutdown.has(batch) { return 0 }
+  (F64(@units) * volume(batch)).to_int() else panic("that's finite")
+}
+
+pub fn World.extent(self) -> Extent {
+  made_in = List.filled_by(@batches, batch => batch).filter(batch => @made(batch) > 0)
+  Extent { first: made_in[0], last: made_in[made_in.size - 1], now: @weeks - 1 }
+}
+
+// The failures that the planted causes lead to in a cell, on average.
+pub fn World.mean(self, cell: Cell) -> F64 {
+  ordinary = @usual * volume(cell.batch)
+  quiet = ordinary * @wear.at(cell.week - cell.batch) * size_at(@runs, cell.batch)
+  extra = (size_at(@surges, cell.week) - 1.0) * match @shape {
+    :multiplies => quiet
+    :adds_to_rate => ordinary
+    :adds_to_batch => @usual
+  }
+
+  (quiet + extra) * (F64(cell.working) / F64(@made(cell.batch))) * (F64(cell.days) / 7.0)
+}
 
 pub fn World.cells(self) -> List<Cell> {
   var rng = random.new(@seed else 0), cells = List<Cell>()
   for batch in 0..@batches {
-    volume = [1.0, 1.5, 0.5, 1.25, 0.75][batch % 5]
-    working = (F64(units) * volume).to_int() else panic("that's finite")
+    var working: Int = @made(batch)
     for week in batch..@weeks {
-      quiet = @usual * volume * @wear.at(week - batch) * size_at(@runs, batch)
-      extra = (size_at(@surges, week) - 1.0) * match @shape {
-        :multiplies => quiet
-        :adds_to_rate => @usual * volume
-        :adds_to_batch => @usual
-      }
-
-      drawn = if @seed is none { quiet + extra } else { poisson(edit rng, quiet + extra) }
-      failures = drawn.round().to_int(0, working) else panic("a batch has enough units")
-      cells.push(Cell { batch, week, failures, working, days: 7 })
+      if working == 0 { break }
+      days = if week == @weeks - 1 { @last_days } else { 7 }
+      cell = Cell { batch, week, failures: 0, working, days }
+      drawn = if @seed is none { @mean(cell) } else { poisson(edit rng, @mean(cell)) }
+      failures = min(drawn.round().to_int() else panic("that's finite"), working)
+      cells.push(Cell { ..cell, failures })
+      working -= failures
     }
   }
 
   cells
 }
+
+// What the command makes of this world's production figures and calls.
+pub fn World.report(self) -> Report {
+  var production = Map<Week, Units>()
+  for batch in reverse 0..@batches { production[batch] = @made(batch) }
+  Report(production, @calls(), day_of(@weeks - 1, @last_days))
+}
+
+// The calls are spread over the days of each week. Every third owner calls again a week later.
+fn World.calls(self) -> List<Call> {
+  var first_calls = List<Call>(), repeats = List<Call>()
+  for cell in @cells() {
+    for _ in 0..cell.failures {
+      serial = "S{first_calls.size}"
+      weekday = first_calls.size % cell.days + 1
+      failure = Failure { made_in: cell.batch, failed_on: day_of(cell.week, weekday) }
+      first_calls.push(Call { serial, failure })
+      if first_calls.size % 3 == 0 {
+        failed_on = day_of(cell.week + 1, weekday)
+        repeats.push(Call { serial, failure: Failure { ..failure, failed_on } })
+      }
+    }
+  }
+
+  repeats + first_calls
+}
+
+// Week 0 began on Monday 1969-12-29.
+fn day_of(week: Int, weekday: Int) -> Day { Date.from_day_number(week * 7 + weekday - 4) }
 
 fn poisson(edit rng: random.Rng, mean: F64) -> F64 {
   if mean > 100.0 { return max(mean + mean.sqrt() * rng.normal(), 0.0) }

@@ -1,7 +1,8 @@
+import ./analysis { Analysis }
 import ./planted { Bump, Shape, Wear, World }
 
 fn outlined_in(cells: [Cell], extent: Extent) -> List<Run> {
-  find(surges.without(cells, surges.find(cells, extent)), extent).map(suspect => suspect.run)
+  Analysis(cells, extent).suspects.map(suspect => suspect.run)
 }
 
 fn outlined(world: World) -> List<Run> { outlined_in(world.cells(), world.extent()) }
