@@ -18,8 +18,9 @@ pub fn Wear.at(self, age: Int) -> F64 {
   }
 }
 
-// A surge may multiply the usual calls, add to every unit's rate, or add as many to every batch.
-pub type Shape = multiplies | adds_to_rate | adds_to_batch
+// A surge may multiply the usual calls, add to every unit's rate, add as many to every batch, or be
+// half of each of the first two.
+pub type Shape = multiplies | adds_to_rate | adds_to_batch | mixed
 
 // Weeks from `first` to `last` whose failures are `size` times the usual.
 pub data Bump { first: Int, last: Int, size: F64 }
@@ -62,6 +63,7 @@ pub fn World.mean(self, cell: Cell) -> F64 {
     :multiplies => quiet
     :adds_to_rate => ordinary
     :adds_to_batch => @usual
+    :mixed => (quiet + ordinary) / 2.0
   }
 
   (quiet + extra) * (F64(cell.working) / F64(@made(cell.batch))) * (F64(cell.days) / 7.0)

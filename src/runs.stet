@@ -17,12 +17,26 @@ pub fn Run.fit(self, cells: [Cell], extent: Extent) -> Model {
 const min_step = 1.25
 const step_batches = 4
 
+// In deviance. Where the other batches hardly fail, ages and weeks can stand in for a part of a run
+// and fit a little better, so a second opinion has to win by about five standard deviations.
+const clear_margin = 25.0
+
 // Returns a run that has at most `max_batches` batches with cells.
 pub fn propose(cells: [Cell], extent: Extent, max_batches: Int) -> Run? {
   // A fit with all batches alike would turn a long run into a slope, so start with each on its own.
   var model = fit.each_batch(cells, extent)
   model.level_batches(cells, _ => true)
-  var run = try scan(Columns(cells, model), max_batches)
+  run = try search(model, cells, extent, max_batches)
+
+  // That fit can be tilted, as by a shutdown, so that good batches look bad too.
+  other = search(fit.grouped(cells, extent, _ => 0), cells, extent, max_batches) else run
+  is_better =
+    other != run and other.misfit(cells, extent) < run.misfit(cells, extent) - clear_margin
+  if is_better { other } else { run }
+}
+
+fn search(start: Model, cells: [Cell], extent: Extent, max_batches: Int) -> Run? {
+  var run = try scan(Columns(cells, start), max_batches)
 
   // Ages and weeks are measured better once the other batches are pooled, so look again.
   for _ in 0..3 {
@@ -32,6 +46,17 @@ pub fn propose(cells: [Cell], extent: Extent, max_batches: Int) -> Run? {
   }
 
   run
+}
+
+// The deviance that's left once the run has an effect of its own.
+fn Run.misfit(self, cells: [Cell], extent: Extent) -> F64 {
+  model = @fit(cells, extent)
+  var deviance = 0.0
+  for at, observed in fit.smoothed_failures(cells) {
+    deviance += Tally { observed, expected: model.expected(cells[at]) }.deviance()
+  }
+
+  deviance
 }
 
 // The batches in order, against what age and calendar week alone would lead to. `before[n]` is the

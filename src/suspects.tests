@@ -135,3 +135,25 @@ test "pieces that touch or overlap are one run" {
   pieces = [(4, 5), (9, 9), (2, 6), (0, 1)].map(((first, last)) => Run { first, last })
   expect join_neighbors(pieces) == [Run { first: 0, last: 6 }, Run { first: 9, last: 9 }]
 }
+
+fn weeks_from(first: Week, last: Week) -> List<Week> {
+  List.filled_by(last - first + 1, at => Week(first + at))
+}
+
+// A search from the full fit alone ends at batch 27.
+test "the good batches after a run aren't outlined with it, though a shutdown tilts the fit" {
+  world = World {
+    batches: 32,
+    weeks: 32,
+    usual: 50.0,
+    wear: :steep,
+    runs: [Bump { first: 9, last: 15, size: 3.0 }],
+    surges: [Bump { first: 0, last: 0, size: 9.0 }],
+    shape: :adds_to_rate,
+    shutdown: weeks_from(2, 7),
+    last_days: 1,
+    seed: 514,
+  }
+
+  expect outlined(world) == [Run { first: 9, last: 15 }]
+}
