@@ -15,14 +15,26 @@ const rounds = 300
 pub fn score(run: Run, cells: [Cell], extent: Extent) -> F64 {
   require cells.any(cell => cell.failures > 0)
 
-  alike = misfit(cells, extent, _ => 0)
-  apart = misfit(cells, extent, cell => if run.has(cell.batch) { 1 } else { 0 })
+  limit = week_limit(run, cells, extent)
+  alike = misfit(cells, extent, limit, _ => 0)
+  apart = misfit(cells, extent, limit, cell => if run.has(cell.batch) { 1 } else { 0 })
   alike - apart
+}
+
+// The calendar weeks may differ as much as they do in the main fit, and no more. If they were free,
+// weeks that fall steeply and ages that rise as steeply could pick out any batch beside a shutdown,
+// in a log that has no news at all. Returns the largest effect, whose inverse is the smallest.
+fn week_limit(run: Run, cells: [Cell], extent: Extent) -> F64 {
+  model = run.fit(cells, extent)
+  effects = cells.map(cell => model.week[cell.week - extent.first])
+  highest = effects.max_by(effect => effect) else panic("there are cells")
+  lowest = effects.min_by(effect => effect) else panic("there are cells")
+  (highest / lowest).sqrt()
 }
 
 // Fits by expectation-maximization, and returns the deviance. Each round shares a cell's failures
 // between the two terms as they stand, and then fits each term to its share.
-fn misfit(cells: [Cell], extent: Extent, group_of: fn(Cell) -> Int) -> F64 {
+fn misfit(cells: [Cell], extent: Extent, limit: F64, group_of: fn(Cell) -> Int) -> F64 {
   size = extent.oldest_age() + 1
   failures = fit.smoothed_failures(cells)
   var age = Factor(size, cells.map(cell => cell.age()), failures)
@@ -37,7 +49,7 @@ fn misfit(cells: [Cell], extent: Extent, group_of: fn(Cell) -> Int) -> F64 {
     product_share = share(failures, product, added)
     added_share = share(failures, added, product)
     age.refit(product_share, edit product)
-    week.refit(product_share, edit product)
+    week.refit_within(limit, product_share, edit product)
     group.refit(product_share, edit product)
     extra.refit(added_share, edit added)
   }

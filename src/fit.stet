@@ -129,6 +129,18 @@ pub fn Factor.refit(edit self, failures: [F64], edit fitted: [F64]) {
   _ = @adjust(edit fitted)
 }
 
+// As `refit`, but no effect goes above `limit` or below its inverse.
+pub fn Factor.refit_within(edit self, limit: F64, failures: [F64], edit fitted: [F64]) {
+  var wanted = @sum_by_level(failures)
+  for level, sum in @sum_by_level(fitted) {
+    neutral = sum / @effects[level]
+    wanted[level] = wanted[level].clamp(neutral / limit, neutral * limit)
+  }
+
+  @observed = wanted
+  _ = @adjust(edit fitted)
+}
+
 fn Factor.sum_by_level(self, by_cell: [F64]) -> List<F64> {
   var sums = List.filled(@effects.size, 0.0)
   for at, level in @level_of_cell { sums[level] += by_cell[at] }

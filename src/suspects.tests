@@ -157,3 +157,16 @@ test "the good batches after a run aren't outlined with it, though a shutdown ti
 
   expect outlined(world) == [Run { first: 9, last: 15 }]
 }
+
+// The rival fit could put these down to wear that rises steeply, in weeks that fall as steeply.
+test "a run beside a shutdown isn't put down to news that never happened" {
+  (batches, wear, first, last, shutdown) = each(
+    (18, Wear.early, 0, 1, weeks_from(2, 7)),
+    (15, Wear.flat, 0, 0, weeks_from(1, 5)),
+    (16, Wear.flat, 10, 10, weeks_from(6, 9)),
+  )
+
+  runs = [Bump { first, last, size: 3.0 }]
+  world = World { batches, weeks: batches, usual: 50.0, wear, runs, shutdown }
+  expect outlined(world) == [Run { first, last }]
+}
