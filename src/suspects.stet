@@ -17,6 +17,9 @@ const min_ratio = 1.5
 const false_alarms = 0.01
 const rival_false_alarms = 0.1
 
+// Two years of unbroken production.
+const short_log_cells = 104 * 105 / 2
+
 // Returns the runs in order. `quiet` has the cells of the weeks that had no surge.
 pub fn find(quiet: [Cell], extent: Extent) -> List<Suspect> {
   // A quarter of the batches are always left to say what's ordinary.
@@ -91,9 +94,9 @@ fn deciding_week(run: Run, cells: [Cell], extent: Extent, strongest: Week, neede
   score = score_without(strongest, run, cells, extent)
   if score < needed { return strongest }
 
-  // A week also acts through the fitted ages, so in a close call a weaker one may be what decides.
-  // Trying them all takes two fits each, which a clear case is spared.
-  if score >= 2.0 * needed { return none }
+  // A week also acts through the fitted ages, so a weaker one may be what decides. Trying them all
+  // takes two fits each, which a clear case in a long log is spared.
+  if score >= 2.0 * needed and cells.size > short_log_cells { return none }
   Set.of(cells.map(cell => cell.week))
     .keys()
     .first_where(week => score_without(week, run, cells, extent) < needed)

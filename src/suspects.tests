@@ -170,3 +170,21 @@ test "a run beside a shutdown isn't put down to news that never happened" {
   world = World { batches, weeks: batches, usual: 50.0, wear, runs, shutdown }
   expect outlined(world) == [Run { first, last }]
 }
+
+// The surge takes most of the units, and goes unmarked. Another week adds more to the run's score.
+test "a surge can't decide even what looks like a clear case" {
+  world = World {
+    batches: 15,
+    weeks: 19,
+    units: 55_000,
+    usual: 1000.0,
+    wear: :flat,
+    surges: [Bump { first: 13, last: 13, size: 32.0 }],
+    shape: :adds_to_batch,
+    shutdown: weeks_from(1, 10),
+    last_days: 5,
+    seed: 78783,
+  }
+
+  expect outlined(world) == []
+}
