@@ -1,4 +1,5 @@
 import ./analysis { Analysis }
+import ./plain_verdict
 import ./planted { Bump, Shape, Wear, World }
 
 fn outlined_in(cells: [Cell], extent: Extent) -> List<Run> {
@@ -43,6 +44,24 @@ test "a run that's only slightly worse, or is better, isn't outlined" {
 type WeekOfSmallWorld = Int where 0 <= it < 16
 type Strength = Int where 0 <= it <= 9
 
+// Whether a plain fit finds enough against each outlined run, in the weeks but `week`.
+fn is_outlined_without(week: Week, world: World) -> Bool {
+  bad_runs = outlined(world)
+  bad_runs.all(run => {
+    cells = world.cells().filter(cell => {
+      cell.week != week and (run.has(cell.batch) or not bad_runs.any(bad => bad.has(cell.batch)))
+    })
+
+    batches = Set.of(cells.map(cell => cell.batch)).size
+    plain_verdict.evidence(cells, run.first, run.last).is_enough(batches)
+  })
+}
+
+fn with_surge(world: World, week: Week, strength: Strength) -> World {
+  size = 1.0 + 0.25 * 2.0.powi(strength)
+  World { ..world, batches: 16, weeks: 16, surges: [Bump { first: week, last: week, size }] }
+}
+
 test "a surge in one week is never outlined" (
   week: WeekOfSmallWorld,
   strength: Strength,
@@ -52,14 +71,47 @@ test "a surge in one week is never outlined" (
   seed: u8,
 ) {
   set_time_limit(120s)
-  news = [Bump { first: week, last: week, size: 1.0 + 0.25 * 2.0.powi(strength) }]
   usual = if is_sparse { 0.5 } else { 50.0 }
-  world = World { batches: 16, weeks: 16, usual, surges: news, shape, wear, seed }
 
   // Some batches may be unlucky in the other weeks, but then the surge isn't what outlined them.
-  for run in outlined(world) {
-    expect score_without(week, run, world.cells(), world.extent()) >= score_needed(16, false_alarms)
+  expect is_outlined_without(week, with_surge(World { usual, shape, wear, seed }, week, strength))
+}
+
+// Chance outlines too few of the logs above to show a slip in the scoring. These are close calls.
+test "a surge never makes up the evidence that a doubtful run lacks" {
+  set_time_limit(120s)
+  runs = [Bump { first: 4, last: 7, size: 2.0 }]
+  var found = 0
+  for seed in 0..96 {
+    week = Week(4 + seed % 12)
+    quiet = World { usual: 1.5, runs, shape: Shape.all[seed / 24], wear: :flat, seed }
+    world = with_surge(quiet, week, Strength(seed % 5))
+    expect is_outlined_without(week, world)
+    if not outlined(world).is_empty() { found += 1 }
   }
+
+  // If nearly all or none were outlined, they wouldn't be close calls.
+  expect 24 <= found <= 72
+}
+
+test "the score and the ratio are those of a plain fit" {
+  (first, last) = each((0, 2), (6, 6), (9, 13))
+  world = World {
+    batches: 16,
+    weeks: 18,
+    units: 100_000,
+    usual: 500.0,
+    wear: each(Wear.flat, Wear.rising, Wear.early),
+    runs: [Bump { first, last, size: 2.0 }],
+    surges: [Bump { first: 8, last: 17, size: 1.5 }],
+    shutdown: [7, 10],
+    last_days: 3,
+  }
+
+  (run, cells) = (Run { first, last }, world.cells())
+  plain = plain_verdict.evidence(cells, first, last)
+  expect ((weigh(run, cells, world.extent())?.score else 0.0) / plain.score).is_near(1.0, 0.01)
+  expect measure([run], cells, world.extent())[0].ratio.is_near(plain.ratio, 0.01)
 }
 
 test "a faint surge can't tip a close call, even if another week adds more to the score" {
