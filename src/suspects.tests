@@ -77,6 +77,25 @@ test "a surge in one week is never outlined" (
   expect is_outlined_without(week, with_surge(World { usual, shape, wear, seed }, week, strength))
 }
 
+type Weekday = Int where 1 <= it <= 7
+
+test "nor is it with a shutdown, a week that's cut short and units that run out" (
+  week: WeekOfSmallWorld,
+  strength: Strength,
+  shape: Shape,
+  wear: Wear,
+  closed: (WeekOfSmallWorld, WeekOfSmallWorld),
+  last_days: Weekday,
+  weeks_of_life: u8,
+  seed: u8,
+) {
+  set_time_limit(120s)
+  shutdown = List.filled_by(max(closed.1 - closed.0, 0), at => Week(closed.0 + at))
+  units = 50 * (1 + Int(weeks_of_life))
+  world = World { units, usual: 50.0, shape, wear, shutdown, last_days, seed }
+  expect is_outlined_without(week, with_surge(world, week, strength))
+}
+
 // Chance outlines too few of the logs above to show a slip in the scoring. These are close calls.
 test "a surge never makes up the evidence that a doubtful run lacks" {
   set_time_limit(120s)
