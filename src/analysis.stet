@@ -1,13 +1,10 @@
 // Tells bad batches, wear and news apart, and measures each.
-import ./fit { Tally }
+import ./fit { Model, Tally }
 import ./grid { Cell, Extent }
+import ./ranges { Estimate, profile }
 import ./surges
 import ./suspects { Suspect }
 import ./weeks { Week }
-
-// One bar of a profile, for the week or the age `at`. Counting noise alone could put it anywhere
-// from `low` to `high`, with about 95% confidence.
-pub data Estimate { at: Int, value: F64, low: F64, high: F64 }
 
 // Surges in consecutive weeks. `peak` compares the highest with an average quiet week.
 pub data Wave { first: Week, last: Week, peak: F64 }
@@ -27,42 +24,29 @@ pub fn Analysis.new(cells: [Cell], extent: Extent) -> Analysis {
   quiet = surges.without(cells, surge_weeks)
   bad_runs = suspects.find(quiet, extent)
 
-  var model = fit.each_batch(quiet, extent)
-  model.level_batches(quiet, batch => not bad_runs.any(suspect => suspect.run.has(batch)))
-  model.center_weeks(quiet)
-
-  by_week = profile(cells, cell => cell.week, cell => model.week_tally(cell))
+  model = fit_effects(quiet, extent, bad_runs)
+  refitted = ranges.refits(model, quiet, redrawn => fit_effects(redrawn, extent, bad_runs))
+  by_batch = profile(quiet, model, refitted, cell => cell.batch, Model.batch_tally)
+  by_age = profile(quiet, model, refitted, Cell.age, age_tally_per_1000)
+  by_week = profile(cells, model, refitted, cell => cell.week, Model.week_tally)
   Analysis {
-    batches: profile(quiet, cell => cell.batch, cell => model.batch_tally(cell)),
-    ages: profile(quiet, cell => cell.age(), cell => model.age_tally(cell).scaled(0.001)),
+    batches: by_batch,
+    ages: by_age,
     weeks: by_week,
     suspects: bad_runs,
     waves: join_into_waves(by_week.filter(week => surge_weeks.has(Week(week.at)))),
   }
 }
 
-fn profile(cells: [Cell], place: fn(Cell) -> Int, tally_of: fn(Cell) -> Tally) -> List<Estimate> {
-  var totals = Map<Int, Tally>()
-  for cell in cells {
-    tally = tally_of(cell)
-    if tally.expected > 0.0 {
-      edit total = totals.get_or_insert(place(cell), Tally {})
-      total = total.plus(tally)
-    }
-  }
-
-  totals.map((at, total) => estimate(at, total)).sorted_by(bar => bar.at)
+// An ordinary batch and an average quiet week have effects of 1.
+fn fit_effects(quiet: [Cell], extent: Extent, bad_runs: [Suspect]) -> Model {
+  var model = fit.each_batch(quiet, extent)
+  model.level_batches(quiet, batch => not bad_runs.any(suspect => suspect.run.has(batch)))
+  model.center_weeks(quiet)
+  model
 }
 
-// The square root of a Poisson count has a standard deviation of about a half.
-fn estimate(at: Int, tally: Tally) -> Estimate {
-  Estimate {
-    at,
-    value: tally.observed / tally.expected,
-    low: max(tally.observed.sqrt() - 1.0, 0.0).powi(2) / tally.expected,
-    high: ((tally.observed + 1.0).sqrt() + 1.0).powi(2) / tally.expected,
-  }
-}
+fn age_tally_per_1000(model: Model, cell: Cell) -> Tally { model.age_tally(cell).scaled(0.001) }
 
 fn join_into_waves(surge_weeks: [Estimate]) -> List<Wave> {
   var waves = List<Wave>()

@@ -25,7 +25,7 @@ pub type Shape = multiplies | adds_to_rate | adds_to_batch | mixed
 // Weeks from `first` to `last` whose failures are `size` times the usual.
 pub data Bump { first: Int, last: Int, size: F64 }
 
-fn size_at(bumps: [Bump], week: Int) -> F64 {
+pub fn size_at(bumps: [Bump], week: Int) -> F64 {
   bumps.first_where(bump => bump.first <= week <= bump.last)?.size else 1.0
 }
 

@@ -1,8 +1,9 @@
 // Draws a bar chart of each effect along an edge of the heat map.
 import markup
-import ./analysis { Analysis, Estimate }
+import ./analysis { Analysis }
 import ./grid { Extent }
 import ./layout { Axis, map }
+import ./ranges { Estimate }
 import ./svg { Point }
 import ./weeks
 
