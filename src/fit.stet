@@ -162,6 +162,9 @@ fn Factor.adjust(edit self, edit fitted: [F64]) -> F64 {
   gain
 }
 
+// Over the whole log. The slope between a few unlike batches, kept up for years, would overflow.
+const max_trend = 1_000_000.0
+
 // Age, batch and week determine each other, so no data can say which of them a steady trend belongs
 // to: multiplying batches and ages by g^n, and dividing weeks by it, changes no expected count.
 // This settles it by taking the ordinary batches to be alike, at 1. Weeks and ages get the trend.
@@ -176,6 +179,8 @@ pub fn Model.level_batches(edit self, cells: [Cell], is_ordinary: fn(Week) -> Bo
   if fitted.is_empty() { return }
 
   // Shrinking the batches hides a part of the slope, so it takes a few rounds to remove.
+  steepest = max_trend.ln() / F64(@age.size)
+  var moved = 0.0
   for _ in 0..8 {
     @center_batches(fitted)
     levels = fitted.map((at, count) => BatchLevel {
@@ -185,7 +190,9 @@ pub fn Model.level_batches(edit self, cells: [Cell], is_ordinary: fn(Week) -> Bo
       has_failures: with_failures.has(at),
     })
 
-    @move_trend(median_slope(levels))
+    wanted = (moved + median_slope(levels)).clamp(-steepest, steepest)
+    @move_trend(wanted - moved)
+    moved = wanted
   }
 
   @center_batches(fitted)

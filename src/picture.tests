@@ -1,7 +1,9 @@
+import time { Date }
 import ./analysis { Analysis }
 import ./calls { Call, Failure }
+import ./grid { Units }
 import ./planted { Bump, World }
-import ./weeks
+import ./weeks { Day, Week }
 
 fn picture_of(world: World) -> Text {
   (cells, extent) = (world.cells(), world.extent())
@@ -64,4 +66,37 @@ test "a surge gets a tab at each end, and no outline" {
     == ["<path class='tab' d='M257 458L257 402'/>", "<path class='tab' d='{far_end}'/>"]
   expect not drawn.contains("class='outline'")
   expect drawn.contains("No run of production weeks stands out.")
+}
+
+type Small = Int where 0 <= it <= 11
+
+// `drawn` has a production week, an age and a number of failures. `spare` units never fail.
+fn check_numbers(drawn: [(Small, Small, u8)], spare: [(Small, u32)], days: Int) {
+  var made = Map<Week, Units>(), log = List<Call>()
+  for (week, units) in spare { made[week] = units }
+  for (made_in, age, count) in drawn {
+    failure = Failure { made_in, failed_on: weeks.sunday(made_in + age) }
+    for _ in 0..count { log.push(Call { serial: "S{log.size}", failure }) }
+    made.get_or_insert(made_in, 0) += count
+  }
+
+  made.get_or_insert(0, 0) += 1
+  picture = draw(Report(made, log, Day(Date.from_day_number(days))))
+  expect not picture.lower_ascii().contains("nan") and not picture.contains("inf")
+}
+
+type DaysInFourYears = Int where 0 <= it <= 1461
+
+test "any small log is drawn with real numbers" (
+  drawn: List<(Small, Small, u8)>,
+  spare: List<(Small, u32)>,
+  days: DaysInFourYears,
+) {
+  set_time_limit(120s)
+  check_numbers(drawn, spare, days)
+}
+
+test "the trend between a few unlike batches doesn't overflow in a long log" {
+  check_numbers([(2, 0, 12), (3, 0, 45)], [(1, 1_667_759), (5, 151_071)], 228)
+  check_numbers([(each(0, 1), 3, 250)], [(0, 10_000), (1, 10_000)], 1826)
 }
