@@ -10,8 +10,13 @@ pub type Units = Int where it >= 0
 // One week's production. `failures` has an item for each age that the batch has reached.
 pub data Batch { week: Week, made: Units, failures: List<Int> }
 
-// The batches are in order of their weeks. The log ends with the day `as_of`.
+// The log ends with the day `as_of`.
 pub type Grid { pub readonly as_of: Day, pub readonly batches: List<Batch> }
+  // The batches are in order, one to a week.
+  claim every later in 0..@batches.size {
+    every earlier in 0..later { @batches[earlier].week < @batches[later].week }
+  }
+
   // A batch has a cell for every age that it has reached, and for no other.
   claim every batch in @batches {
     batch.failures.size == max(weeks.of(@as_of) - batch.week + 1, 0)
@@ -33,6 +38,18 @@ pub fn Grid.new(production: Map<Week, Units>, failures: [Failure], as_of: Day) -
       }
     }
   }
+
+  // The batches are exactly the production figures.
+  claim if succeeds {
+    result.as_of == as_of
+      and every batch in result.batches { production.get(batch.week) == batch.made }
+      and every week, _ in production {
+        any batch in result.batches { batch.week == week }
+      }
+  }
+
+  // Only failures that contradict the production figures are refused.
+  claim succeeds == agrees(production, failures, as_of)
 
   // Every failure belongs to a batch in the grid, and isn't older than it. So none is dropped.
   claim if succeeds {
@@ -56,6 +73,8 @@ pub fn Grid.new(production: Map<Week, Units>, failures: [Failure], as_of: Day) -
 
     ages = max(weeks.of(as_of) - week + 1, 0)
     by_age = List.filled_by(ages, age => counts.get((week, week + age)) else 0)
+    proof sum_of_cells(failures, as_of, week, by_age, ages)
+    prove by_age.sum() == count_before(failures, as_of, week, weeks.of(as_of) + 1)
     if by_age.sum() > made { fail Mismatch.too_many_failures(week) }
     batches.push(Batch { week, made, failures: by_age })
   }
@@ -64,7 +83,48 @@ pub fn Grid.new(production: Map<Week, Units>, failures: [Failure], as_of: Day) -
   Grid { as_of, batches }
 }
 
-spec fn count_in_cell(failures: [Failure], as_of: Day, made_in: Int, failed_in: Int) -> Int {
+// Each failure is of a unit that had been made, and no week has more failures than units.
+pub spec fn agrees(production: Map<Week, Units>, failures: [Failure], as_of: Day) -> Bool {
+  every failure in failures {
+    production.has(failure.made_in) and weeks.of(failure.failed_on) >= failure.made_in
+  }
+    and every week, made in production {
+      count_before(failures, as_of, week, weeks.of(as_of) + 1) <= made
+    }
+}
+
+// The failures of one production week, in the calendar weeks before `week`.
+pub spec fn count_before(failures: [Failure], as_of: Day, made_in: Int, week: Int) -> Int {
+  failures.count(
+    failure => failure.made_in == made_in
+      and weeks.of(failure.failed_on) < week
+      and failure.failed_on.day_number() <= as_of.day_number()
+  )
+}
+
+// A week adds its cell to those before it.
+proof fn count_one_more_week(failures: [Failure], as_of: Day, made_in: Int, week: Int) {
+  claim count_before(failures, as_of, made_in, week + 1)
+    == count_before(failures, as_of, made_in, week) + count_in_cell(failures, as_of, made_in, week)
+}
+
+// A batch's first cells add up to its failures before that age.
+pub proof fn sum_of_cells(failures: [Failure], as_of: Day, made_in: Int, by_age: [Int], ages: Int) {
+  require 0 <= ages <= by_age.size
+  require every failure in failures { weeks.of(failure.failed_on) >= failure.made_in }
+  require every age in 0..by_age.size {
+    by_age[age] == count_in_cell(failures, as_of, made_in, made_in + age)
+  }
+
+  claim by_age[..ages].sum() == count_before(failures, as_of, made_in, made_in + ages)
+
+  if ages > 0 {
+    sum_of_cells(failures, as_of, made_in, by_age, ages - 1)
+    count_one_more_week(failures, as_of, made_in, made_in + ages - 1)
+  }
+}
+
+pub spec fn count_in_cell(failures: [Failure], as_of: Day, made_in: Int, failed_in: Int) -> Int {
   failures.count(
     failure => failure.made_in == made_in
       and weeks.of(failure.failed_on) == failed_in

@@ -11,9 +11,19 @@ pub type Day = Date where -719_162 <= it.day_number() <= 2_932_891
 // Day 0 is a Thursday.
 const days_before_thursday = 3
 
-pub fn of(day: Day) -> Week { (day.day_number() + days_before_thursday).floor_div(7) }
+pub fn of(day: Day) -> Week {
+  // A day's week is the one that starts on its Monday. Week 0 starts on day -3, which is
+  // 1969-12-29.
+  claim result * 7 - 3 == day.day_number() - (day.weekday() - 1)
 
-pub fn sunday(week: Week) -> Day { Date.from_day_number(week * 7 + days_before_thursday) }
+  (day.day_number() + days_before_thursday).floor_div(7)
+}
+
+pub fn sunday(week: Week) -> Day {
+  claim of(result) == week and result.weekday() == 7
+
+  Date.from_day_number(week * 7 + days_before_thursday)
+}
 
 // Reads a date such as 2026-02-10.
 pub fn parse_day(text: Str) -> Day? { Day.of(try Date.parse(text)) }
