@@ -24,6 +24,9 @@ pub type Grid { pub readonly as_of: Day, pub readonly batches: List<Batch> }
 
   // No batch has more failures than units.
   claim every batch in @batches { batch.failures.sum() <= batch.made }
+  claim every batch in @batches {
+    every count in batch.failures { count >= 0 }
+  }
 
 // The ways in which the calls can contradict the production figures.
 pub type Mismatch = never_made(Failure) | failed_before_made(Failure) | too_many_failures(Week)
@@ -172,20 +175,94 @@ pub fn Grid.cells(self) -> List<Cell> {
     cell.batch <= cell.week <= weeks.of(@as_of) and cell.working > 0
   }
 
-  now = weeks.of(@as_of)
-  var cells = List<Cell>()
-  for batch in @batches {
-    var working: Int = batch.made
-    for age, failures in batch.failures {
-      if working <= 0 { break }
-      week = batch.week + age
-      days = if week == now { @as_of.weekday() } else { 7 }
-      cells.push(Cell { batch: batch.week, week, failures, working, days })
-      working -= failures
+  // Each cell has its own batch's numbers.
+  claim every cell in result {
+    any batch in @batches { is_cell_of(batch, @as_of, cell) }
+  }
+
+  // Each age that a batch has reached with working units has a cell, and only one.
+  claim every batch in @batches {
+    every age in 0..batch.failures.size {
+      if batch.working_at(age) > 0 { has_cell(result, batch.week, batch.week + age) }
     }
   }
 
+  claim is_in_order(result)
+
+  var cells = List<Cell>()
+  for at, batch in @batches {
+    invariant is_in_order(cells)
+    invariant every cell in cells {
+      any done in @batches[..at] { is_cell_of(done, @as_of, cell) }
+    }
+
+    invariant every done in @batches[..at] {
+      every age in 0..done.failures.size {
+        if done.working_at(age) > 0 { has_cell(cells, done.week, done.week + age) }
+      }
+    }
+
+    cells.append(batch.cells(@as_of))
+  }
+
   cells
+}
+
+fn Batch.cells(self, as_of: Day) -> List<Cell> {
+  proved require @failures.size == max(weeks.of(as_of) - @week + 1, 0)
+  proved require every count in @failures { count >= 0 }
+  claim every age, cell in result { cell.week == @week + age and is_cell_of(self, as_of, cell) }
+  claim every age in 0..@failures.size {
+    if @working_at(age) > 0 { age < result.size }
+  }
+
+  now = weeks.of(as_of)
+  var cells = List<Cell>(), working: Int = @made
+  for age, failures in @failures {
+    invariant working == @working_at(age) and cells.size == age
+    invariant every at, cell in cells { cell.week == @week + at and is_cell_of(self, as_of, cell) }
+
+    if working <= 0 { break }
+    week = @week + age
+    days = if week == now { as_of.weekday() } else { 7 }
+    cells.push(Cell { batch: @week, week, failures, working, days })
+    working -= failures
+  }
+
+  cells
+}
+
+pub spec fn Batch.working_at(self, age: Int) -> Int {
+  @made - @failures[..age.clamp(0, @failures.size)].sum()
+}
+
+// How many of a week's seven days are in the log. Week 0 starts on day -3.
+pub spec fn days_covered(week: Int, as_of: Day) -> Int {
+  min(as_of.day_number() - (7 * week - 3) + 1, 7)
+}
+
+pub spec fn is_cell_of(batch: Batch, as_of: Day, cell: Cell) -> Bool {
+  age = cell.week - cell.batch
+  cell.batch == batch.week
+    and 0 <= age < batch.failures.size
+    and cell.failures == batch.failures[age]
+    and cell.working == batch.working_at(age)
+    and cell.working > 0
+    and cell.days == days_covered(cell.week, as_of)
+}
+
+pub spec fn has_cell(cells: [Cell], batch: Int, week: Int) -> Bool {
+  any cell in cells { cell.batch == batch and cell.week == week }
+}
+
+// By batch and then by week, with no cell twice.
+pub spec fn is_in_order(cells: [Cell]) -> Bool {
+  every later in 0..cells.size {
+    every earlier in 0..later {
+      cells[earlier].batch < cells[later].batch
+        or (cells[earlier].batch == cells[later].batch and cells[earlier].week < cells[later].week)
+    }
+  }
 }
 
 // The first and last batches that have cells, and the week in which the log ends.
@@ -195,6 +272,16 @@ pub fn Extent.oldest_age(self) -> Int { @now - @first }
 
 // Returns none if nothing had been made by the end of the log.
 pub fn Grid.extent(self) -> Extent? {
+  claim (result is none) == every batch in @batches { not batch.has_units_by(@as_of) }
+  claim if result is some(extent) {
+    extent.now == weeks.of(@as_of)
+      and every batch in @batches {
+        if batch.has_units_by(@as_of) { extent.first <= batch.week <= extent.last }
+      }
+      and any batch in @batches { batch.has_units_by(@as_of) and batch.week == extent.first }
+      and any batch in @batches { batch.has_units_by(@as_of) and batch.week == extent.last }
+  }
+
   now = weeks.of(@as_of)
   made = @batches.filter_map(batch => if batch.made > 0 and batch.week <= now {
     batch.week
@@ -204,3 +291,5 @@ pub fn Grid.extent(self) -> Extent? {
 
   Extent { first: try made.first(), last: try made.last(), now }
 }
+
+pub spec fn Batch.has_units_by(self, day: Day) -> Bool { @made > 0 and @week <= weeks.of(day) }
