@@ -18,6 +18,13 @@ pub fn failures_by_serial(calls: [Call]) -> Map<Text, Failure> {
       and kept.failed_on.day_number() <= call.failure.failed_on.day_number()
   }
 
+  // Of the calls that give that date, the earliest production week wins.
+  claim every call in calls {
+    if result.get(call.serial) is some(kept) and kept.failed_on == call.failure.failed_on {
+      kept.made_in <= call.failure.made_in
+    }
+  }
+
   // No failure is made up.
   claim every serial, kept in result {
     any call in calls { call.serial == serial and call.failure == kept }

@@ -42,6 +42,16 @@ pub fn Grid.new(production: Map<Week, Units>, failures: [Failure], as_of: Day) -
     }
   }
 
+  // Its working units are those that were made, less the failures in earlier weeks.
+  claim if succeeds {
+    every batch in result.batches {
+      every age in 0..=batch.failures.size {
+        batch.working_at(age)
+          == batch.made - count_before(failures, as_of, batch.week, batch.week + age)
+      }
+    }
+  }
+
   // The batches are exactly the production figures.
   claim if succeeds {
     result.as_of == as_of
@@ -83,6 +93,15 @@ pub fn Grid.new(production: Map<Week, Units>, failures: [Failure], as_of: Day) -
   }
 
   batches.sort_by(batch => batch.week)
+  prove every batch in batches {
+    every age in 0..=batch.failures.size {
+      batch.working_at(age)
+        == batch.made - count_before(failures, as_of, batch.week, batch.week + age)
+    }
+  } by {
+    sum_of_cells(failures, as_of, batch.week, batch.failures, age)
+  }
+
   Grid { as_of, batches }
 }
 
@@ -111,8 +130,16 @@ proof fn count_one_more_week(failures: [Failure], as_of: Day, made_in: Int, week
     == count_before(failures, as_of, made_in, week) + count_in_cell(failures, as_of, made_in, week)
 }
 
+// A batch still had a working unit in the week of each of its failures.
+pub proof fn had_a_unit(failures: [Failure], as_of: Day, failure: Failure) {
+  require failures.has(failure) and failure.failed_on.day_number() <= as_of.day_number()
+
+  claim count_before(failures, as_of, failure.made_in, weeks.of(failure.failed_on))
+    < count_before(failures, as_of, failure.made_in, weeks.of(as_of) + 1)
+}
+
 // A batch's first cells add up to its failures before that age.
-pub proof fn sum_of_cells(failures: [Failure], as_of: Day, made_in: Int, by_age: [Int], ages: Int) {
+proof fn sum_of_cells(failures: [Failure], as_of: Day, made_in: Int, by_age: [Int], ages: Int) {
   require 0 <= ages <= by_age.size
   require every failure in failures { weeks.of(failure.failed_on) >= failure.made_in }
   require every age in 0..by_age.size {

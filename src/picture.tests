@@ -7,7 +7,8 @@ import ./weeks { Day, Week }
 
 fn picture_of(world: World) -> Text {
   (cells, extent) = (world.cells(), world.extent())
-  draw(Report { cells, extent, analysis: Analysis(cells, extent), caption: "" })
+  as_of = weeks.sunday(extent.now)
+  draw(Report { as_of, cells, extent, analysis: Analysis(cells, extent), caption: "" })
 }
 
 test "only the ages that a batch has reached are shaded" {

@@ -6,6 +6,7 @@ import ./input { Invalid }
 import ./weeks { Day, Week }
 
 pub data Report {
+  as_of: Day,  // the last day of the log
   cells: List<Cell>,
   extent: Extent,
   analysis: Analysis,
@@ -16,11 +17,71 @@ pub data Report {
 const longest_likely_gap = 522
 
 pub fn Report.new(production: Map<Week, Units>, log: [Call], given_end: Day?) -> Report {
-  failures = calls.failures_by_serial(log).values()
+  // The log ends on the day that was given, or else late enough that no failure is left out.
+  claim if succeeds {
+    match given_end {
+      some(day) => result.as_of == day
+      none => every failure in one_per_serial(log) { is_by(failure, result.as_of) }
+    }
+  }
+
+  // Each cell is of an age that was reached, and has the numbers that the two files give it.
+  claim if succeeds {
+    every cell in result.cells { is_true(cell, production, one_per_serial(log), result.as_of) }
+  }
+
+  // No age that was reached with working units is blank, and none has two cells.
+  claim if succeeds {
+    grid.is_in_order(result.cells) and every batch, made in production {
+      every week in batch..=weeks.of(result.as_of) {
+        if grid.count_before(one_per_serial(log), result.as_of, batch, week) < made {
+          grid.has_cell(result.cells, batch, week)
+        }
+      }
+    }
+  }
+
+  // No failure up to the end is missing from the map.
+  claim if succeeds {
+    every failure in one_per_serial(log) {
+      if is_by(failure, result.as_of) {
+        grid.has_cell(result.cells, failure.made_in, weeks.of(failure.failed_on))
+      }
+    }
+  }
+
+  // Every cell is within the axes.
+  claim if succeeds {
+    result.extent.now == weeks.of(result.as_of)
+      and every cell in result.cells { result.extent.first <= cell.batch <= result.extent.last }
+  }
+
+  // The findings come from those cells.
+  claim if succeeds {
+    identical(result.analysis, Analysis(result.cells, result.extent))
+  }
+
+  // Once it's known when the log ends, only a contradiction or a lack of units is refused.
+  claim if given_end is some(day) {
+    succeeds == can_be_drawn(production, one_per_serial(log), day)
+  }
+
+  claim if given_end is none and end_of_log(production, one_per_serial(log)) returns day {
+    succeeds == can_be_drawn(production, one_per_serial(log), day)
+  }
+
+  failures = one_per_serial(log)
   as_of = given_end else end_of_log(production, failures)
   counted = Grid(production, failures, as_of) catch mismatch { fail explain(mismatch, log) }
   extent = counted.extent() else fail Invalid { message: "no units had been made by {as_of}" }
   cells = counted.cells()
+  prove every failure in failures {
+    if is_by(failure, as_of) {
+      grid.has_cell(cells, failure.made_in, weeks.of(failure.failed_on))
+    }
+  } by {
+    grid.had_a_unit(failures, as_of, failure)
+  }
 
   shown = cells.sum(cell => cell.failures)
   var caption = "{shown.with_noun("failure", "failures")} up to {as_of}"
@@ -30,11 +91,54 @@ pub fn Report.new(production: Map<Week, Units>, log: [Call], given_end: Day?) ->
     caption += ", {(failures.size - shown).with_commas()} failed later"
   }
 
-  Report { cells, extent, analysis: Analysis(cells, extent), caption: caption + ")." }
+  Report { as_of, cells, extent, analysis: Analysis(cells, extent), caption: caption + ")." }
+}
+
+fn one_per_serial(log: [Call]) -> List<Failure> {
+  claim result == calls.failures_by_serial(log).values()
+
+  calls.failures_by_serial(log).values()
+}
+
+spec fn is_by(failure: Failure, day: Day) -> Bool {
+  failure.failed_on.day_number() <= day.day_number()
+}
+
+spec fn is_true(cell: Cell, production: Map<Week, Units>, failures: [Failure], as_of: Day) -> Bool {
+  made = production.get(cell.batch) else return false
+  cell.batch <= cell.week <= weeks.of(as_of)
+    and cell.failures == grid.count_in_cell(failures, as_of, cell.batch, cell.week)
+    and cell.working == made - grid.count_before(failures, as_of, cell.batch, cell.week)
+    and cell.working > 0
+    and cell.days == grid.days_covered(cell.week, as_of)
+}
+
+spec fn can_be_drawn(production: Map<Week, Units>, failures: [Failure], as_of: Day) -> Bool {
+  grid.agrees(production, failures, as_of)
+    and any week, made in production { made > 0 and week <= weeks.of(as_of) }
 }
 
 // The log ends with the week of its latest failure, or of the last batch if nothing has failed.
 fn end_of_log(production: Map<Week, Units>, failures: [Failure]) -> Day {
+  claim if succeeds {
+    result.weekday() == 7 and every failure in failures { is_by(failure, result) }
+  }
+
+  claim if succeeds and not failures.is_empty() {
+    any failure in failures { weeks.of(failure.failed_on) == weeks.of(result) }
+  }
+
+  // It's refused only if ten years go by with no production and no failure.
+  claim if fails {
+    any quiet_after: Week {
+      is_busy(quiet_after, production, failures)
+        and (any later: Week { later > quiet_after and is_busy(later, production, failures) })
+        and every week in quiet_after + 1..=quiet_after + 522 {
+          not is_busy(week, production, failures)
+        }
+    }
+  }
+
   failed_in = failures.map(failure => weeks.of(failure.failed_on))
   made_in = production.filter_map((week, made) => if made > 0 { week } else { none })
   last = failed_in.max() else made_in.max() else panic("some units were made")
@@ -43,12 +147,20 @@ fn end_of_log(production: Map<Week, Units>, failures: [Failure]) -> Day {
   busy = (made_in + failed_in).filter(week => week <= last).sorted()
   for at in 1..busy.size {
     if busy[at] - busy[at - 1] > longest_likely_gap {
+      prove is_busy(busy[at - 1], production, failures) and is_busy(busy[at], production, failures)
+      prove every week in busy[at - 1] + 1..busy[at] { not busy.has(Week(week)) }
+      prove every week in busy[at - 1] + 1..busy[at] { not is_busy(week, production, failures) }
       gap = weeks.span_name(busy[at - 1], busy[at])
       fail Invalid { message: "nothing happens from {gap}: correct the year, or give --as-of" }
     }
   }
 
   weeks.sunday(last)
+}
+
+spec fn is_busy(week: Int, production: Map<Week, Units>, failures: [Failure]) -> Bool {
+  (any batch, made in production { batch == week and made > 0 })
+    or any failure in failures { weeks.of(failure.failed_on) == week }
 }
 
 fn explain(mismatch: Mismatch, log: [Call]) -> Invalid {
