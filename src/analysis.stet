@@ -20,9 +20,37 @@ pub data Analysis {
 
 // A surge needn't keep to the usual pattern of ages, so its cells only count toward its own week.
 pub fn Analysis.new(cells: [Cell], extent: Extent) -> Analysis {
+  // The verdict is reached without the weeks that are marked as surges.
+  claim identical(
+    result.suspects,
+    suspects.find(surges.without(cells, surges.find(cells, extent)), extent),
+  )
+
+  claim every wave in result.waves {
+    every week in wave.first..=wave.last { surges.find(cells, extent).has(Week(week)) }
+  }
+
+  // No outline rests on those weeks and one more.
+  claim every suspect in result.suspects {
+    suspects.is_worse_without_any_week(
+      suspect.run,
+      surges.without(cells, surges.find(cells, extent)),
+    )
+  }
+
+  // With nothing but wear and one odd week, nothing is outlined, whatever happened in that week.
+  claim every surge: Week {
+    if are_alike_outside(surge, cells) { result.suspects.is_empty() }
+  }
+
   surge_weeks = surges.find(cells, extent)
   quiet = surges.without(cells, surge_weeks)
   bad_runs = suspects.find(quiet, extent)
+  prove every surge: Week {
+    if are_alike_outside(surge, cells) { bad_runs.is_empty() }
+  } by {
+    prove bad_runs.is_empty() or suspects.is_worse_without(surge, bad_runs[0].run, quiet)
+  }
 
   model = fit_effects(quiet, extent, bad_runs)
   refitted = ranges.refits(model, quiet, redrawn => fit_effects(redrawn, extent, bad_runs))
@@ -38,6 +66,17 @@ pub fn Analysis.new(cells: [Cell], extent: Extent) -> Analysis {
   }
 }
 
+// Outside one calendar week, batches of the same age fail at the same rate.
+spec fn are_alike_outside(week: Week, cells: [Cell]) -> Bool {
+  every a in cells {
+    every b in cells {
+      if a.week != week and b.week != week and a.week - a.batch == b.week - b.batch {
+        a.failures * (b.working * b.days) == b.failures * (a.working * a.days)
+      }
+    }
+  }
+}
+
 // An ordinary batch and an average quiet week have effects of 1.
 fn fit_effects(quiet: [Cell], extent: Extent, bad_runs: [Suspect]) -> Model {
   var model = fit.each_batch(quiet, extent)
@@ -49,6 +88,12 @@ fn fit_effects(quiet: [Cell], extent: Extent, bad_runs: [Suspect]) -> Model {
 fn age_tally_per_1000(model: Model, cell: Cell) -> Tally { model.age_tally(cell).scaled(0.001) }
 
 fn join_into_waves(surge_weeks: [Estimate]) -> List<Wave> {
+  claim every wave in result {
+    every week in wave.first..=wave.last {
+      any bar in surge_weeks { bar.at == week }
+    }
+  }
+
   var waves = List<Wave>()
   for week in surge_weeks {
     if edit waves.last() is some(wave) and wave.last + 1 == week.at {

@@ -195,6 +195,11 @@ pub fn Cell.exposure(self) -> F64 { F64(@working) * F64(@days) / 7.0 }
 // Failures a week for each 1,000 working units.
 pub fn Cell.rate(self) -> F64 { 1000.0 * F64(@failures) / @exposure() }
 
+// Compares the rates exactly.
+pub fn Cell.fails_more_than(self, other: Cell) -> Bool {
+  i128(@failures) * other.working * other.days > i128(other.failures) * @working * @days
+}
+
 // Lists the cells that have a rate, by batch and then by age. All rates are worked out from these.
 pub fn Grid.cells(self) -> List<Cell> {
   // No cell is in the future or is empty of units.

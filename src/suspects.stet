@@ -22,6 +22,8 @@ const short_log_cells = 104 * 105 / 2
 
 // Returns the runs in order. `quiet` has the cells of the weeks that had no surge.
 pub fn find(quiet: [Cell], extent: Extent) -> List<Suspect> {
+  claim every suspect in result { is_worse_without_any_week(suspect.run, quiet) }
+
   // A quarter of the batches are always left to say what's ordinary.
   batches = batch_count(quiet)
   reserved = batches.ceil_div(4)
@@ -52,9 +54,62 @@ pub fn find(quiet: [Cell], extent: Extent) -> List<Suspect> {
   measure(join_neighbors(found), surges.without(quiet, set_aside), extent)
 }
 
+// Whichever calendar week is left out, the run has a higher rate than another batch at some age.
+// That's the least that a bad run shows, and more than wear and a one-week surge can.
+pub spec fn is_worse_without_any_week(run: Run, cells: [Cell]) -> Bool {
+  every left_out: Week { is_worse_without(left_out, run, cells) }
+}
+
+pub spec fn is_worse_without(left_out: Week?, run: Run, cells: [Cell]) -> Bool {
+  any ours in cells {
+    any theirs in cells {
+      ours.week != left_out and theirs.week != left_out and counts_against(run, ours, theirs)
+    }
+  }
+}
+
+pub spec fn counts_against(run: Run, ours: Cell, theirs: Cell) -> Bool {
+  run.first <= ours.batch <= run.last
+    and not (run.first <= theirs.batch <= run.last)
+    and ours.week - ours.batch == theirs.week - theirs.batch
+    and ours.failures > 0
+    and ours.failures * (theirs.working * theirs.days)
+      > theirs.failures * (ours.working * ours.days)
+}
+
+// This check is exact, so it holds whatever the fits get wrong.
+fn outlasts_any_week(run: Run, cells: [Cell]) -> Bool {
+  claim result == is_worse_without_any_week(run, cells)
+
+  // One pair of cells will do for every week but its own two.
+  prove if is_worse_without_any_week(run, cells) { is_worse_without(Week(0), run, cells) }
+  (ours, theirs) = worse_pair(run, cells, none) else return false
+  worse_pair(run, cells, ours.week) is not none and worse_pair(run, cells, theirs.week) is not none
+}
+
+// Finds a cell of the run, and another batch's cell of the same age with a lower rate.
+fn worse_pair(run: Run, cells: [Cell], left_out: Week?) -> (Cell, Cell)? {
+  claim (result is not none) == is_worse_without(left_out, run, cells)
+  claim if result is some((ours, theirs)) {
+    cells.has(ours) and cells.has(theirs) and counts_against(run, ours, theirs)
+  }
+
+  for ours in cells {
+    if not run.has(ours.batch) or ours.week == left_out or ours.failures <= 0 { continue }
+    for theirs in cells {
+      if run.has(theirs.batch) or theirs.week == left_out { continue }
+      if theirs.age() == ours.age() and ours.fails_more_than(theirs) { return (ours, theirs) }
+    }
+  }
+
+  none
+}
+
 // Compares all the runs at once with the batches that are left, and drops any that's no longer bad
 // enough. Each was judged alone, against batches that may since have turned out to be bad too.
 fn measure(bad_runs: [Run], cells: [Cell], extent: Extent) -> List<Suspect> {
+  claim every suspect in result { is_worse_without_any_week(suspect.run, cells) }
+
   if bad_runs.is_empty() { return [] }
   ordinary = cells.first_where(cell => not bad_runs.any(run => run.has(cell.batch))) else return []
 
@@ -66,8 +121,10 @@ fn measure(bad_runs: [Run], cells: [Cell], extent: Extent) -> List<Suspect> {
   )
   measured =
     bad_runs.map(run => Suspect { run, ratio: model.batch_ratio(run.first, ordinary.batch) })
-  still_bad = measured.filter(suspect => suspect.ratio >= min_ratio).map(suspect => suspect.run)
-  if still_bad.size == bad_runs.size { measured } else { measure(still_bad, cells, extent) }
+  still_bad =
+    measured.filter(suspect => suspect.ratio >= min_ratio and outlasts_any_week(suspect.run, cells))
+  if still_bad.size == bad_runs.size { return still_bad }
+  measure(still_bad.map(suspect => suspect.run), cells, extent)
 }
 
 // A long run may be found in pieces, its worst part first.
