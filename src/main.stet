@@ -32,7 +32,26 @@ fn refuse_to_replace(source: cli.File, out: cli.File) {
   if is_same { fail Problem.bad_file("--out is one of the inputs") }
 }
 
+// The picture is all that's ever written, and only `run` writes it.
+claim never uses files except [files.read, io.save_or_print]
+claim never uses io.save_or_print except [run]
+
 fn run(options: Options) {
+  // It isn't saved until the system has said that the output is neither input.
+  claim before io.save_or_print(out, _) {
+    if out is some(path) {
+      io.is_same_file(options.production.path(), path) returned false
+        and io.is_same_file(options.calls.path(), path) returned false
+    }
+  }
+
+  // The report is of what was read from the two files, up to the day that was asked for.
+  claim before Report.new(production, log, given_end) {
+    given_end == options.as_of
+      and (any input.read_production(_) returned read { identical(read, production) })
+      and (any input.read_calls(_) returned read { read == log })
+  }
+
   production = read(options.production, text => input.read_production(text))
   log = read(options.calls, text => input.read_calls(text))
   if options.out is some(out) {
