@@ -45,3 +45,16 @@ test "damaged input is read or refused" (position: u16, new_byte: u8?) {
   if new_byte is some(byte) { damaged[at] = byte } else { damaged.truncate(at) }
   _ = read_calls(damaged.utf8_lossy()) catch _ { return }
 }
+
+test "every row of a log is read back" (drawn: List<(u8, Week, Week, Bool)>) {
+  separator = each(",", ";", "\t", "|")
+  var text = ["failed", "note", "serial", "week"].join(separator), log = List<Call>()
+  for (number, made_in, failed_in, is_by_date) in drawn {
+    failed_on = weeks.sunday(failed_in)
+    week = if is_by_date { "{weeks.sunday(made_in)}" } else { weeks.name(made_in) }
+    text += "\n{failed_on}{separator}\"a, b\"{separator}k{number}{separator}{week}"
+    log.push(Call { serial: "K{number}", failure: Failure { made_in, failed_on } })
+  }
+
+  expect read_calls(text) == log
+}

@@ -1,8 +1,10 @@
+import colors
 import time { Date }
 import ./analysis { Analysis }
 import ./calls { Call, Failure }
 import ./grid { Units }
 import ./planted { Bump, World }
+import ./ranges { Estimate }
 import ./weeks { Day, Week }
 
 fn picture_of(world: World) -> Text {
@@ -100,4 +102,77 @@ test "any small log is drawn with real numbers" (
 test "the trend between a few unlike batches doesn't overflow in a long log" {
   check_numbers([(2, 0, 12), (3, 0, 45)], [(1, 1_667_759), (5, 151_071)], 228)
   check_numbers([(each(0, 1), 3, 250)], [(0, 10_000), (1, 10_000)], 1826)
+}
+
+fn attribute(line: Str, name: Str) -> Text {
+  rest = line.cut_text(" {name}='").1 else panic("the attribute is there")
+  rest.cut('\'').0
+}
+
+fn number_in(line: Str, name: Str) -> F64 {
+  attribute(line, name).to_float() else panic("that's a number")
+}
+
+fn lightness(tile: Str) -> F64 {
+  (colors.parse(attribute(tile, "fill")) else panic("that's a color")).to_oklab().0
+}
+
+// With 10 weeks, a cell is 79 wide and 56 high.
+test "each cell is one tile, in its own place, and a higher rate is darker" (seed: u8) {
+  world = World {
+    batches: 10,
+    weeks: 10,
+    units: 40,
+    runs: [Bump { first: 1, last: 2, size: 4.0 }],
+    shutdown: [5],
+    last_days: 2,
+    seed,
+  }
+
+  cells = world.cells()
+  drawn = draw(world.report())
+  tiles = drawn.lines().filter(line => line.contains(", age "))
+  expect tiles.size == cells.size
+  for at, cell in cells {
+    age = cell.week - cell.batch
+    expect number_in(tiles[at], "x") == F64(260 + 79 * cell.batch)
+    expect number_in(tiles[at], "y") == F64(850 - 56 * (age + 1))
+    expect tiles[at].contains("age {age}: {cell.failures} of {cell.working} failed")
+  }
+
+  by_rate = List
+    .filled_by(cells.size, at => {
+      (F64(cells[at].failures) / F64(cells[at].working * cells[at].days), lightness(tiles[at]))
+    })
+    .sorted_by(pair => pair.0)
+
+  for at in 1..by_rate.size { expect by_rate[at].1 <= by_rate[at - 1].1 }
+  expect by_rate[by_rate.size - 1].1 < by_rate[0].1
+}
+
+// The panel is 100 high, up from y = 266, and shows ratios up to 2.
+test "a thin line goes from the low end of its bar's range to the high end" {
+  report = World { batches: 10, weeks: 10, usual: 0.0 }.report()
+  batches: List<Estimate> = [Estimate { at: 1, value: 1.0, low: 0.5, high: 1.5 }]
+  drawn = draw(Report { ..report, analysis: Analysis { ..report.analysis, batches } })
+  expect drawn.contains(
+    "<rect x='354.5' y='216' width='48' height='50' fill='#8e8a99'><title>Made 1970-W02: 1× an ordinary batch (0.5 to 1.5)</title></rect>\n<path class='whisker' d='M378.5 241L378.5 191'/>"
+  )
+}
+
+test "every run is outlined and every surge marked, and the heading names the worst" {
+  drawn = picture_of(World {
+    batches: 24,
+    weeks: 24,
+    usual: 1000.0,
+    runs: [Bump { first: 2, last: 3, size: 2.0 }, Bump { first: 10, last: 13, size: 4.0 }],
+    surges: [Bump { first: 16, last: 16, size: 6.0 }, Bump { first: 20, last: 20, size: 3.0 }],
+    shutdown: [11, 12],
+  })
+
+  expect drawn.lines().filter_map(line => line.cut_text("<title>Suspect run: ").1)
+    == ["1970-W03 to 1970-W04</title></path>", "1970-W11 to 1970-W14</title></path>"]
+  expect drawn.count("class='tab'") == 4
+  expect drawn.contains("1970-W14 fail at 4.0× the rate of the others. (1 more outlined)")
+  expect drawn.contains("6.0× a quiet week&#39;s in 1970-W17. (1 more marked)")
 }
