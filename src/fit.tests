@@ -28,6 +28,14 @@ test "batches in one group share an effect" {
   expect is_close(model.batch[10] / model.batch[0], 3.0)
 }
 
+test "even a steep drift in quality is moved out of the batches" {
+  runs = List.filled_by(40, at => Bump { first: at, last: at, size: 1.15.powi(at) })
+  world = World { usual: 1000.0, wear: :flat, runs, units: 1_000_000_000 }
+  var model = each_batch(world.cells(), world.extent())
+  model.level_batches(world.cells(), _ => true)
+  expect model.batch.all(effect => effect.is_near(1.0, 0.1))
+}
+
 test "leveling the batches changes no expected count, however sparse the log" (seed: u8) {
   world = World { batches: 8, weeks: 10, usual: each(0.0, 0.05, 5.0), seed }
   cells = world.cells()

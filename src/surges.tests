@@ -15,6 +15,11 @@ test "a wave that lasts several weeks is found whole" {
   expect found_in(world) == [first, first + 1, first + 2, first + 3]
 }
 
+test "a wave of eight weeks is still a surge" {
+  found = found_in(World { surges: [Bump { first: 20, last: 27, size: 3.0 }], usual: 100.0 })
+  expect found == [20, 21, 22, 23, 24, 25, 26, 27]
+}
+
 test "wear and bad runs aren't surges" {
   first = each(0, 17, 35)
   runs = [Bump { first, last: first + 4, size: 6.0 }]

@@ -147,13 +147,20 @@ fn score_needed(batches: Int, chance: F64) -> F64 { 2.0 * (F64(batches) / chance
 fn batch_count(cells: [Cell]) -> Int { cells.chunks_by(cell => cell.batch).size }
 
 // Returns a calendar week without which the run wouldn't pass.
-fn deciding_week(run: Run, cells: [Cell], extent: Extent, strongest: Week, needed: F64) -> Week? {
+fn deciding_week(
+  run: Run,
+  cells: [Cell],
+  extent: Extent,
+  strongest: Week,
+  needed: F64,
+  short_log: Int = short_log_cells,
+) -> Week? {
   score = score_without(strongest, run, cells, extent)
   if score < needed { return strongest }
 
   // A week also acts through the fitted ages, so a weaker one may be what decides. Trying them all
   // takes two fits each, which a clear case in a long log is spared.
-  if score >= 2.0 * needed and cells.size > short_log_cells { return none }
+  if score >= 2.0 * needed and cells.size > short_log { return none }
   Set.of(cells.map(cell => cell.week))
     .keys()
     .first_where(week => score_without(week, run, cells, extent) < needed)

@@ -1,3 +1,4 @@
+import random
 import ./analysis { Analysis }
 import ./plain_verdict
 import ./planted { Bump, Shape, Wear, World }
@@ -146,6 +147,12 @@ test "a faint surge can't tip a close call, even if another week adds more to th
   }
 
   expect outlined(world) == []
+
+  // The same goes for a log that's too long to try every week of a clear case.
+  (cells, extent, needed) = (world.cells(), world.extent(), score_needed(16, false_alarms))
+  run = runs.propose(cells, extent, 12) else panic("a run looks bad")
+  strongest = weigh(run, cells, extent)?.strongest_week else panic("it's bad enough to weigh")
+  expect strongest != 15 and deciding_week(run, cells, extent, strongest, needed, 0) is not none
 }
 
 test "chance alone seldom outlines anything" {
@@ -187,8 +194,24 @@ test "news that adds calls at every age for months isn't outlined" {
 test "a spike in one cell isn't outlined, and doesn't hide a real run" {
   world = World { runs: [Bump { first: 20, last: 23, size: 2.0 }], seed: 1 }
   var cells = world.cells()
-  cells[100].failures = 5000
+  place = each((2, 23), (21, 30))
+  spike = cells.find_where(cell => (cell.batch, cell.week) == place) else panic("it's there")
+  cells[spike].failures = 5000
   expect outlined_in(cells, world.extent()) == [Run { first: 20, last: 23 }]
+  expect Analysis(cells, world.extent()).suspects[0].ratio.is_near(2.0, 0.2)
+}
+
+test "in a log that's too long to try every week, a spike in a few batches isn't outlined" {
+  set_time_limit(120s)
+  world = World { batches: 110, weeks: 110, wear: :flat, seed: 1 }
+  var cells = world.cells()
+  expect cells.size > short_log_cells
+  for edit cell in cells {
+    if 50 <= cell.batch <= 53 and cell.week == 70 { cell.failures += 1000 }
+  }
+
+  expect weigh(Run { first: 50, last: 53 }, cells, world.extent())?.strongest_week == 70
+  expect outlined_in(cells, world.extent()) == []
 }
 
 test "the only batch to compare with may be in the week that's left out" {
@@ -276,4 +299,46 @@ test "a run has to do worse than another batch of its age, in two calendar weeks
   expect not outlasts_any_week(run, cells_with([(0, 1, 90), (1, 0, 90)]))
   expect not outlasts_any_week(run, cells_with([(0, 3, 90), (0, 4, 90)]))
   expect not outlasts_any_week(run, cells_with([(0, 0, 5), (0, 1, 5), (2, 0, 5), (2, 1, 6)]))
+}
+
+test "the line is at 1.5 times the others" {
+  (size, count) = each((1.47, 0), (1.53, 1))
+  world = World { usual: 1000.0, runs: [Bump { first: 12, last: 15, size }], seed: 1 }
+  expect outlined(world).size == count
+  expect measure([Run { first: 12, last: 15 }], world.cells(), world.extent()).size == count
+}
+
+test "a quarter of the batches are never outlined" {
+  runs = [Bump { first: 0, last: each(14, 16, 18), size: 5.0 }]
+  found = outlined(World { batches: 20, weeks: 30, usual: 1000.0, runs })
+  expect found.sum(run => run.last - run.first + 1) <= 15
+}
+
+// Each cell is 30% off its mean of about 100, which is three standard deviations.
+test "evidence counts for less where the other batches scatter more than chance allows" {
+  runs = [Bump { first: 6, last: 9, size: 2.0 }]
+  world = World { batches: 16, weeks: 16, usual: 100.0, wear: :flat, runs }
+  var cells = world.cells(), rng = random.new(1)
+  for edit cell in cells {
+    cell.failures = cell.failures * (if rng.chance(0.5) { 7 } else { 13 }) / 10
+  }
+
+  score = weigh(Run { first: 6, last: 9 }, cells, world.extent())?.score else 0.0
+  expect 6.0 < plain_verdict.evidence(cells, 6, 9).score / score < 10.0
+}
+
+test "news that both multiplies and adds calls for months isn't outlined" {
+  set_time_limit(120s)
+  world = World {
+    batches: 32,
+    weeks: 32,
+    usual: 50.0,
+    wear: each(Wear.all),
+    surges: [Bump { first: each(16, 22), last: 31, size: each(5.0, 17.0) }],
+    shape: :mixed,
+    shutdown: each(List<Week>(), weeks_from(14, 23)),
+    seed: 1085,
+  }
+
+  expect outlined(world) == []
 }
