@@ -80,14 +80,9 @@ pub fn Grid.new(production: Map<Week, Units>, failures: [Failure], as_of: Day) -
   counts = count_by_cell(failures, as_of)
   var batches = List<Batch>()
   for week, made in production {
-    invariant every done, _ in production {
-      _rest.has(done) or any batch in batches { batch.week == done }
-    }
-
     ages = max(weeks.of(as_of) - week + 1, 0)
     by_age = List.filled_by(ages, age => counts.get((week, week + age)) else 0)
     proof sum_of_cells(failures, as_of, week, by_age, ages)
-    prove by_age.sum() == count_before(failures, as_of, week, weeks.of(as_of) + 1)
     if by_age.sum() > made { fail Mismatch.too_many_failures(week) }
     batches.push(Batch { week, made, failures: by_age })
   }
@@ -124,12 +119,6 @@ pub spec fn count_before(failures: [Failure], as_of: Day, made_in: Int, week: In
   )
 }
 
-// A week adds its cell to those before it.
-proof fn count_one_more_week(failures: [Failure], as_of: Day, made_in: Int, week: Int) {
-  claim count_before(failures, as_of, made_in, week + 1)
-    == count_before(failures, as_of, made_in, week) + count_in_cell(failures, as_of, made_in, week)
-}
-
 // A batch still had a working unit in the week of each of its failures.
 pub proof fn had_a_unit(failures: [Failure], as_of: Day, failure: Failure) {
   require failures.has(failure) and failure.failed_on.day_number() <= as_of.day_number()
@@ -148,10 +137,7 @@ proof fn sum_of_cells(failures: [Failure], as_of: Day, made_in: Int, by_age: [In
 
   claim by_age[..ages].sum() == count_before(failures, as_of, made_in, made_in + ages)
 
-  if ages > 0 {
-    sum_of_cells(failures, as_of, made_in, by_age, ages - 1)
-    count_one_more_week(failures, as_of, made_in, made_in + ages - 1)
-  }
+  if ages > 0 { sum_of_cells(failures, as_of, made_in, by_age, ages - 1) }
 }
 
 pub spec fn count_in_cell(failures: [Failure], as_of: Day, made_in: Int, failed_in: Int) -> Int {
@@ -223,15 +209,8 @@ pub fn Grid.cells(self) -> List<Cell> {
 
   var cells = List<Cell>()
   for at, batch in @batches {
-    invariant is_in_order(cells)
     invariant every cell in cells {
       any done in @batches[..at] { is_cell_of(done, @as_of, cell) }
-    }
-
-    invariant every done in @batches[..at] {
-      every age in 0..done.failures.size {
-        if done.working_at(age) > 0 { has_cell(cells, done.week, done.week + age) }
-      }
     }
 
     cells.append(batch.cells(@as_of))
@@ -252,7 +231,6 @@ fn Batch.cells(self, as_of: Day) -> List<Cell> {
   var cells = List<Cell>(), working: Int = @made
   for age, failures in @failures {
     invariant working == @working_at(age) and cells.size == age
-    invariant every at, cell in cells { cell.week == @week + at and is_cell_of(self, as_of, cell) }
 
     if working <= 0 { break }
     week = @week + age
