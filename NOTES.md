@@ -4,6 +4,7 @@
 - **When does the log end?** The spec doesn't say how old each batch is by now. It ends with the week of the latest failure, unless `--as-of` gives a day.
 - **What if two calls about one serial number disagree?** The earliest failure date wins, and then the earliest production week.
 - **Is a spike in one calendar week, in only a few batches, a bad run?** One week can't be told from news that reached some owners more than others. The spec says "never" of surges, so such a spike is shaded but not outlined.
+- **When rules 4 and 5 pull apart, which wins?** Months of news can look like a bad run, and so can the first batches before a shutdown. The spec says "never" of surges, so a run that news could explain as well is shaded but not outlined. README.md says how often that misses a real one.
 
 ## Rules that must always hold
 1. However often people call about one serial number, it counts as one failure.
@@ -21,6 +22,8 @@
 - These stop the run, with nothing drawn: a row that can't be read, a production week that's listed twice, a failure from an unlisted week or from before its week, and more failures than units. Of the calls about one serial number, only the one that counts is checked against production.
 - Without `--as-of`, ten years with no production and no failure is refused as a mistyped year.
 - Several separate runs may be outlined, and at least a quarter of the batches never are. The picture's heading names the worst run and the highest surge, and standard error lists them all.
+- One outline may span a shutdown, whose blank columns are then inside it.
+- The ranges come from random draws with a fixed seed, so the same input always gives the same picture.
 - A surge lasts up to about eight weeks. A longer rise shows in the news profile, but isn't marked.
 - A batch or an age that has only been seen during a surge has no bar in its profile, and such a batch isn't judged.
 - The darkest shade covers about the top 1% of the cells that have failures. A bar that's too long for its chart is cut off with a white slash.
