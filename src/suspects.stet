@@ -17,8 +17,7 @@ const min_ratio = 1.5
 const false_alarms = 0.01
 const rival_false_alarms = 0.1
 
-// Two years of unbroken production.
-const short_log_cells = 104 * 105 / 2
+const short_log_weeks = 104
 
 // Returns the runs in order. `quiet` has the cells of the weeks that had no surge.
 pub fn find(quiet: [Cell], extent: Extent) -> List<Suspect> {
@@ -153,14 +152,14 @@ fn deciding_week(
   extent: Extent,
   strongest: Week,
   needed: F64,
-  short_log: Int = short_log_cells,
+  short_log: Int = short_log_weeks,
 ) -> Week? {
   score = score_without(strongest, run, cells, extent)
   if score < needed { return strongest }
 
   // A week also acts through the fitted ages, so a weaker one may be what decides. Trying them all
   // takes two fits each, which a clear case in a long log is spared.
-  if score >= 2.0 * needed and cells.size > short_log { return none }
+  if score >= 2.0 * needed and extent.oldest_age() >= short_log { return none }
   Set.of(cells.map(cell => cell.week))
     .keys()
     .first_where(week => score_without(week, run, cells, extent) < needed)

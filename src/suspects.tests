@@ -205,7 +205,7 @@ test "in a log that's too long to try every week, a spike in a few batches isn't
   set_time_limit(120s)
   world = World { batches: 110, weeks: 110, wear: :flat, seed: 1 }
   var cells = world.cells()
-  expect cells.size > short_log_cells
+  expect world.weeks > short_log_weeks
   for edit cell in cells {
     if 50 <= cell.batch <= 53 and cell.week == 70 { cell.failures += 1000 }
   }
