@@ -19,6 +19,13 @@ test "a serial number's case and surrounding spaces don't matter" {
   expect log == [call, call]
 }
 
+test "nor do the spaces that come with a serial number that's pasted" {
+  space = each("\u{a0}", "\u{2009}", "\u{202f}", "\u{3000}")
+  log = read_calls("serial,week,failed\n{space}AB1{space},1970-W01,1970-01-04\n")
+  expect log.map(call => call.serial) == ["AB1"]
+  expect calls_problem("{space},2026-W07,2026-03-01") == "line 2: the serial number is blank"
+}
+
 test "a mistake in the production figures is refused" {
   expect production_problem("7,1") == `line 2: expected a week such as 2026-W07, but found "7"`
   expect production_problem("2026-W07,-1") == `line 2: expected a number of units, but found "-1"`
