@@ -1,5 +1,6 @@
 // Reads the production figures and the hotline's log, which are CSV with a header row.
 import csv
+import unicode
 import ./calls { Call, Failure }
 import ./grid { Units }
 import ./weeks { Week }
@@ -41,7 +42,7 @@ pub fn read_calls(text: Str) -> List<Call> {
 fn for_each_row(text: Str, columns: [Str], handle: fn(Int, [Text]) fails Invalid) {
   {
     var reader = csv.named_reader(text, csv.guess_separator(text))
-    reader.rename_columns(name => name.trim().lower_ascii())
+    reader.rename_columns(name => unicode.trim(name).lower_ascii())
     positions = columns.map(
       column => reader.names.find_where(name => name == column)
         else fail Invalid { message: "the header has no column named {column}" }
@@ -49,8 +50,8 @@ fn for_each_row(text: Str, columns: [Str], handle: fn(Int, [Text]) fails Invalid
 
     while reader.next() {
       // A spreadsheet saves an empty row as a line of separators.
-      if reader.row.all(cell => cell.is_blank()) { continue }
-      handle(reader.line, positions.map(at => Text(reader.row[at].trim())))
+      if reader.row.all(cell => unicode.trim(cell).is_empty()) { continue }
+      handle(reader.line, positions.map(at => Text(unicode.trim(reader.row[at]))))
     }
   } catch csv.ParseError(e) {
     fail invalid(e.line, "{e.kind.message()}")
