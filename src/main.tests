@@ -60,6 +60,24 @@ test "a call that can't be placed is refused" (mistake: Mistake) with scenarios 
   })
 }
 
+// On the simulated machine, today is Monday 2027-03-01.
+test "a mistyped year doesn't add ages that no batch has reached" with scenarios {
+  with_tool(() => {
+    write_file("calls", header + rows + "C,2027-W01,2029-01-05")
+    expect caption("made calls")
+      == "complaints: a failure on 2029-01-05 is in the future: correct the date, or give --as-of"
+    expect caption("made calls --as-of 2027-01-10")
+      == "2 failures up to 2027-01-10, from 4 calls (1 repeat, 1 failed later)."
+  })
+}
+
+test "the rest of this week isn't in the log" with scenarios {
+  with_tool(() => {
+    write_file("calls", header + "C,2027-W01,2027-03-01")
+    expect caption("made calls") == "1 failure up to 2027-03-01, from 1 call (0 repeats)."
+  })
+}
+
 test "a batch can't have more failures than units" with scenarios {
   with_tool(() => {
     write_file("made", "week,made\n2026-W52,1\n")
