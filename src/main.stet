@@ -2,6 +2,7 @@
 import cli
 import io
 import system
+import time
 import ./input { Invalid }
 import ./picture
 import ./report { Report }
@@ -46,7 +47,7 @@ fn run(options: Options) {
   }
 
   // The report is of what was read from the two files, up to the day that was asked for.
-  claim before Report.new(production, log, given_end) {
+  claim before Report.new(production, log, given_end, _) {
     given_end == options.as_of
       and (any input.read_production(_) returned read { identical(read, production) })
       and (any input.read_calls(_) returned read { read == log })
@@ -59,7 +60,11 @@ fn run(options: Options) {
     refuse_to_replace(options.calls, out)
   }
 
-  outcome = Report(production, log, options.as_of) catch e { fail Problem.bad_data(e.message) }
+  today = Day(time.date(Clock.now()))
+  outcome = Report(production, log, options.as_of, today) catch e {
+    fail Problem.bad_data(e.message)
+  }
+
   drawn = picture.draw(outcome)
   io.save_or_print(options.out?.path(), add => add(drawn)) catch e {
     fail Problem.write_failed("couldn't write the picture: {e}")

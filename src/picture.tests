@@ -16,7 +16,12 @@ fn picture_of(world: World) -> Text {
 test "only the ages that a batch has reached are shaded" {
   failure = Failure { made_in: 0, failed_on: weeks.sunday(1) }
   drawn = draw(
-    Report(Map.of_pairs([(0, 100), (1, 100), (2, 100)]), [Call { serial: "A", failure }], none)
+    Report(
+      Map.of_pairs([(0, 100), (1, 100), (2, 100)]),
+      [Call { serial: "A", failure }],
+      none,
+      weeks.sunday(9),
+    )
   )
   expect drawn.lines().filter(line => line.contains(", age ")) == [
     "<rect x='260' y='570' width='395' height='280' fill='#fdf0cf'><title>Made 1970-W01, age 0: 0 of 100 failed in 1970-W01</title></rect>",
@@ -84,7 +89,8 @@ fn check_numbers(drawn: [(Small, Small, u8)], spare: [(Small, u32)], days: Int) 
   }
 
   made.get_or_insert(0, 0) += 1
-  picture = draw(Report(made, log, Day(Date.from_day_number(days))))
+  today = Day(Date.from_day_number(days))
+  picture = draw(Report(made, log, today, today))
   expect not picture.lower_ascii().contains("nan") and not picture.contains("inf")
 }
 

@@ -91,7 +91,8 @@ pub fn World.cells(self) -> List<Cell> {
 pub fn World.report(self) -> Report {
   var production = Map<Week, Units>()
   for batch in reverse 0..@batches { production[batch] = @made(batch) }
-  Report(production, @calls(), day_of(@weeks - 1, @last_days))
+  today = day_of(@weeks - 1, @last_days)
+  Report(production, @calls(), today, today)
 }
 
 // The calls are spread over the days of each week. Every third owner calls again a week later.

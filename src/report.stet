@@ -16,7 +16,12 @@ pub data Report {
 // Ten years without production or a failure.
 const longest_likely_gap = 522
 
-pub fn Report.new(production: Map<Week, Units>, log: [Call], given_end: Day?) -> Report {
+pub fn Report.new(
+  production: Map<Week, Units>,
+  log: [Call],
+  given_end: Day?,
+  today: Day,
+) -> Report {
   // The log ends on the day that was given, or else late enough that no failure is left out.
   claim if succeeds {
     match given_end {
@@ -24,6 +29,9 @@ pub fn Report.new(production: Map<Week, Units>, log: [Call], given_end: Day?) ->
       none => every failure in one_per_serial(log) { is_by(failure, result.as_of) }
     }
   }
+
+  // Unless it's asked to, the log doesn't go on into the future.
+  claim if succeeds and given_end is none { has_come(result.as_of, one_per_serial(log), today) }
 
   // Each cell is of an age that was reached, and has the numbers that the two files give it.
   claim if succeeds {
@@ -102,6 +110,12 @@ fn one_per_serial(log: [Call]) -> List<Failure> {
 
 spec fn is_by(failure: Failure, day: Day) -> Bool {
   failure.failed_on.day_number() <= day.day_number()
+}
+
+// `today` is in UTC, so a failure may show that it's already tomorrow at the hotline.
+spec fn has_come(day: Day, failures: [Failure], today: Day) -> Bool {
+  days_ahead = day.day_number() - today.day_number()
+  days_ahead <= 0 or (days_ahead == 1 and any failure in failures { failure.failed_on == day })
 }
 
 spec fn is_true(cell: Cell, production: Map<Week, Units>, failures: [Failure], as_of: Day) -> Bool {
