@@ -1,7 +1,7 @@
 # Notes
 
 ## Open questions
-- **When does the log end?** The spec doesn't say how old each batch is by now. It ends with the week of the latest failure, unless `--as-of` gives a day.
+- **When does the log end?** The spec doesn't say how old each batch is by now. It ends with the week of the latest failure, or today if that's sooner, unless `--as-of` gives a day. So a log that was cut off on a Monday, and is read a week later, shows a seventh of its last week's rates. Ending on the day of the latest failure would mend that, but would invent a sevenfold surge in a log that dates every failure by its Monday.
 - **What if two calls about one serial number disagree?** The earliest failure date wins, and then the earliest production week.
 - **Is a spike in one calendar week, in only a few batches, a bad run?** One week can't be told from news that reached some owners more than others. The spec says "never" of surges, so such a spike is shaded but not outlined.
 - **When rules 4 and 5 pull apart, which wins?** Months of news can look like a bad run, and so can the first batches before a shutdown. The spec says "never" of surges, so a run that news could explain as well is shaded but not outlined. README.md says how often that misses a real one.
@@ -20,7 +20,7 @@
 - A week with no production is a blank column. So is the rest of a column once all its units have failed.
 - Serial numbers are compared without surrounding spaces or ASCII case, and column names likewise. Commas, semicolons, tabs and bars all work as separators.
 - These stop the run, with nothing drawn: a row that can't be read, a production week that's listed twice, a failure from an unlisted week or from before its week, and more failures than units. Of the calls about one serial number, only the one that counts is checked against production.
-- Without `--as-of`, ten years with no production and no failure is refused as a mistyped year.
+- Without `--as-of`, ten years with no production and no failure is refused as a mistyped year, and so is a failure that's later than tomorrow in UTC. `--as-of` is taken at its word, even if it's in the future.
 - Several separate runs may be outlined, and at least a quarter of the batches never are. The picture's heading names the worst run and the highest surge, and standard error lists them all.
 - One outline may span a shutdown, whose blank columns are then inside it.
 - The ranges come from random draws with a fixed seed, so the same input always gives the same picture.

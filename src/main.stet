@@ -12,7 +12,7 @@ import ./weeks { Day }
 data Options {
   production: cli.File,  // CSV with the columns week and made
   calls: cli.File,  // CSV with the columns serial, week and failed
-  as_of: Day?,  // the last day that the log covers (default: the end of the latest failure's week)
+  as_of: Day?,  // the log's last day (default: the latest failure's Sunday, or today if sooner)
   out: cli.File?,  // save the SVG here instead of printing it
 }
 

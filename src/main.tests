@@ -73,8 +73,14 @@ test "a mistyped year doesn't add ages that no batch has reached" with scenarios
 
 test "the rest of this week isn't in the log" with scenarios {
   with_tool(() => {
-    write_file("calls", header + "C,2027-W01,2027-03-01")
-    expect caption("made calls") == "1 failure up to 2027-03-01, from 1 call (0 repeats)."
+    // It may already be Tuesday at the hotline.
+    for date in ["2027-03-01", "2027-03-02"] {
+      write_file("calls", header + "C,2027-W01,{date}")
+      expect caption("made calls") == "1 failure up to {date}, from 1 call (0 repeats)."
+    }
+
+    write_file("calls", header + "C,2027-W01,2027-03-03")
+    expect run_command("made calls").exit_code == 1
   })
 }
 

@@ -74,12 +74,12 @@ pub fn Report.new(
     succeeds == can_be_drawn(production, one_per_serial(log), day)
   }
 
-  claim if given_end is none and end_of_log(production, one_per_serial(log)) returns day {
+  claim if given_end is none and end_of_log(production, one_per_serial(log), today) returns day {
     succeeds == can_be_drawn(production, one_per_serial(log), day)
   }
 
   failures = one_per_serial(log)
-  as_of = given_end else end_of_log(production, failures)
+  as_of = given_end else end_of_log(production, failures, today)
   counted = Grid(production, failures, as_of) catch mismatch { fail explain(mismatch, log) }
   extent = counted.extent() else fail Invalid { message: "no units had been made by {as_of}" }
   cells = counted.cells()
@@ -132,8 +132,39 @@ spec fn can_be_drawn(production: Map<Week, Units>, failures: [Failure], as_of: D
     and any week, made in production { made > 0 and week <= weeks.of(as_of) }
 }
 
-// The log ends with the week of its latest failure, or of the last batch if nothing has failed.
-fn end_of_log(production: Map<Week, Units>, failures: [Failure]) -> Day {
+// The log ends with its last week, or with today if that week isn't over.
+fn end_of_log(production: Map<Week, Units>, failures: [Failure], today: Day) -> Day {
+  claim if succeeds {
+    has_come(result, failures, today) and every failure in failures { is_by(failure, result) }
+  }
+
+  // Today's date makes no difference to a log whose last week is over.
+  claim if last_sunday(production, failures) returns sunday
+      and sunday.day_number() <= today.day_number() {
+    succeeds and result == sunday
+  }
+
+  // It's a reason to refuse a log only if a failure is later than tomorrow.
+  claim if last_sunday(production, failures) returns _ {
+    fails == any failure in failures { failure.failed_on.day_number() > today.day_number() + 1 }
+  }
+
+  sunday = last_sunday(production, failures)
+  var local_today = today
+  for failure in failures {
+    days_ahead = failure.failed_on.day_number() - today.day_number()
+    if days_ahead == 1 { local_today = failure.failed_on }
+    if days_ahead > 1 {
+      problem = "a failure on {failure.failed_on} is in the future"
+      fail Invalid { message: "{problem}: correct the date, or give --as-of" }
+    }
+  }
+
+  if sunday.day_number() <= local_today.day_number() { sunday } else { local_today }
+}
+
+// The end of the week of the latest failure, or of the last batch if nothing has failed.
+fn last_sunday(production: Map<Week, Units>, failures: [Failure]) -> Day {
   claim if succeeds {
     result.weekday() == 7 and every failure in failures { is_by(failure, result) }
   }
