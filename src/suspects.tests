@@ -283,6 +283,22 @@ test "a surge can't decide even what looks like a clear case" {
   expect outlined(world) == []
 }
 
+test "nor can it in a log of over two years" {
+  world = World {
+    batches: 106,
+    weeks: 108,
+    units: 100_000,
+    usual: 1000.0,
+    wear: :early,
+    surges: [Bump { first: 103, last: 103, size: 32.0 }],
+    shape: :adds_to_batch,
+    shutdown: weeks_from(1, 101),
+    seed: 4868,
+  }
+
+  expect outlined(world) == []
+}
+
 // Three batches of 100 units, whose failures are listed by batch and age.
 fn cells_with(failures: [(Week, Int, Int)]) -> List<Cell> {
   World { batches: 3, weeks: 5 }.cells().map(cell => {
