@@ -154,20 +154,42 @@ fn deciding_week(
   needed: F64,
   short_log: Int = short_log_weeks,
 ) -> Week? {
-  score = score_without(strongest, run, cells, extent)
-  if score < needed { return strongest }
+  claim if result is none {
+    every cell in cells { can_do_without(cell.week, run, cells, extent, needed) }
+  }
+
+  if not passes_without(strongest, strongest, run, cells, extent, needed) { return strongest }
 
   // A week also acts through the fitted ages, so a weaker one may be what decides. Trying them all
   // takes two fits each, which a clear case in a long log is spared.
-  if score >= 2.0 * needed and extent.oldest_age() >= short_log { return none }
+  is_long = extent.oldest_age() >= short_log
+  if is_long and passes_without(strongest, strongest, run, cells, extent, 2.0 * needed) {
+    return none
+  }
+
   Set.of(cells.map(cell => cell.week))
     .keys()
-    .first_where(week => score_without(week, run, cells, extent) < needed)
+    .first_where(week => not passes_without(week, week, run, cells, extent, needed))
 }
 
-// The score is 0 if the run is no longer bad enough to count.
-fn score_without(week: Week, run: Run, cells: [Cell], extent: Extent) -> F64 {
-  weigh(run, surges.without(cells, [week]), extent)?.score else 0.0
+// The run passes without this week, or passes twice over without some weeks that include it.
+spec fn can_do_without(week: Week, run: Run, cells: [Cell], extent: Extent, needed: F64) -> Bool {
+  passes_without(week, week, run, cells, extent, needed) or any first: Week, last: Week {
+    first <= week <= last and passes_without(first, last, run, cells, extent, 2.0 * needed)
+  }
+}
+
+// Leaves out the calendar weeks from `first` to `last`.
+fn passes_without(
+  first: Week,
+  last: Week,
+  run: Run,
+  cells: [Cell],
+  extent: Extent,
+  needed: F64,
+) -> Bool {
+  rest = cells.filter(cell => not (first <= cell.week <= last))
+  weigh(run, rest, extent) is some(evidence) and evidence.score >= needed
 }
 
 type Evidence {
