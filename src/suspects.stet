@@ -19,6 +19,9 @@ const rival_false_alarms = 0.1
 
 const short_log_weeks = 104
 
+// Fewer weeks than this are tried one by one.
+const shortest_span = 8
+
 // Returns the runs in order. `quiet` has the cells of the weeks that had no surge.
 pub fn find(quiet: [Cell], extent: Extent) -> List<Suspect> {
   claim every suspect in result { is_worse_without_any_week(suspect.run, quiet) }
@@ -161,15 +164,38 @@ fn deciding_week(
   if not passes_without(strongest, strongest, run, cells, extent, needed) { return strongest }
 
   // A week also acts through the fitted ages, so a weaker one may be what decides. Trying them all
-  // takes two fits each, which a clear case in a long log is spared.
-  is_long = extent.oldest_age() >= short_log
-  if is_long and passes_without(strongest, strongest, run, cells, extent, 2.0 * needed) {
-    return none
+  // takes two fits each, so in a long log a clear case may do without many weeks at once.
+  calendar = Set.of(cells.map(cell => cell.week)).keys()
+  spared = if extent.oldest_age() >= short_log {
+    needless_spans(extent.first, extent.now, run, cells, extent, 2.0 * needed)
+  } else {
+    []
   }
 
-  Set.of(cells.map(cell => cell.week))
-    .keys()
-    .first_where(week => not passes_without(week, week, run, cells, extent, needed))
+  calendar.first_where(week => {
+    not spared.any(span => span.0 <= week <= span.1)
+      and not passes_without(week, week, run, cells, extent, needed)
+  })
+}
+
+// Halves the weeks from `first` to `last` until the run passes without them, and returns those
+// spans.
+fn needless_spans(
+  first: Week,
+  last: Week,
+  run: Run,
+  cells: [Cell],
+  extent: Extent,
+  needed: F64,
+) -> List<(Week, Week)> {
+  claim every span in result { passes_without(span.0, span.1, run, cells, extent, needed) }
+
+  if last - first + 1 < shortest_span { return [] }
+  if passes_without(first, last, run, cells, extent, needed) { return [(first, last)] }
+
+  middle = first + (last - first) / 2
+  needless_spans(first, middle, run, cells, extent, needed)
+    + needless_spans(middle + 1, last, run, cells, extent, needed)
 }
 
 // The run passes without this week, or passes twice over without some weeks that include it.
