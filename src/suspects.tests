@@ -358,3 +358,10 @@ test "news that both multiplies and adds calls for months isn't outlined" {
 
   expect outlined(world) == []
 }
+
+// Batch 2 is half the usual size.
+test "news that brings as many calls from every batch doesn't get the small one outlined" {
+  news = [Bump { first: 1, last: 4, size: 6.0 }]
+  world = World { batches: 6, weeks: 6, usual: 200.0, wear: :flat }
+  expect outlined(World { ..world, surges: news, shape: :adds_to_batch }) == []
+}
