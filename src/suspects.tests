@@ -365,3 +365,21 @@ test "news that brings as many calls from every batch doesn't get the small one 
   world = World { batches: 6, weeks: 6, usual: 200.0, wear: :flat }
   expect outlined(World { ..world, surges: news, shape: :adds_to_batch }) == []
 }
+
+// These logs have no noise, so any outline is the news's doing.
+test "a wave of any length and shape isn't outlined, even if it fills most of the log" {
+  set_time_limit(120s)
+  (count, shape) = (each(6, 9, 12), each(Shape.all))
+  var fooled = List<(Wear, Bump)>()
+  for wear in Wear.all {
+    for first in 0..count {
+      for last in first + 1..count {
+        news = Bump { first, last, size: [2.0, 6.0, 20.0][last % 3] }
+        world = World { batches: count, weeks: count, usual: 200.0, wear, surges: [news], shape }
+        if not outlined(world).is_empty() { fooled.push((wear, news)) }
+      }
+    }
+  }
+
+  expect fooled == []
+}
