@@ -10,34 +10,40 @@ import ./fit { Factor, Tally }
 import ./grid { Cell, Extent }
 import ./runs { Run }
 
-// All fits get as many rounds, from the same start, so what they have left to gain mostly cancels.
-const rounds = 300
+// Where news makes up most of the calls, these fits settle slowly, and a run can look real only
+// because the fit without it is behind. So they go on in stages for as long as that might be so.
+const rounds_per_stage = 100
+const least_stages = 3
+const most_stages = 30
 
-// The likelihood-ratio statistic for the run, under this model.
-pub fn score(run: Run, cells: [Cell], extent: Extent) -> F64 {
+// Whether the run's likelihood-ratio statistic is still `needed` or more under this model.
+pub fn leaves_standing(run: Run, cells: [Cell], extent: Extent, needed: F64) -> Bool {
   require cells.any(cell => cell.failures > 0)
 
   limit = week_limit(run, cells, extent)
-  alike = least_misfit(cells, extent, limit, _ => 0)
-  apart = least_misfit(cells, extent, limit, cell => if run.has(cell.batch) { 1 } else { 0 })
-  alike - apart
-}
+  failures = fit.smoothed_failures(cells)
+  var alike = Spread.all.map(spread => Rival(cells, extent, spread, _ => 0))
+  var apart = Spread.all.map(spread => {
+    Rival(cells, extent, spread, cell => if run.has(cell.batch) { 1 } else { 0 })
+  })
 
-// How a week's extra calls are shared among the batches.
-type Spread = by_unit | by_batch
+  for stage in 1..=most_stages {
+    for edit rival in alike { rival.improve(failures, limit) }
+    for edit rival in apart { rival.improve(failures, limit) }
+    if stage < least_stages { continue }
 
-fn Spread.weight(self, cell: Cell) -> F64 {
-  match self {
-    :by_unit => cell.exposure()
-    :by_batch => F64(cell.days)
+    to_beat = least_deviance(apart, 0) + needed
+    if least_deviance(alike, 0) < to_beat { return false }
+    if least_deviance(alike, most_stages - stage) >= to_beat { break }
   }
+
+  true
 }
 
-fn least_misfit(cells: [Cell], extent: Extent, limit: F64, group_of: fn(Cell) -> Int) -> F64 {
-  min(
-    misfit(cells, extent, limit, :by_unit, group_of),
-    misfit(cells, extent, limit, :by_batch, group_of),
-  )
+// What the best of them would come to, if each kept up its pace for some more stages.
+fn least_deviance(rivals: [Rival], more_stages: Int) -> F64 {
+  deviances = rivals.map(rival => rival.deviance - rival.last_gain * F64(more_stages))
+  deviances.min_by(deviance => deviance) else panic("there's a rival for each spread")
 }
 
 // The calendar weeks may differ as much as they do in the main fit, and no more. If they were free,
@@ -51,41 +57,66 @@ fn week_limit(run: Run, cells: [Cell], extent: Extent) -> F64 {
   (highest / lowest).sqrt()
 }
 
-// Fits by expectation-maximization, and returns the deviance. Each round shares a cell's failures
-// between the two terms as they stand, and then fits each term to its share.
-fn misfit(
-  cells: [Cell],
-  extent: Extent,
-  limit: F64,
-  spread: Spread,
-  group_of: fn(Cell) -> Int,
-) -> F64 {
+// How a week's extra calls are shared among the batches.
+type Spread = by_unit | by_batch
+
+fn Spread.weight(self, cell: Cell) -> F64 {
+  match self {
+    :by_unit => cell.exposure()
+    :by_batch => F64(cell.days)
+  }
+}
+
+// A fit in progress. `product` and `added` are the model's two terms, for each cell.
+type Rival {
+  age: Factor,
+  week: Factor,
+  group: Factor,
+  extra: Factor,
+  product: List<F64>,
+  added: List<F64>,
+  deviance: F64 = F64.max_value(),
+  last_gain: F64 = 0.0,  // what the last stage took off the deviance
+}
+
+fn Rival.new(cells: [Cell], extent: Extent, spread: Spread, group_of: fn(Cell) -> Int) -> Rival {
   size = extent.oldest_age() + 1
   failures = fit.smoothed_failures(cells)
-  var age = Factor(size, cells.map(cell => cell.age()), failures)
-  var week = Factor(size, cells.map(cell => cell.week - extent.first), failures)
-  var group = Factor(2, cells.map(cell => group_of(cell)), failures)
-  var extra = copy week
+  week = Factor(size, cells.map(cell => cell.week - extent.first), failures)
 
+  // Each term starts with half of the failures.
   half_rate = fit.overall_rate(cells) / 2.0
-  var product = cells.map(cell => half_rate * cell.exposure())
+  product = cells.map(cell => half_rate * cell.exposure())
   scale = product.sum() / cells.sum(cell => spread.weight(cell))
-  var added = cells.map(cell => scale * spread.weight(cell))
-  for _ in 0..rounds {
-    product_share = share(failures, product, added)
-    added_share = share(failures, added, product)
-    age.refit(product_share, edit product)
-    week.refit_within(limit, product_share, edit product)
-    group.refit(product_share, edit product)
-    extra.refit(added_share, edit added)
+  Rival {
+    age: Factor(size, cells.map(cell => cell.age()), failures),
+    week,
+    group: Factor(2, cells.map(cell => group_of(cell)), failures),
+    extra: week,
+    product,
+    added: cells.map(cell => scale * spread.weight(cell)),
+  }
+}
+
+// Runs one stage of expectation-maximization. Each round shares a cell's failures between the two
+// terms as they stand, and then fits each term to its share.
+fn Rival.improve(edit self, failures: [F64], limit: F64) {
+  for _ in 0..rounds_per_stage {
+    product_share = share(failures, @product, @added)
+    added_share = share(failures, @added, @product)
+    @age.refit(product_share, edit @product)
+    @week.refit_within(limit, product_share, edit @product)
+    @group.refit(product_share, edit @product)
+    @extra.refit(added_share, edit @added)
   }
 
   var deviance = 0.0
   for at, observed in failures {
-    deviance += Tally { observed, expected: product[at] + added[at] }.deviance()
+    deviance += Tally { observed, expected: @product[at] + @added[at] }.deviance()
   }
 
-  deviance
+  @last_gain = @deviance - deviance
+  @deviance = deviance
 }
 
 fn share(failures: [F64], term: [F64], other: [F64]) -> List<F64> {

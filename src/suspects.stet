@@ -45,9 +45,8 @@ pub fn find(quiet: [Cell], extent: Extent) -> List<Suspect> {
     }
 
     other_weeks = surges.without(cells, [evidence.strongest_week])
-    if added_news.score(run, other_weeks, extent) < score_needed(batches, rival_false_alarms) {
-      break
-    }
+    rival_needed = score_needed(batches, rival_false_alarms)
+    if not added_news.leaves_standing(run, other_weeks, extent, rival_needed) { break }
 
     found.push(run)
     cells.retain(cell => not run.has(cell.batch))
