@@ -29,3 +29,7 @@ test "wear and bad runs aren't surges" {
 test "a lasting rise is the new normal" {
   expect found_in(World { surges: [Bump { first: 20, last: 39, size: 3.0 }], usual: 100.0 }) == []
 }
+
+test "three batches with no news have no surge" {
+  expect found_in(World { batches: 3, weeks: 30, usual: 50.0, wear: :flat, seed: 5 }) == []
+}
