@@ -33,3 +33,21 @@ test "a lasting rise is the new normal" {
 test "three batches with no news have no surge" {
   expect found_in(World { batches: 3, weeks: 30, usual: 50.0, wear: :flat, seed: 5 }) == []
 }
+
+test "however few the batches, a surge is seldom made up and seldom missed" {
+  set_time_limit(120s)
+  batches = each(3, 2, 4, 6, 12)
+  var made_up = 0, missed = 0
+  for seed in 0..100 {
+    wear = [Wear.flat, Wear.rising, Wear.early][seed % 3]
+    quiet = World { batches, weeks: 30, usual: [20.0, 100.0][seed % 2], wear, seed }
+    if not found_in(quiet).is_empty() { made_up += 1 }
+
+    week = Week(10 + seed % 15)
+    surges = [Bump { first: week, last: week, size: 6.0 }]
+    if not found_in(World { ..quiet, surges }).has(week) { missed += 1 }
+  }
+
+  expect made_up <= 3
+  expect missed <= 3
+}
