@@ -93,6 +93,15 @@ pub fn each_batch(cells: [Cell], extent: Extent) -> Model {
 
 // Gives one effect to each group of batches. The groups are numbered from 0.
 pub fn grouped(cells: [Cell], extent: Extent, group_of: fn(Week) -> Int) -> Model {
+  solve(cells, extent, has_news: true, group_of)
+}
+
+// Gives each batch an effect of its own, and takes all the calendar weeks to be alike.
+pub fn without_news(cells: [Cell], extent: Extent) -> Model {
+  solve(cells, extent, has_news: false, batch => batch - extent.first)
+}
+
+fn solve(cells: [Cell], extent: Extent, has_news: Bool, group_of: fn(Week) -> Int) -> Model {
   size = extent.oldest_age() + 1
   groups = List.filled_by(extent.last - extent.first + 1, at => group_of(extent.first + at))
   failures = smoothed_failures(cells)
@@ -102,7 +111,9 @@ pub fn grouped(cells: [Cell], extent: Extent, group_of: fn(Week) -> Int) -> Mode
   var group = Factor(size + 1, cells.map(cell => groups[cell.batch - extent.first]), failures)
   var fitted = cells.map(cell => cell.exposure())
   for _ in 0..max_rounds {
-    gain = age.adjust(edit fitted) + week.adjust(edit fitted) + group.adjust(edit fitted)
+    var gain = age.adjust(edit fitted)
+    if has_news { gain += week.adjust(edit fitted) }
+    gain += group.adjust(edit fitted)
     if gain < tolerance { break }
   }
 

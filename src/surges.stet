@@ -24,7 +24,12 @@ pub fn find(cells: [Cell], extent: Extent) -> List<Week> {
     quiet = without(cells, found)
     var model = fit.each_batch(quiet, extent)
     model.level_batches(quiet, _ => true)
-    next = find_against(model, cells)
+    raised = find_against(model, cells)
+
+    // With few batches, noise can raise some weeks in that fit and lower their ages to match. So a
+    // surge also has to stand out from the ages as they are when no week has an effect.
+    confirmed = find_against(fit.without_news(without(cells, raised), extent), cells)
+    next = raised.filter(week => confirmed.has(week))
     if next == found { break }
     found = next
   }

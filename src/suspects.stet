@@ -17,6 +17,9 @@ const min_ratio = 1.5
 const false_alarms = 0.01
 const rival_false_alarms = 0.1
 
+// One calendar week is a spike, and is set aside, if it makes a run look this many times as bad.
+const spike_ratio = 2.0
+
 const short_log_weeks = 104
 
 // Fewer weeks than this are tried one by one.
@@ -38,13 +41,22 @@ pub fn find(quiet: [Cell], extent: Extent) -> List<Suspect> {
 
     // No one calendar week may decide it, in case that was a surge that went unnoticed. If one
     // does, search again without that week, since it may be hiding a real run.
-    if deciding_week(run, cells, extent, evidence.strongest_week, needed) is some(week) {
+    strongest = evidence.strongest_week
+    other_weeks = surges.without(cells, [strongest])
+    is_spike =
+      weigh(run, other_weeks, extent) is some(rest) and evidence.ratio > spike_ratio * rest.ratio
+    odd_week = if is_spike {
+      strongest
+    } else {
+      deciding_week(run, cells, extent, strongest, needed)
+    }
+
+    if odd_week is some(week) {
       set_aside.push(week)
       cells = surges.without(cells, [week])
       continue
     }
 
-    other_weeks = surges.without(cells, [evidence.strongest_week])
     rival_needed = score_needed(batches, rival_false_alarms)
     if not added_news.leaves_standing(run, other_weeks, extent, rival_needed) { break }
 
@@ -218,6 +230,7 @@ fn passes_without(
 }
 
 type Evidence {
+  ratio: F64,
   score: F64,
   strongest_week: Week,  // the calendar week that adds the most to the score
 }
@@ -229,7 +242,8 @@ type Evidence {
 fn weigh(run: Run, cells: [Cell], extent: Extent) -> Evidence? {
   other = try cells.first_where(cell => not run.has(cell.batch))
   apart = run.fit(cells, extent)
-  if apart.batch_ratio(run.first, other.batch) < min_ratio { return none }
+  ratio = apart.batch_ratio(run.first, other.batch)
+  if ratio < min_ratio { return none }
 
   alike = fit.grouped(cells, extent, _ => 0)
   var gains = Map<Week, F64>(), misfits = List<F64>()
@@ -244,5 +258,5 @@ fn weigh(run: Run, cells: [Cell], extent: Extent) -> Evidence? {
   // Where the other batches scatter more than chance allows, the evidence counts for less.
   scatter = max(misfits.sum() / F64(misfits.size), 1.0)
   strongest = gains.entry_list().max_by(entry => entry.value) else panic("there are cells")
-  Evidence { score: gains.values().sum() / scatter, strongest_week: strongest.key }
+  Evidence { ratio, score: gains.values().sum() / scatter, strongest_week: strongest.key }
 }

@@ -199,6 +199,7 @@ test "a spike in one cell isn't outlined, and doesn't hide a real run" {
   cells[spike].failures = 5000
   expect outlined_in(cells, world.extent()) == [Run { first: 20, last: 23 }]
   expect Analysis(cells, world.extent()).suspects[0].ratio.is_near(2.0, 0.2)
+  expect Analysis(cells, world.extent()).waves == []
 }
 
 test "in a log that's too long to try every week, a spike in a few batches isn't outlined" {
