@@ -384,3 +384,9 @@ test "a wave of any length and shape isn't outlined, even if it fills most of th
 
   expect fooled == []
 }
+
+test "a good first batch isn't outlined with a bad one across a shutdown" {
+  runs = [Bump { first: 7, last: 7, size: 3.0 }]
+  world = World { batches: 14, weeks: 14, usual: 50.0, wear: :flat, runs, seed: each(0..4) }
+  expect outlined(World { ..world, shutdown: weeks_from(1, 6) }) == [Run { first: 7, last: 7 }]
+}
