@@ -390,3 +390,39 @@ test "a good first batch isn't outlined with a bad one across a shutdown" {
   world = World { batches: 14, weeks: 14, usual: 50.0, wear: :flat, runs, seed: each(0..4) }
   expect outlined(World { ..world, shutdown: weeks_from(1, 6) }) == [Run { first: 7, last: 7 }]
 }
+
+// A threefold run among a few batches, or beside a shutdown. Either leaves the trend in doubt.
+fn tiltable_world(seed: Int) -> World {
+  var rng = random.new(seed)
+  world = World { usual: 50.0, wear: [Wear.flat, Wear.rising, Wear.early][rng.below(3)], seed }
+  if seed % 4 == 0 {
+    batches = 3 + rng.below(2)
+    bad = rng.below(batches)
+    runs = [Bump { first: bad, last: bad, size: 3.0 }]
+    return World { ..world, batches, weeks: 10 + rng.below(10), runs }
+  }
+
+  (before, idle, length) = (1 + rng.below(3), 4 + rng.below(5), 1 + rng.below(2))
+  (first, shut) = if rng.chance(0.5) { (before, before + length) } else { (before + idle, before) }
+  batches = before + idle + length + 3 + rng.below(4)
+  runs = [Bump { first, last: first + length - 1, size: 3.0 }]
+  World { ..world, batches, weeks: batches, runs, shutdown: weeks_from(shut, shut + idle - 1) }
+}
+
+fn planted_runs(world: World) -> List<Run> {
+  bad = world.runs.filter(bump => bump.size >= 1.5).sorted_by(bump => bump.first)
+  bad.map(bump => Run { first: bump.first, last: bump.last })
+}
+
+test "good batches aren't outlined for a bad one, though a steady trend would let them fit too" {
+  set_time_limit(120s)
+  var wrong = List<Int>(), missed = 0
+  for seed in 0..600 {
+    world = tiltable_world(seed)
+    found = outlined(world)
+    if found.is_empty() { missed += 1 } else if found != planted_runs(world) { wrong.push(seed) }
+  }
+
+  expect wrong == []
+  expect missed <= 6
+}
