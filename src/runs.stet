@@ -17,22 +17,24 @@ pub fn Run.fit(self, cells: [Cell], extent: Extent) -> Model {
 const min_step = 1.25
 const step_batches = 4
 
-// In deviance. Where the other batches hardly fail, ages and weeks can stand in for a part of a run
-// and fit a little better, so a second opinion has to win by about five standard deviations.
-const clear_margin = 25.0
+// Two runs can fit about as well, if the calendar weeks rise or fall to make up the difference. The
+// one that needs less news is likelier, so a variance of 1 in the logarithms of the weeks' effects
+// counts as this much deviance.
+const news_cost = 40.0
 
 // Returns a run that has at most `max_batches` batches with cells.
 pub fn propose(cells: [Cell], extent: Extent, max_batches: Int) -> Run? {
   // A fit with all batches alike would turn a long run into a slope, so start with each on its own.
   var model = fit.each_batch(cells, extent)
   model.level_batches(cells, _ => true)
-  run = try search(model, cells, extent, max_batches)
 
-  // That fit can be tilted, as by a shutdown, so that good batches look bad too.
-  other = search(fit.grouped(cells, extent, _ => 0), cells, extent, max_batches) else run
-  is_better =
-    other != run and other.misfit(cells, extent) < run.misfit(cells, extent) - clear_margin
-  if is_better { other } else { run }
+  // That fit can be tilted, as by a shutdown, so start from two others as well.
+  var found = List<Run>()
+  for start in [model, fit.grouped(cells, extent, _ => 0), fit.without_news(cells, extent)] {
+    if search(start, cells, extent, max_batches) is some(run) { found.push_unique(run) }
+  }
+
+  found.min_by(run => run.misfit(cells, extent))
 }
 
 fn search(start: Model, cells: [Cell], extent: Extent, max_batches: Int) -> Run? {
@@ -48,7 +50,8 @@ fn search(start: Model, cells: [Cell], extent: Extent, max_batches: Int) -> Run?
   run
 }
 
-// The deviance that's left once the run has an effect of its own.
+// The deviance that's left once the run has an effect of its own, and the cost of the news in that
+// fit.
 fn Run.misfit(self, cells: [Cell], extent: Extent) -> F64 {
   model = @fit(cells, extent)
   var deviance = 0.0
@@ -56,7 +59,15 @@ fn Run.misfit(self, cells: [Cell], extent: Extent) -> F64 {
     deviance += Tally { observed, expected: model.expected(cells[at]) }.deviance()
   }
 
-  deviance
+  deviance + news_cost * news_variance(model, cells)
+}
+
+// Each calendar week counts by its failures.
+fn news_variance(model: Model, cells: [Cell]) -> F64 {
+  effects = cells.map(cell => (model.expected(cell), model.week[cell.week - model.first].ln()))
+  total = effects.sum(((count, _)) => count)
+  mean = effects.sum(((count, effect)) => count * effect) / total
+  effects.sum(((count, effect)) => count * (effect - mean).powi(2)) / total
 }
 
 // The batches in order, against what age and calendar week alone would lead to. `before[n]` is the
