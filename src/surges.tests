@@ -53,3 +53,9 @@ test "however few the batches, a surge is seldom made up and seldom missed" {
   // With two batches, a week's effect and an age's can each stand in for the other.
   expect missed <= if batches == 2 { 10 } else { 3 }
 }
+
+test "a bad run that follows a shutdown isn't a surge" {
+  runs = [Bump { first: 9, last: 10, size: 3.0 }]
+  world = World { batches: 16, weeks: 16, usual: 50.0, wear: :early, runs, seed: each(0..4) }
+  expect found_in(World { ..world, shutdown: [1, 2, 3, 4, 5, 6, 7, 8] }) == []
+}
