@@ -59,3 +59,17 @@ test "a bad run that follows a shutdown isn't a surge" {
   world = World { batches: 16, weeks: 16, usual: 50.0, wear: :early, runs, seed: each(0..4) }
   expect found_in(World { ..world, shutdown: [1, 2, 3, 4, 5, 6, 7, 8] }) == []
 }
+
+test "no run is a surge, wherever it and a shutdown are" {
+  set_time_limit(120s)
+  (wear, closed) = (each(Wear.all), each(1..4))
+  for opened in closed..10 {
+    shutdown = List.filled_by(opened - closed, at => Week(closed + at))
+    for first in 0..12 {
+      for last in first..min(first + 3, 12) {
+        runs = [Bump { first, last, size: 4.0 }]
+        expect found_in(World { batches: 12, weeks: 12, usual: 200.0, wear, runs, shutdown }) == []
+      }
+    }
+  }
+}
