@@ -25,16 +25,24 @@ pub fn find(cells: [Cell], extent: Extent) -> List<Week> {
     var model = fit.each_batch(quiet, extent)
     model.level_batches(quiet, _ => true)
     raised = find_against(model, cells)
-
-    // With few batches, noise can raise some weeks in that fit and lower their ages to match. So a
-    // surge also has to stand out from the ages as they are when no week has an effect.
-    confirmed = find_against(fit.without_news(without(cells, raised), extent), cells)
+    confirmed = find_without_news(raised, cells, extent)
     next = raised.filter(week => confirmed.has(week))
     if next == found { break }
     found = next
   }
 
   found
+}
+
+// With few batches, noise or a bad run can raise some weeks in the full fit, and lower their ages
+// to match. So a surge also has to stand out from a fit of the other weeks in which none has an
+// effect.
+fn find_without_news(raised: [Week], cells: [Cell], extent: Extent) -> List<Week> {
+  quiet = without(cells, raised)
+
+  // A batch that has only been seen in the raised weeks may simply be bad.
+  known = Set.of(quiet.map(cell => cell.batch))
+  find_against(fit.without_news(quiet, extent), cells.filter(cell => known.has(cell.batch)))
 }
 
 // Leaves out the cells of some calendar weeks.

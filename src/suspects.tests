@@ -424,5 +424,7 @@ test "good batches aren't outlined for a bad one, though a steady trend would le
   }
 
   expect wrong == []
-  expect missed <= 6
+
+  // A few weeks after a shutdown, one week may decide a run, or news may explain it as well.
+  expect missed <= 12
 }
