@@ -428,3 +428,9 @@ test "good batches aren't outlined for a bad one, though a steady trend would le
   // A few weeks after a shutdown, one week may decide a run, or news may explain it as well.
   expect missed <= 12
 }
+
+test "the good weeks between two bad runs aren't outlined" {
+  runs = [Bump { first: 10, last: 13, size: 3.0 }, Bump { first: 16, last: 19, size: 3.0 }]
+  expect outlined(World { runs, usual: 50.0, seed: 1 })
+    == [Run { first: 10, last: 13 }, Run { first: 16, last: 19 }]
+}
