@@ -434,3 +434,22 @@ test "the good weeks between two bad runs aren't outlined" {
   expect outlined(World { runs, usual: 50.0, seed: 1 })
     == [Run { first: 10, last: 13 }, Run { first: 16, last: 19 }]
 }
+
+// Each of 16 batches in the middle of the log is good, bad or worse.
+type Quality = Int where 0 <= it <= 2
+
+test "with plenty of calls, just the bad batches are outlined, in any pattern" (
+  pattern: [Quality; 16],
+) {
+  set_time_limit(120s)
+  runs = List.filled_by(16, at => Bump {
+    first: 5 + at,
+    last: 5 + at,
+    size: [1.0, 2.5, 5.0][pattern[at]],
+  })
+
+  found = outlined(World { batches: 28, weeks: 28, usual: 200.0, runs })
+  for batch in 0..28 {
+    expect found.any(run => run.has(batch)) == (planted.size_at(runs, batch) > 1.0)
+  }
+}
