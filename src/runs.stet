@@ -1,4 +1,4 @@
-// Proposes the run of production weeks that looks the worst. The module suspects judges it.
+// Proposes the runs of production weeks that look the worst. The module suspects judges them.
 import ./fit { Model, Tally }
 import ./grid { Cell, Extent }
 import ./weeks { Week }
@@ -11,6 +11,9 @@ pub fn Run.has(self, batch: Week) -> Bool { @first <= batch <= @last }
 pub fn Run.fit(self, cells: [Cell], extent: Extent) -> Model {
   fit.grouped(cells, extent, batch => if @has(batch) { 1 } else { 0 })
 }
+
+// With enough calls any difference is significant, so a run also has to be this much worse.
+pub const min_ratio = 1.5
 
 // A change in production starts and ends somewhere, while news acts smoothly from one age to the
 // next. So the few batches inside each end of a run have to fail this much more than those outside.
@@ -123,4 +126,76 @@ fn Columns.has_steps(self, from: Int, to: Int) -> Bool {
 
 fn is_step_up(inside: Tally, outside: Tally) -> Bool {
   inside.ratio() is some(high) and high > min_step * (outside.ratio() else 0.0)
+}
+
+// The columns from `from` up to but not including `to`.
+type Span { from: Int, to: Int }
+
+// The run that stands out the most may have good batches in it. Returns its parts that look bad
+// enough, in order. A difference between batches counts if it gains `needed` in deviance.
+pub fn candidates(lead: Run, cells: [Cell], extent: Extent, needed: F64) -> List<Run> {
+  rough = Columns(cells, lead.fit(cells, extent))
+  from = rough.batches.count(batch => batch < lead.first)
+  to = rough.batches.count(batch => batch <= lead.last)
+  count = rough.batches.size
+  inside = rough.even_spans(from, to, needed)
+  outside = rough.even_spans(0, from, needed) + rough.even_spans(to, count, needed)
+  if inside.size == 1 { return [lead] }
+
+  // A step that a fit doesn't know of tilts it, so fit again with an effect for each span.
+  starts = (inside + outside).map(span => rough.batches[span.from])
+  model = fit.grouped(cells, extent, batch => starts.count(start => start <= batch))
+  columns = Columns(cells, model)
+  others = columns.between(0, from).plus(columns.between(to, count))
+  level = others.ratio() else panic("some batches are outside the run")
+  columns.join_above(min_ratio * level, inside).map(span => columns.run(span))
+}
+
+fn Columns.run(self, span: Span) -> Run {
+  Run { first: @batches[span.from], last: @batches[span.to - 1] }
+}
+
+// Cuts some columns into spans that have no clear step inside them.
+fn Columns.even_spans(self, from: Int, to: Int, needed: F64) -> List<Span> {
+  if from == to { return [] }
+  odd = @odd_span(from, to, needed) else return [Span { from, to }]
+  @even_spans(from, odd.from, needed)
+    + @even_spans(odd.from, odd.to, needed)
+    + @even_spans(odd.to, to, needed)
+}
+
+// Finds the part of some columns that's most clearly above or below the rest of them.
+fn Columns.odd_span(self, first: Int, end: Int, needed: F64) -> Span? {
+  level = try @between(first, end).ratio()
+  var best: Span? = none, best_score = needed
+  for from in first + 1..end {
+    for to in from + 1..=end {
+      (part, rest) = (@between(from, to), @between(first, from).plus(@between(to, end)))
+      if not is_step_up(part, rest) and not is_step_up(rest, part) { continue }
+
+      score = part.scaled(level).deviance() + rest.scaled(level).deviance()
+      if score > best_score {
+        best = Span { from, to }
+        best_score = score
+      }
+    }
+  }
+
+  best
+}
+
+// Keeps the spans whose ratio is above `level`, and joins those that touch.
+fn Columns.join_above(self, level: F64, spans: [Span]) -> List<Span> {
+  var joined = List<Span>()
+  for span in spans {
+    tally = @between(span.from, span.to)
+    if tally.observed <= level * tally.expected { continue }
+    if edit joined.last() is some(last) and last.to == span.from {
+      last.to = span.to
+    } else {
+      joined.push(span)
+    }
+  }
+
+  joined
 }

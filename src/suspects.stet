@@ -2,15 +2,12 @@
 import ./added_news
 import ./fit { Tally }
 import ./grid { Cell, Extent }
-import ./runs { Run }
+import ./runs { Run, min_ratio }
 import ./surges
 import ./weeks { Week }
 
 // `ratio` compares the run with the ordinary batches, at the same ages and in the same weeks.
 pub data Suspect { run: Run, ratio: F64 }
-
-// With enough calls any difference is significant, so a run also has to be this much worse.
-const min_ratio = 1.5
 
 // Roughly the share of harmless logs in which some run would pass the test by chance. The rival fit
 // only gives a second opinion, so it's held to less.
@@ -35,36 +32,67 @@ pub fn find(quiet: [Cell], extent: Extent) -> List<Suspect> {
   needed = score_needed(batches, false_alarms)
 
   var found = List<Run>(), set_aside = List<Week>(), cells = copy quiet
-  while runs.propose(cells, extent, batch_count(cells) - reserved) is some(run) {
-    evidence = weigh(run, cells, extent) else break
-    if evidence.score < needed { break }
+  while runs.propose(cells, extent, batch_count(cells) - reserved) is some(lead) {
+    match judge_all(runs.candidates(lead, cells, extent, needed), cells, extent, batches) {
+      :cleared => break
 
-    // No one calendar week may decide it, in case that was a surge that went unnoticed. If one
-    // does, search again without that week, since it may be hiding a real run.
-    strongest = evidence.strongest_week
-    other_weeks = surges.without(cells, [strongest])
-    is_spike =
-      weigh(run, other_weeks, extent) is some(rest) and evidence.ratio > spike_ratio * rest.ratio
-    odd_week = if is_spike {
-      strongest
-    } else {
-      deciding_week(run, cells, extent, strongest, needed)
+      // Search again without that week, since it may be hiding a real run.
+      :rests_on(week) => {
+        set_aside.push(week)
+        cells = surges.without(cells, [week])
+      }
+      :bad(run) => {
+        found.push(run)
+        cells.retain(cell => not run.has(cell.batch))
+      }
     }
-
-    if odd_week is some(week) {
-      set_aside.push(week)
-      cells = surges.without(cells, [week])
-      continue
-    }
-
-    rival_needed = score_needed(batches, rival_false_alarms)
-    if not added_news.leaves_standing(run, other_weeks, extent, rival_needed) { break }
-
-    found.push(run)
-    cells.retain(cell => not run.has(cell.batch))
   }
 
   measure(join_neighbors(found), surges.without(quiet, set_aside), extent)
+}
+
+type Verdict = cleared | rests_on(Week) | bad(Run)
+
+// Judges each candidate by the batches that aren't in any, and stops at one that isn't cleared.
+fn judge_all(candidates: [Run], cells: [Cell], extent: Extent, batches: Int) -> Verdict {
+  for run in candidates {
+    compared = cells.filter(
+      cell => run.has(cell.batch) or not candidates.any(other => other.has(cell.batch))
+    )
+    verdict = judge(run, compared, extent, batches)
+    if verdict is not :cleared { return verdict }
+  }
+
+  :cleared
+}
+
+fn judge(run: Run, cells: [Cell], extent: Extent, batches: Int) -> Verdict {
+  // A run is only found bad once it has been tried without each calendar week.
+  claim if result is :bad(bad) {
+    bad == run and every cell in cells {
+      can_do_without(cell.week, run, cells, extent, score_needed(batches, false_alarms))
+    }
+  }
+
+  needed = score_needed(batches, false_alarms)
+  evidence = weigh(run, cells, extent) else return :cleared
+  if evidence.score < needed { return :cleared }
+
+  strongest = evidence.strongest_week
+  other_weeks = surges.without(cells, [strongest])
+  if weigh(run, other_weeks, extent) is some(rest) and evidence.ratio > spike_ratio * rest.ratio {
+    return :rests_on(strongest)
+  }
+
+  // No one calendar week may decide it, in case that was a surge that went unnoticed.
+  if deciding_week(run, cells, extent, strongest, needed) is some(week) { return :rests_on(week) }
+
+  rival_needed = score_needed(batches, rival_false_alarms)
+  if added_news.leaves_standing(run, other_weeks, extent, rival_needed) {
+    :bad(run)
+  } else {
+    :cleared
+  }
 }
 
 // Whichever calendar week is left out, the run has a higher rate than another batch at some age.
