@@ -453,3 +453,8 @@ test "with plenty of calls, just the bad batches are outlined, in any pattern" (
     expect found.any(run => run.has(batch)) == (planted.size_at(runs, batch) > 1.0)
   }
 }
+
+test "months of slightly worse production don't hide a bad week" {
+  runs = [Bump { first: 5, last: 17, size: 1.35 }, Bump { first: 30, last: 30, size: 2.5 }]
+  expect outlined(World { runs, usual: 50.0, seed: 1 }) == [Run { first: 30, last: 30 }]
+}
