@@ -458,3 +458,14 @@ test "months of slightly worse production don't hide a bad week" {
   runs = [Bump { first: 5, last: 17, size: 1.35 }, Bump { first: 30, last: 30, size: 2.5 }]
   expect outlined(World { runs, usual: 50.0, seed: 1 }) == [Run { first: 30, last: 30 }]
 }
+
+test "a bad week is outlined alone, whether it's before, in or after a mild change" {
+  set_time_limit(120s)
+  (first, last) = each((0, 11), (6, 17), (16, 27))
+  mild = Bump { first, last, size: each(1.35, 0.75) }
+  for bad in 0..24 {
+    runs = [Bump { first: bad, last: bad, size: 2.5 }, mild]
+    world = World { batches: 28, weeks: 28, usual: 200.0, runs, seed: bad }
+    expect outlined(world) == [Run { first: bad, last: bad }]
+  }
+}
