@@ -124,23 +124,31 @@ fn Columns.has_steps(self, from: Int, to: Int) -> Bool {
   starts and ends
 }
 
-fn is_step_up(inside: Tally, outside: Tally) -> Bool {
-  inside.ratio() is some(high) and high > min_step * (outside.ratio() else 0.0)
+fn is_step_up(inside: Tally, outside: Tally, step: F64 = min_step) -> Bool {
+  inside.ratio() is some(high) and high > step * (outside.ratio() else 0.0)
 }
 
 // The columns from `from` up to but not including `to`.
 type Span { from: Int, to: Int }
 
-// The run that stands out the most may have good batches in it. Returns its parts that look bad
-// enough, in order. A difference between batches counts if it gains `needed` in deviance.
-pub fn candidates(lead: Run, cells: [Cell], extent: Extent, needed: F64) -> List<Run> {
+// The run that stands out the most may have good batches in it, or be long and mild, and outweigh
+// one that's worse. Returns its parts that look bad enough, and then any other runs that do. A
+// difference between batches counts if it gains `needed` in deviance.
+pub fn candidates(
+  lead: Run,
+  cells: [Cell],
+  extent: Extent,
+  max_batches: Int,
+  needed: F64,
+) -> List<Run> {
   rough = Columns(cells, lead.fit(cells, extent))
   from = rough.batches.count(batch => batch < lead.first)
   to = rough.batches.count(batch => batch <= lead.last)
   count = rough.batches.size
   inside = rough.even_spans(from, to, needed)
   outside = rough.even_spans(0, from, needed) + rough.even_spans(to, count, needed)
-  if inside.size == 1 { return [lead] }
+  has_other_steps = (inside + outside).any(span => not [0, from, to].has(span.from))
+  if not has_other_steps { return [lead] }
 
   // A step that a fit doesn't know of tilts it, so fit again with an effect for each span.
   starts = (inside + outside).map(span => rough.batches[span.from])
@@ -148,12 +156,21 @@ pub fn candidates(lead: Run, cells: [Cell], extent: Extent, needed: F64) -> List
   columns = Columns(cells, model)
   others = columns.between(0, from).plus(columns.between(to, count))
   level = others.ratio() else panic("some batches are outside the run")
-  columns.join_above(min_ratio * level, inside).map(span => columns.run(span))
+  parts = columns.join_above(min_ratio * level, inside)
+  elsewhere = columns.join_above(min_ratio * level, outside).filter(span => {
+    span.to - span.from <= max_batches and columns.has_steps(span.from, span.to)
+  })
+
+  (parts + elsewhere).map(span => columns.run(span))
 }
 
 fn Columns.run(self, span: Span) -> Run {
   Run { first: @batches[span.from], last: @batches[span.to - 1] }
 }
+
+// Columns are only cut where they differ this much. It's less than `min_step`, since a fit turns
+// most of a step that it doesn't know of into a slope.
+const min_cut = 1.1
 
 // Cuts some columns into spans that have no clear step inside them.
 fn Columns.even_spans(self, from: Int, to: Int, needed: F64) -> List<Span> {
@@ -171,7 +188,7 @@ fn Columns.odd_span(self, first: Int, end: Int, needed: F64) -> Span? {
   for from in first + 1..end {
     for to in from + 1..=end {
       (part, rest) = (@between(from, to), @between(first, from).plus(@between(to, end)))
-      if not is_step_up(part, rest) and not is_step_up(rest, part) { continue }
+      if not is_step_up(part, rest, min_cut) and not is_step_up(rest, part, min_cut) { continue }
 
       score = part.scaled(level).deviance() + rest.scaled(level).deviance()
       if score > best_score {

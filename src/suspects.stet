@@ -33,7 +33,8 @@ pub fn find(quiet: [Cell], extent: Extent) -> List<Suspect> {
 
   var found = List<Run>(), set_aside = List<Week>(), cells = copy quiet
   while runs.propose(cells, extent, batch_count(cells) - reserved) is some(lead) {
-    match judge_all(runs.candidates(lead, cells, extent, needed), cells, extent, batches) {
+    candidates = runs.candidates(lead, cells, extent, batch_count(cells) - reserved, needed)
+    match judge_all(candidates, cells, extent, batches) {
       :cleared => break
 
       // Search again without that week, since it may be hiding a real run.
