@@ -469,3 +469,13 @@ test "a bad week is outlined alone, whether it's before, in or after a mild chan
     expect outlined(world) == [Run { first: bad, last: bad }]
   }
 }
+
+// The hardest kind of log for rule 4 that's known: some 800 calls, and 14 weeks of news at its end.
+fn thin_log_with_news(seed: Int) -> World {
+  news = [Bump { first: 26, last: 39, size: 3.0 }]
+  World { surges: news, shape: :adds_to_rate, wear: :early, usual: 0.5, seed }
+}
+
+test "months of news don't make up the evidence that chance leaves a run short of" {
+  expect outlined(thin_log_with_news(9)) == []
+}
