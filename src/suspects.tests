@@ -479,3 +479,9 @@ fn thin_log_with_news(seed: Int) -> World {
 test "months of news don't make up the evidence that chance leaves a run short of" {
   expect outlined(thin_log_with_news(9)) == []
 }
+
+test "months of news seldom get a run outlined, even with few calls" {
+  set_time_limit(120s)
+  worlds = List.filled_by(200, seed => thin_log_with_news(seed))
+  expect worlds.count(world => not outlined(world).is_empty()) <= 15
+}
