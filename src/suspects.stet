@@ -9,10 +9,8 @@ import ./weeks { Week }
 // `ratio` compares the run with the ordinary batches, at the same ages and in the same weeks.
 pub data Suspect { run: Run, ratio: F64 }
 
-// Roughly the share of harmless logs in which some run would pass the test by chance. The rival fit
-// only gives a second opinion, so it's held to less.
+// Roughly the share of harmless logs in which some run would pass the test by chance.
 const false_alarms = 0.01
-const rival_false_alarms = 0.1
 
 // One calendar week is a spike, and is set aside, if it makes a run look this many times as bad.
 const spike_ratio = 2.0
@@ -88,12 +86,7 @@ fn judge(run: Run, cells: [Cell], extent: Extent, batches: Int) -> Verdict {
   // No one calendar week may decide it, in case that was a surge that went unnoticed.
   if deciding_week(run, cells, extent, strongest, needed) is some(week) { return :rests_on(week) }
 
-  rival_needed = score_needed(batches, rival_false_alarms)
-  if added_news.leaves_standing(run, other_weeks, extent, rival_needed) {
-    :bad(run)
-  } else {
-    :cleared
-  }
+  if added_news.leaves_standing(run, other_weeks, extent, needed) { :bad(run) } else { :cleared }
 }
 
 // Whichever calendar week is left out, the run has a higher rate than another batch at some age.
