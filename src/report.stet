@@ -30,6 +30,10 @@ pub fn Report.new(
     }
   }
 
+  claim if succeeds and given_end is none {
+    end_of_log(production, one_per_serial(log), today) returns day and result.as_of == day
+  }
+
   // Unless it's asked to, the log doesn't go on into the future.
   claim if succeeds and given_end is none { has_come(result.as_of, one_per_serial(log), today) }
 
