@@ -2,9 +2,11 @@
 
 ## Open questions
 - **When does the log end?** The spec doesn't say how old each batch is by now. It ends with the week of the latest failure, or today if that's sooner, unless `--as-of` gives a day. So a log that was cut off on a Monday, and is read a week later, shows a seventh of its last week's rates. Ending on the day of the latest failure would mend that, but would invent a sevenfold surge in a log that dates every failure by its Monday.
+- **Should a lone late failure be refused?** A mistyped date that's still in the past is believed, and the empty weeks up to it lower the rates. Refusing it would also refuse a real straggler.
 - **What if two calls about one serial number disagree?** The earliest failure date wins, and then the earliest production week.
 - **Is a spike in one calendar week, in only a few batches, a bad run?** One week can't be told from news that reached some owners more than others. The spec says "never" of surges, so such a spike is shaded but not outlined.
-- **When rules 4 and 5 pull apart, which wins?** Months of news can look like a bad run, and so can the first batches before a shutdown. The spec says "never" of surges, so a run that news could explain as well is shaded but not outlined. README.md says how often that misses a real one.
+- **When rules 4 and 5 pull apart, which wins?** Months of news can look like a bad run, and so can the first batches before a shutdown. The spec says "never" of surges, so a run that news could explain as well is shaded but not outlined. README.md says how often that misses a real one, and how often months of news still get a run outlined. A stricter bar would trade one for the other.
+- **What if over three quarters of the batches are bad?** They're then what's ordinary, and aren't outlined as a whole. Outlining them would also outline most of a sound product that had a few unusually good weeks.
 
 ## Rules that must always hold
 1. However often people call about one serial number, it counts as one failure.
@@ -18,12 +20,13 @@
 - A unit's age is the ISO week that it failed in minus the one that it was made in, so it starts at 0.
 - If the log ends partway through a week, that week's rates are scaled by the days that it covers.
 - A week with no production is a blank column. So is the rest of a column once all its units have failed.
-- Serial numbers are compared without surrounding spaces or ASCII case, and column names likewise. Commas, semicolons, tabs and bars all work as separators.
+- Serial numbers are compared without surrounding spaces of any kind or ASCII case, and column names likewise. Commas, semicolons, tabs and bars all work as separators.
 - These stop the run, with nothing drawn: a row that can't be read, a production week that's listed twice, a failure from an unlisted week or from before its week, and more failures than units. Of the calls about one serial number, only the one that counts is checked against production.
 - Without `--as-of`, ten years with no production and no failure is refused as a mistyped year, and so is a failure that's later than tomorrow in UTC. `--as-of` is taken at its word, even if it's in the future.
 - Several separate runs may be outlined, and at least a quarter of the batches never are. The picture's heading names the worst run and the highest surge, and standard error lists them all.
+- A run's ratio leaves out a calendar week that would alone more than double it.
 - One outline may span a shutdown, whose blank columns are then inside it.
-- The ranges come from random draws with a fixed seed, so the same input always gives the same picture.
+- The ranges come from random draws with a fixed seed, so the same input and end date always give the same picture.
 - A surge lasts up to about eight weeks. A longer rise shows in the news profile, but isn't marked.
 - A batch or an age that has only been seen during a surge has no bar in its profile, and such a batch isn't judged.
 - The darkest shade covers about the top 1% of the cells that have failures. A bar that's too long for its chart is cut off with a white slash.
