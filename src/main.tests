@@ -106,3 +106,44 @@ test "a file that can't be read or written is reported" with scenarios {
     expect run_command("made calls -o nowhere/map.svg").exit_code == 3
   })
 }
+
+// Twenty batches of 10,000 from 2026-W02, with the failures that `count` gives for each batch and
+// calendar week up to 2026-W23. Both are numbered from 0.
+fn findings_of_twenty(count: fn(Int, Int) -> Int) -> List<Text> {
+  first = weeks.parse("2026-W02") else panic("that's a week")
+  var production = "week,made\n", log = copy header
+  for batch in 0..20 {
+    made_in = weeks.name(first + batch)
+    production += "{made_in},10000\n"
+    for week in batch..22 {
+      for unit in 0..count(batch, week) {
+        log += "K{batch}-{week}-{unit},{made_in},{weeks.sunday(first + week)}\n"
+      }
+    }
+  }
+
+  write_file("made", production)
+  write_file("calls", log)
+  run_command("made calls").stderr.lines()[1..].map(line => Text(line))
+}
+
+test "a defect that went unnoticed for most of production is outlined" with scenarios {
+  with_tool(() => {
+    expect findings_of_twenty((batch, _) => if batch >= 3 { 8 } else { 2 })
+      == ["Suspect run: units made in 2026-W05 to 2026-W21 fail at 4.0× the rate of the others."]
+    expect findings_of_twenty((batch, _) => if 2 <= batch < 18 { 8 } else { 2 })
+      == ["Suspect run: units made in 2026-W04 to 2026-W19 fail at 4.0× the rate of the others."]
+  })
+}
+
+test "three good weeks in the middle don't get the rest outlined, nor does a surge" with scenarios {
+  with_tool(() => {
+    expect findings_of_twenty((batch, week) => {
+      (if 8 <= batch <= 10 { 1 } else { 3 }) * (if week == 15 { 6 } else { 1 })
+    })
+      == [
+        "No run of production weeks stands out.",
+        "Surge: failures across the batches rose to 6.0× a quiet week's in 2026-W17.",
+      ]
+  })
+}
