@@ -485,3 +485,37 @@ test "months of news seldom get a run outlined, even with few calls" {
   worlds = List.filled_by(200, seed => thin_log_with_news(seed))
   expect worlds.count(world => not outlined(world).is_empty()) <= 15
 }
+
+test "a plain run is outlined exactly, whatever its length and place, through wear and a surge" {
+  set_time_limit(120s)
+  (batches, least_sound) = each((4, 1), (8, 2), (9, 3), (13, 3), (20, 3))
+  var wrong = List<Run>()
+  for first in 0..batches {
+    for last in first..min(first + batches - least_sound, batches) {
+      world = World {
+        batches,
+        weeks: batches + 6,
+        usual: 200.0,
+        wear: [Wear.flat, Wear.rising, Wear.early][last % 3],
+        runs: [Bump { first, last, size: 3.0 }],
+        surges: [Bump { first: batches + 2, last: batches + 2, size: 5.0 }],
+        shape: Shape.all[first % 4],
+        seed: first + last,
+      }
+
+      if outlined(world) != [Run { first, last }] { wrong.push(Run { first, last }) }
+    }
+  }
+
+  expect wrong == []
+}
+
+test "so is a long run that's worse in one part, even with a shutdown in it" {
+  set_time_limit(120s)
+  (first, last) = each((3, 22), (2, 21), (0, 19))
+  (worst_first, worst_last) = each((first, 9), (6, 9), (13, 15), (13, last))
+  runs = [Bump { first: worst_first, last: worst_last, size: 9.0 }, Bump { first, last, size: 3.0 }]
+  shutdown = each(List<Week>(), weeks_from(10, 12))
+  expect outlined(World { batches: 23, weeks: 28, usual: 200.0, runs, shutdown, seed: 1 })
+    == [Run { first, last }]
+}
