@@ -6,14 +6,13 @@
 - **What if two calls about one serial number disagree?** The earliest failure date wins, and then the earliest production week.
 - **Is a spike in one calendar week, in only a few batches, a bad run?** One week can't be told from news that reached some owners more than others. The spec says "never" of surges, so such a spike is shaded but not outlined.
 - **When rules 4 and 5 pull apart, which wins?** Months of news can look like a bad run, and so can the first batches before a shutdown. The spec says "never" of surges, so a run that news could explain as well is shaded but not outlined. README.md says how often that misses a real one, and how often months of news still get a run outlined. A stricter bar would trade one for the other.
-- **What if over three quarters of the batches are bad?** They're then what's ordinary, and aren't outlined as a whole. Outlining them would also outline most of a sound product that had a few unusually good weeks.
 
 ## Rules that must always hold
 1. However often people call about one serial number, it counts as one failure.
 2. Every failure up to the end of the log is counted in the cell of its own production week and age, or the input is refused.
 3. An age that a batch hasn't reached is blank, and stays out of every rate.
 4. A surge that hits all batches in the same calendar week is never outlined as a bad batch.
-5. A run of weeks that plainly fails more than the others is outlined, even with wear and news on top of it.
+5. A run of weeks that plainly fails more than the others is outlined, even if it's most of production, and with wear and news on top of it.
 6. The picture never replaces an input file.
 
 ## Other rules
@@ -23,9 +22,9 @@
 - Serial numbers are compared without surrounding spaces of any kind or ASCII case, and column names likewise. Commas, semicolons, tabs and bars all work as separators.
 - These stop the run, with nothing drawn: a row that can't be read, a production week that's listed twice, a failure from an unlisted week or from before its week, and more failures than units. Of the calls about one serial number, only the one that counts is checked against production.
 - Without `--as-of`, ten years with no production and no failure is refused as a mistyped year, and so is a failure that's later than tomorrow in UTC. `--as-of` is taken at its word, even if it's in the future.
-- Several separate runs may be outlined, and at least a quarter of the batches never are. The picture's heading names the worst run and the highest surge, and standard error lists them all.
+- Several separate runs may be outlined. Where there isn't room for them all, the first that's found is kept. The picture's heading names the worst run and the highest surge, and standard error lists them all.
 - A run's ratio leaves out a calendar week that would alone more than double it.
-- One outline may span a shutdown, whose blank columns are then inside it.
+- One outline may span a shutdown, whose blank columns are then inside it. A shutdown doesn't break a run, and its weeks don't count as batches.
 - The ranges come from random draws with a fixed seed, so the same input and end date always give the same picture.
 - A surge lasts up to about eight weeks. A longer rise shows in the news profile, but isn't marked.
 - A batch or an age that has only been seen during a surge has no bar in its profile, and such a batch isn't judged.

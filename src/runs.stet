@@ -25,8 +25,8 @@ const step_batches = 4
 // counts as this much deviance.
 const news_cost = 40.0
 
-// Returns a run that has at most `max_batches` batches with cells.
-pub fn propose(cells: [Cell], extent: Extent, max_batches: Int) -> Run? {
+// Returns a run that `has_room` allows.
+pub fn propose(cells: [Cell], extent: Extent, has_room: fn(Run) -> Bool) -> Run? {
   // A fit with all batches alike would turn a long run into a slope, so start with each on its own.
   var model = fit.each_batch(cells, extent)
   model.level_batches(cells, _ => true)
@@ -34,18 +34,18 @@ pub fn propose(cells: [Cell], extent: Extent, max_batches: Int) -> Run? {
   // That fit can be tilted, as by a shutdown, so start from two others as well.
   var found = List<Run>()
   for start in [model, fit.grouped(cells, extent, _ => 0), fit.without_news(cells, extent)] {
-    if search(start, cells, extent, max_batches) is some(run) { found.push_unique(run) }
+    if search(start, cells, extent, has_room) is some(run) { found.push_unique(run) }
   }
 
   found.min_by(run => run.misfit(cells, extent))
 }
 
-fn search(start: Model, cells: [Cell], extent: Extent, max_batches: Int) -> Run? {
-  var run = try scan(Columns(cells, start), max_batches)
+fn search(start: Model, cells: [Cell], extent: Extent, has_room: fn(Run) -> Bool) -> Run? {
+  var run = try scan(Columns(cells, start), has_room)
 
   // Ages and weeks are measured better once the other batches are pooled, so look again.
   for _ in 0..3 {
-    next = try scan(Columns(cells, run.fit(cells, extent)), max_batches)
+    next = try scan(Columns(cells, run.fit(cells, extent)), has_room)
     if next == run { break }
     run = next
   }
@@ -92,20 +92,21 @@ fn Columns.new(cells: [Cell], model: Model) -> Columns {
 fn Columns.between(self, from: Int, to: Int) -> Tally { @before[to].minus(@before[from]) }
 
 // Tries every run, for the one whose own rate would improve the likelihood the most.
-fn scan(columns: Columns, max_batches: Int) -> Run? {
+fn scan(columns: Columns, has_room: fn(Run) -> Bool) -> Run? {
   count = columns.batches.size
   whole = columns.between(0, count)
   level = try whole.ratio()
   var best: Run? = none, best_score = 0.0
   for from in 0..count {
-    for to in from + 1..=min(from + max_batches, count) {
+    for to in from + 1..=count {
       inside = columns.between(from, to)
       if inside.observed <= inside.expected * level or not columns.has_steps(from, to) { continue }
 
       outside = columns.between(0, from).plus(columns.between(to, count))
       score = inside.scaled(level).deviance() + outside.scaled(level).deviance()
-      if score > best_score {
-        best = Run { first: columns.batches[from], last: columns.batches[to - 1] }
+      run = columns.run(Span { from, to })
+      if score > best_score and has_room(run) {
+        best = run
         best_score = score
       }
     }
@@ -132,13 +133,14 @@ fn is_step_up(inside: Tally, outside: Tally, step: F64 = min_step) -> Bool {
 type Span { from: Int, to: Int }
 
 // The run that stands out the most may have good batches in it, or be long and mild, and outweigh
-// one that's worse. Returns its parts that look bad enough, and then any other runs that do. A
-// difference between batches counts if it gains `needed` in deviance.
+// one that's worse, or be only a part of a longer one. Returns that longer run, its own parts that
+// look bad enough, and then any other runs that do, as far as `has_room` allows. A difference
+// between batches counts if it gains `needed` in deviance.
 pub fn candidates(
   lead: Run,
   cells: [Cell],
   extent: Extent,
-  max_batches: Int,
+  has_room: fn(Run) -> Bool,
   needed: F64,
 ) -> List<Run> {
   rough = Columns(cells, lead.fit(cells, extent))
@@ -157,11 +159,28 @@ pub fn candidates(
   others = columns.between(0, from).plus(columns.between(to, count))
   level = others.ratio() else panic("some batches are outside the run")
   parts = columns.join_above(min_ratio * level, inside)
-  elsewhere = columns.join_above(min_ratio * level, outside).filter(span => {
-    span.to - span.from <= max_batches and columns.has_steps(span.from, span.to)
-  })
+  elsewhere = columns.join_above(min_ratio * level, outside)
+    .filter(span => columns.has_steps(span.from, span.to))
 
-  (parts + elsewhere).map(span => columns.run(span))
+  var spans = parts + elsewhere
+  if columns.whole_run((inside + outside).sorted_by(span => span.from)) is some(whole) {
+    if not spans.has(whole) { spans.insert(0, whole) }
+  }
+
+  spans.map(span => columns.run(span)).filter(run => has_room(run))
+}
+
+// The few batches that are left may be lucky ones, so it takes more to be bad beside them.
+const plain_ratio = 2.0
+
+// A run that's worse in one part is hard to find in pieces. Its milder part may be most of what the
+// worse one is compared with, and once that's taken out, a trend across the gap fits as well.
+// Returns the run that's bad beside the better end of production, if it's plainly bad throughout.
+fn Columns.whole_run(self, spans: [Span]) -> Span? {
+  ends = [spans[0], spans[spans.size - 1]].filter_map(end => @between(end.from, end.to).ratio())
+  [whole] = @join_above(min_ratio * (try ends.min_by(ratio => ratio)), spans) else return none
+  rest = try @between(0, whole.from).plus(@between(whole.to, @batches.size)).ratio()
+  if @join_above(plain_ratio * rest, spans) == [whole] { whole } else { none }
 }
 
 fn Columns.run(self, span: Span) -> Run {

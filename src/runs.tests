@@ -1,6 +1,8 @@
 import ./planted { Bump, Wear, World }
 
-fn proposed(world: World) -> Run? { propose(world.cells(), world.extent(), 30) }
+fn proposed(world: World) -> Run? {
+  propose(world.cells(), world.extent(), run => run.last - run.first < 30)
+}
 
 test "the proposal has the run's exact ends, wherever it is" {
   (first, last) = each((0, 3), (17, 17), (10, 21), (35, 39), (15, 39))

@@ -15,6 +15,9 @@ const false_alarms = 0.01
 // One calendar week is a spike, and is set aside, if it makes a run look this many times as bad.
 const spike_ratio = 2.0
 
+// One unbroken run may leave just this many batches, where separate runs have to leave a quarter.
+const least_sound = 3
+
 const short_log_weeks = 104
 
 // Fewer weeks than this are tried one by one.
@@ -24,14 +27,16 @@ const shortest_span = 8
 pub fn find(quiet: [Cell], extent: Extent) -> List<Suspect> {
   claim every suspect in result { is_worse_without_any_week(suspect.run, quiet) }
 
-  // A quarter of the batches are always left to say what's ordinary.
-  batches = batch_count(quiet)
-  reserved = batches.ceil_div(4)
+  batches = batches_in(quiet).size
+  quarter = batches.ceil_div(4)
   needed = score_needed(batches, false_alarms)
 
   var found = List<Run>(), set_aside = List<Week>(), cells = copy quiet
-  while runs.propose(cells, extent, batch_count(cells) - reserved) is some(lead) {
-    candidates = runs.candidates(lead, cells, extent, batch_count(cells) - reserved, needed)
+  loop {
+    others = batches_in(cells)
+    lead = runs.propose(cells, extent, run => has_room(run, found, others, quarter)) else break
+    candidates =
+      runs.candidates(lead, cells, extent, run => has_room(run, found, others, quarter), needed)
     match judge_all(candidates, cells, extent, batches) {
       :cleared => break
 
@@ -47,7 +52,28 @@ pub fn find(quiet: [Cell], extent: Extent) -> List<Suspect> {
     }
   }
 
-  measure(join_neighbors(found), surges.without(quiet, set_aside), extent)
+  // Pieces that leave less than a quarter are one run, even if a shutdown lies between them.
+  sound = batches_in(quiet).count(batch => not found.any(run => run.has(batch)))
+  joined = if sound < quarter { [spanning(found)] } else { join_neighbors(found) }
+  measure(joined, surges.without(quiet, set_aside), extent)
+}
+
+// Whether enough batches would be left to say what's ordinary, if `run` were outlined as well as
+// `found`. `others` has the batches that aren't in `found`.
+fn has_room(run: Run, found: [Run], others: [Week], quarter: Int) -> Bool {
+  left = others.count(batch => not run.has(batch))
+  if left >= quarter { return true }
+
+  whole = spanning(found + [run])
+  left >= least_sound and others.all(batch => run.has(batch) or not whole.has(batch))
+}
+
+// The shortest run that has all of these in it.
+fn spanning(pieces: [Run]) -> Run {
+  Run {
+    first: pieces.map(piece => piece.first).min() else panic("there's a piece"),
+    last: pieces.map(piece => piece.last).max() else panic("there's a piece"),
+  }
 }
 
 type Verdict = cleared | rests_on(Week) | bad(Run)
@@ -179,7 +205,9 @@ fn join_neighbors(pieces: [Run]) -> List<Run> {
 // More batches give chance more runs to choose from.
 fn score_needed(batches: Int, chance: F64) -> F64 { 2.0 * (F64(batches) / chance).ln() }
 
-fn batch_count(cells: [Cell]) -> Int { cells.chunks_by(cell => cell.batch).size }
+fn batches_in(cells: [Cell]) -> List<Week> {
+  cells.chunks_by(cell => cell.batch).map(column => column[0].batch)
+}
 
 // Returns a calendar week without which the run wouldn't pass.
 fn deciding_week(

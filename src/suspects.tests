@@ -150,7 +150,7 @@ test "a faint surge can't tip a close call, even if another week adds more to th
 
   // The same goes for a log that's too long to try every week of a clear case.
   (cells, extent, needed) = (world.cells(), world.extent(), score_needed(16, false_alarms))
-  run = runs.propose(cells, extent, 12) else panic("a run looks bad")
+  run = runs.propose(cells, extent, run => run.last - run.first < 12) else panic("a run looks bad")
   strongest = weigh(run, cells, extent)?.strongest_week else panic("it's bad enough to weigh")
   expect strongest != 15 and deciding_week(run, cells, extent, strongest, needed, 0) is not none
 }
@@ -325,10 +325,22 @@ test "the line is at 1.5 times the others" {
   expect measure([Run { first: 12, last: 15 }], world.cells(), world.extent()).size == count
 }
 
-test "a quarter of the batches are never outlined" {
-  runs = [Bump { first: 0, last: each(14, 16, 18), size: 5.0 }]
-  found = outlined(World { batches: 20, weeks: 30, usual: 1000.0, runs })
-  expect found.sum(run => run.last - run.first + 1) <= 15
+test "one run leaves three batches, or a quarter if that's fewer, and separate runs a quarter" {
+  set_time_limit(120s)
+  (batches, most_in_one, most_in_several) = each((4, 3, 3), (8, 6, 6), (13, 10, 9), (20, 17, 15))
+  later_size = each(5.0, 15.0)
+  for first_good in 0..batches {
+    for good in 1..=4 {
+      runs = [
+        Bump { first: 0, last: first_good - 1, size: 5.0 },
+        Bump { first: first_good + good, last: batches - 1, size: later_size },
+      ]
+
+      found = outlined(World { batches, weeks: batches + 10, usual: 1000.0, runs })
+      most = if found.size == 1 { most_in_one } else { most_in_several }
+      expect found.sum(run => run.last - run.first + 1) <= most
+    }
+  }
 }
 
 // Each cell is 30% off its mean of about 100, which is three standard deviations.
@@ -488,10 +500,10 @@ test "months of news seldom get a run outlined, even with few calls" {
 
 test "a plain run is outlined exactly, whatever its length and place, through wear and a surge" {
   set_time_limit(120s)
-  (batches, least_sound) = each((4, 1), (8, 2), (9, 3), (13, 3), (20, 3))
+  (batches, sound) = each((4, 1), (8, 2), (9, 3), (13, 3), (20, 3))
   var wrong = List<Run>()
   for first in 0..batches {
-    for last in first..min(first + batches - least_sound, batches) {
+    for last in first..min(first + batches - sound, batches) {
       world = World {
         batches,
         weeks: batches + 6,
