@@ -147,3 +147,39 @@ test "three good weeks in the middle don't get the rest outlined, nor does a sur
       ]
   })
 }
+
+// Forty failures in the four weeks from Monday 2026-01-05, and then the calls in `later`.
+fn write_busy_month(later: Str) {
+  var log = copy header
+  for unit in 0..40 {
+    log += "K{unit},2026-W02,2026-01-{(5 + unit % 26).zero_pad(2)}\n"
+  }
+
+  write_file("made", "week,made\n2026-W02,1000\n")
+  write_file("calls", log + later)
+}
+
+test "a lone failure after four silent weeks is refused, unless --as-of is given" with scenarios {
+  with_tool(() => {
+    write_busy_month("TYPO1,2026-W02,2026-03-02")
+    expect run_command("made calls -o map.svg") == refusal(
+      1,
+      "serial TYPO1 failed on 2026-03-02, after four or more weeks with no failure: correct the date, or give --as-of",
+    )
+    expect read_file("map.svg") is none
+    expect caption("made calls --as-of 2026-03-08")
+      == "41 failures up to 2026-03-08, from 41 calls (0 repeats)."
+
+    write_busy_month("LATE1,2026-W02,2026-03-01")
+    expect caption("made calls") == "41 failures up to 2026-03-01, from 41 calls (0 repeats)."
+  })
+}
+
+test "it's named even if its date is in the future, or decades off" with scenarios {
+  with_tool(() => {
+    for date in ["2029-01-05", "2062-01-05"] {
+      write_busy_month("TYPO1,2026-W02,{date}")
+      expect caption("made calls").starts_with("complaints: serial TYPO1 failed on {date}, ")
+    }
+  })
+}

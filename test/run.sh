@@ -39,3 +39,8 @@ expect_exit 0 "$PROGRAM" "$sample/production.csv" "$sample/calls.csv"
 expect_text err 'units made in 2026-W15 to 2026-W18 fail at 3.2×'
 expect_text err 'in 2026-W29 to 2026-W31.'
 expect_text out 'Suspect run: 2026-W15 to 2026-W18'
+
+# One mistyped date would add eleven empty weeks, and make the surge look three times as high.
+{ cat "$sample/calls.csv"; echo TYPO1,2026-W10,2027-01-03; } > typo.csv
+expect_exit 1 "$PROGRAM" "$sample/production.csv" typo.csv
+expect_text err 'serial TYPO1 failed on 2027-01-03'
