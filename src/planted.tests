@@ -115,7 +115,7 @@ fn World.calls(self) -> List<Call> {
 }
 
 // Week 0 began on Monday 1969-12-29.
-fn day_of(week: Int, weekday: Int) -> Day { Date.from_day_number(week * 7 + weekday - 4) }
+pub fn day_of(week: Int, weekday: Int) -> Day { Date.from_day_number(week * 7 + weekday - 4) }
 
 fn poisson(edit rng: random.Rng, mean: F64) -> F64 {
   if mean > 100.0 { return max(mean + mean.sqrt() * rng.normal(), 0.0) }

@@ -3,6 +3,7 @@ import ./analysis { Analysis }
 import ./calls { Call, Failure }
 import ./grid { Cell, Extent, Grid, Mismatch, Units }
 import ./input { Invalid }
+import ./silence
 import ./weeks { Day, Week }
 
 pub data Report {
@@ -73,12 +74,18 @@ pub fn Report.new(
     identical(result.analysis, Analysis(result.cells, result.extent))
   }
 
-  // Once it's known when the log ends, only a contradiction or a lack of units is refused.
+  // Unless the end is given, a few failures long after a busy log has gone silent aren't believed.
+  claim if given_end is none and silence.has_lone_late(one_per_serial(log)) { fails }
+
+  // Otherwise, once it's known when the log ends, only a contradiction or a lack of units is
+  // refused.
   claim if given_end is some(day) {
     succeeds == can_be_drawn(production, one_per_serial(log), day)
   }
 
-  claim if given_end is none and end_of_log(production, one_per_serial(log), today) returns day {
+  claim if given_end is none
+      and not silence.has_lone_late(one_per_serial(log))
+      and end_of_log(production, one_per_serial(log), today) returns day {
     succeeds == can_be_drawn(production, one_per_serial(log), day)
   }
 

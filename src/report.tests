@@ -94,3 +94,31 @@ test "a surge in a week that's cut short is measured by the days that it has" {
   [wave] = world.report().analysis.waves else panic("there's one wave")
   expect (wave.first, wave.last) == (11, 11) and wave.peak.is_near(5.0, 0.1)
 }
+
+// A failure of a unit from week 0, on any day of its week.
+fn call_in(serial: Str, week: Int, weekday: Weekday) -> Call {
+  Call { serial, failure: Failure { made_in: 0, failed_on: planted.day_of(week, weekday) } }
+}
+
+// Why a log is refused without --as-of, if it is.
+fn refusal(log: [Call]) -> Text? {
+  _ = Report(Map.of_pairs([(0, 1000)]), log, none, weeks.sunday(100)) catch e { return e.message }
+  none
+}
+
+// Week 4 is the last before the silence, and each owner calls again much later.
+test "just one to three failures are refused, after four silent weeks that follow a busy four" {
+  (busy, first_busy, silent, late) = (each(39, 40), each(0, 1), each(3, 4, 9), each(0..=4))
+  var log = [call_in("FIRST", first_busy, 7)] + List.filled_by(busy - 1, n => call_in("K{n}", 4, 1))
+  log += List.filled_by(late, n => call_in("L{n}", 5 + silent + 5 * n, 1))
+  log += log.map(call => call_in(call.serial, 60, 1))
+  expect (refusal(log) is not none)
+    == (busy == 40 and first_busy == 1 and silent >= 4 and 1 <= late <= 3)
+}
+
+test "the refusal names the earliest late failure, and of a tie the serial that sorts first" {
+  busy = List.filled_by(40, n => call_in("A{n}", 0, 1))
+  late = [call_in("B", 9, 3), call_in("D", 9, 2), call_in("A1", 9, 2), call_in("C", 9, 2)]
+  message = refusal(busy + each(late, late.reversed())) else "none"
+  expect message.starts_with("serial C failed on 1970-03-03, ")
+}
