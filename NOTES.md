@@ -2,7 +2,6 @@
 
 ## Open questions
 - **When does the log end?** The spec doesn't say how old each batch is by now. It ends with the week of the latest failure, or today if that's sooner, unless `--as-of` gives a day. So a log that was cut off on a Monday, and is read a week later, shows a seventh of its last week's rates. Ending on the day of the latest failure would mend that, but would invent a sevenfold surge in a log that dates every failure by its Monday.
-- **Should a lone late failure be refused?** A mistyped date that's still in the past is believed, and the empty weeks up to it lower the rates. Refusing it would also refuse a real straggler.
 - **What if two calls about one serial number disagree?** The earliest failure date wins, and then the earliest production week.
 - **Is a spike in one calendar week, in only a few batches, a bad run?** One week can't be told from news that reached some owners more than others. The spec says "never" of surges, so such a spike is shaded but not outlined.
 - **When rules 4 and 5 pull apart, which wins?** Months of news can look like a bad run, and so can the first batches before a shutdown. The spec says "never" of surges, so a run that news could explain as well is shaded but not outlined. README.md says how often that misses a real one, and how often months of news still get a run outlined. A stricter bar would trade one for the other.
@@ -22,6 +21,7 @@
 - Serial numbers are compared without surrounding spaces of any kind or ASCII case, and column names likewise. Commas, semicolons, tabs and bars all work as separators.
 - These stop the run, with nothing drawn: a row that can't be read, a production week that's listed twice, a failure from an unlisted week or from before its week, and more failures than units. Of the calls about one serial number, only the one that counts is checked against production.
 - Without `--as-of`, ten years with no production and no failure is refused as a mistyped year, and so is a failure that's later than tomorrow in UTC. `--as-of` is taken at its word, even if it's in the future.
+- The four busy weeks before a lone late failure are Monday-to-Sunday weeks too: that of the last failure before the silence, and the three before it. That refusal comes ahead of the two above, and gives the serial number in capitals.
 - Several separate runs may be outlined. Where there isn't room for them all, the first that's found is kept. The picture's heading names the worst run and the highest surge, and standard error lists them all.
 - A run's ratio leaves out a calendar week that would alone more than double it.
 - One outline may span a shutdown, whose blank columns are then inside it. A shutdown doesn't break a run, and its weeks don't count as batches.

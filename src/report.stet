@@ -90,6 +90,10 @@ pub fn Report.new(
   }
 
   failures = one_per_serial(log)
+  if given_end is none and silence.last_week_before(failures) is some(week) {
+    fail explain_lone_late(week, log)
+  }
+
   as_of = given_end else end_of_log(production, failures, today)
   counted = Grid(production, failures, as_of) catch mismatch { fail explain(mismatch, log) }
   extent = counted.extent() else fail Invalid { message: "no units had been made by {as_of}" }
@@ -227,6 +231,17 @@ fn explain(mismatch: Mismatch, log: [Call]) -> Invalid {
   }
 
   Invalid { message }
+}
+
+// Names the earliest failure after the week `last`.
+fn explain_lone_late(last: Week, log: [Call]) -> Invalid {
+  late = calls.failures_by_serial(log).filter_map((serial, failure) => {
+    if weeks.of(failure.failed_on) > last { (failure.failed_on, Text(serial)) } else { none }
+  })
+
+  (date, serial) = late.min() else panic("a failure follows the silence")
+  problem = "serial {serial} failed on {date}, after four or more weeks with no failure"
+  Invalid { message: "{problem}: correct the date, or give --as-of" }
 }
 
 fn unit(failure: Failure, log: [Call]) -> Text {
