@@ -183,3 +183,47 @@ test "it's named even if its date is in the future, or decades off" with scenari
     }
   })
 }
+
+test "a quote mark in a note, or two columns of notes, doesn't stop the run" with scenarios {
+  with_tool(() => {
+    write_file("made", "week,made,line,line\n2026-W02,1000,the 2\" press,\n")
+    write_file(
+      "calls",
+      [
+        "serial,week,failed,note,Note",
+        `K1,2026-W02,2026-01-06,a 2" crack,`,
+        `K2,2026-W02,2026-01-21,"smoke, then ""pop""",called back`,
+        `K3,2026-W02,2026-01-07,a 3" crack,`,
+      ].join("\n"),
+    )
+    expect caption("made calls") == "3 failures up to 2026-01-25, from 3 calls (0 repeats)."
+  })
+}
+
+test "a file that isn't UTF-8 is read as Latin-1, even after a byte-order mark" with scenarios {
+  with_tool(() => {
+    for start in ["", "\u{feff}"] {
+      write_file("made", concat([start, "week,made,plant\n2026-W02,1000,Orl", [0xE9], "ans\n"]))
+      write_file("calls", concat([
+        "{start}serial,week,failed,note\nK1,2026-W02,2026-01-06,caf",
+        [0xE9],
+        "\n",
+        [0xA0],
+        "K1",
+        [0xA0],
+        ",2026-W02,2026-01-07,\n",
+      ]))
+      expect caption("made calls") == "1 failure up to 2026-01-11, from 2 calls (1 repeat)."
+    }
+  })
+}
+
+test "a quote that isn't closed is refused" with scenarios {
+  with_tool(() => {
+    write_file(
+      "calls",
+      "serial,week,failed,note\nK1,2026-W02,2026-01-06,\"smoke\nK2,2026-W02,2026-01-21,no power\n",
+    )
+    expect run_command("made calls") == refusal(1, "calls: line 2: a quote isn't closed")
+  })
+}
