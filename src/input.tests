@@ -65,3 +65,69 @@ test "every row of a log is read back" (drawn: List<(u8, Week, Week, Bool)>) {
 
   expect read_calls(text) == log
 }
+
+table Key   | typed: Str {
+  letter    | "é"
+  space     | " "
+  no_break  | "\u{a0}"
+  quote     | "\""
+  comma     | ","
+  semicolon | ";"
+  tab       | "\t"
+  bar       | "|"
+  enter     | "\n"
+}
+
+fn typed(keys: [Key]) -> Text { keys.map(key => key.typed).join("") }
+
+// Where a column of notes stands among the three that are needed.
+type Place = Int where 0 <= it <= 3
+
+// A log with one call for each note, which is written as it's given. It has two columns of notes.
+fn log_with(notes: [Text], place: Place, separator: Str) -> Text {
+  var names: List<Text> = ["serial", "week", "failed", "note"]
+  names.insert(place, "note")
+  var text = names.join(separator)
+  for at, note in notes {
+    var cells: List<Text> = ["K{at}", weeks.name(at), "{weeks.sunday(at)}", ""]
+    cells.insert(place, note)
+    text += "\n" + cells.join(separator)
+  }
+
+  text
+}
+
+fn calls_up_to(count: Int) -> List<Call> {
+  List.filled_by(count, at => Call {
+    serial: "K{at}",
+    failure: Failure { made_in: at, failed_on: weeks.sunday(at) },
+  })
+}
+
+test "no note changes the calls, if it's put in quotes where it has to be" (
+  drawn: List<(List<Key>, Bool)>,
+  place: Place,
+) {
+  separator = each(",", ";", "\t", "|")
+  notes = drawn.map(((keys, is_always_quoted)) => {
+    note = typed(keys)
+    has_to_be = note.contains(separator) or note.has('\n') or unicode.trim(note).starts_with("\"")
+    if is_always_quoted or has_to_be { `"` + note.replace(`"`, `""`) + `"` } else { note }
+  })
+
+  expect read_calls(log_with(notes, place, separator)) == calls_up_to(notes.size)
+}
+
+test "a note that begins with a quote has to be well formed, and a row the right length" {
+  note = each(`"smoke`, `"Chef" knife`, `"a" `, `a, b`, `a "b, c"`)
+  space = each("", " ", "\t", "\u{a0}")
+  expect read_calls(log_with([space + note, "x"], each(0..=3), ",")) fails Invalid { .. }
+}
+
+test "a needed column can't be named twice" {
+  expect read_calls("serial,week,failed, Week\n") fails Invalid {
+    message: "line 1: two columns have the same name, week",
+  }
+
+  expect read_production("week,made,made\n2026-W02,1,1\n") fails Invalid { .. }
+}
