@@ -8,6 +8,15 @@ import ./weeks { Week }
 // A mistake in a file. The message says where it is.
 pub data Invalid { message: Text }
 
+// A file that isn't UTF-8 is Latin-1, though it may have begun as UTF-8 with a byte-order mark.
+pub fn decode(bytes: [u8]) -> Text {
+  if bytes.utf8() is some(text) {
+    text
+  } else {
+    Text.from_latin1(bytes.strip_prefix("\u{feff}") else bytes)
+  }
+}
+
 // Returns the number made in each week.
 pub fn read_production(text: Str) -> Map<Week, Units> {
   var production = Map<Week, Units>(), total = 0
@@ -41,22 +50,67 @@ pub fn read_calls(text: Str) -> List<Call> {
 // Passes each row's line number to `handle`, with its trimmed cells in the order of `columns`.
 fn for_each_row(text: Str, columns: [Str], handle: fn(Int, [Text]) fails Invalid) {
   {
-    var reader = csv.named_reader(text, csv.guess_separator(text))
-    reader.rename_columns(name => unicode.trim(name).lower_ascii())
-    positions = columns.map(
-      column => reader.names.find_where(name => name == column)
-        else fail Invalid { message: "the header has no column named {column}" }
-    )
-
+    separator = find_separator(text, columns)
+    repaired = csv.repair(text, separator, csv.Leniency { quotes: :allow_bare })
+    lines = if text.has('"') { text.lines() } else { [] }
+    var reader = csv.reader(repaired, separator)
+    if reader.next() { check_quotes(reader, lines) }
+    names = reader.row.map(name => unicode.trim(name).lower_ascii())
+    positions = columns.map(column => find_column(reader.line, names, column))
     while reader.next() {
+      check_quotes(reader, lines)
+      if reader.row.size != names.size { fail malformed(reader.line, :wrong_cell_count) }
+
       // A spreadsheet saves an empty row as a line of separators.
       if reader.row.all(cell => unicode.trim(cell).is_empty()) { continue }
       handle(reader.line, positions.map(at => Text(unicode.trim(reader.row[at]))))
     }
   } catch csv.ParseError(e) {
-    fail invalid(e.line, "{e.kind.message()}")
+    fail malformed(e.line, e.kind)
   }
 }
+
+// Notes can mislead the guess, so a separator that gives the header its columns comes first.
+fn find_separator(text: Str, columns: [Str]) -> csv.Separator {
+  guess = csv.guess_separator(text)
+  header = text.trim_prefix("\u{feff}").trim_start().cut('\n').0.lower_ascii()
+  separators: List<csv.Separator> = [guess, ',', ';', '\t', '|']
+  separators.first_where(separator => {
+    names = split_plainly(header, separator)
+    columns.all(column => names.has(column))
+  }) else guess
+}
+
+// Splits a line at every separator, and drops the quote marks and the spaces around each piece.
+fn split_plainly(line: Str, separator: csv.Separator) -> List<Text> {
+  line.replace(`"`, "").split(separator).map(piece => Text(unicode.trim(piece)))
+}
+
+fn find_column(line: Int, names: [Text], column: Str) -> Int {
+  if names.count(name => name == column) > 1 {
+    fail invalid(line, "two columns have the same name, {column}")
+  }
+
+  names.find_where(name => name == column)
+    else fail Invalid { message: "the header has no column named {column}" }
+}
+
+// A quote mark that has only spaces before it isn't plain text, though the repair takes some for
+// that. So such a cell has to be in quotes of its own in `lines`, which is the file as it was.
+fn check_quotes(reader: csv.Reader, lines: [Str]) {
+  if lines.is_empty() { return }
+  var line = reader.line
+  for cell in reader.row {
+    if unicode.trim(cell).starts_with(`"`) and not cell.has('\n') {
+      quoted = `"` + cell.replace(`"`, `""`) + `"`
+      if not lines[line - 1].contains(quoted) { fail malformed(line, :bare_quote) }
+    }
+
+    line += cell.count("\n")
+  }
+}
+
+fn malformed(line: Int, kind: csv.ErrorKind) -> Invalid { invalid(line, "{kind.message()}") }
 
 fn read_week(line: Int, cell: Str) -> Week {
   weeks.parse(cell) else fail unexpected(line, "a week such as 2026-W07", cell)

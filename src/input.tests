@@ -118,6 +118,10 @@ test "no note changes the calls, if it's put in quotes where it has to be" (
   expect read_calls(log_with(notes, place, separator)) == calls_up_to(notes.size)
 }
 
+test "a note that has lines of other separators doesn't change the file's" {
+  expect read_calls(log_with(["\"\t\n\t\n\ta\""], 1, ",")) == calls_up_to(1)
+}
+
 test "a note that begins with a quote has to be well formed, and a row the right length" {
   note = each(`"smoke`, `"Chef" knife`, `"a" `, `a, b`, `a "b, c"`)
   space = each("", " ", "\t", "\u{a0}")

@@ -24,7 +24,7 @@ Options is cli.Cli {
 type Problem = bad_data(Text) | bad_file(Text) | write_failed(Text)
 
 fn read<T: Owned>(file: cli.File, parse: fn(Str) -> T fails Invalid) -> T {
-  text = io.read_text(file.path()) catch e { fail Problem.bad_file("{e}") }
+  text = input.decode(io.read(file.path())) catch e { fail Problem.bad_file("{e}") }
   parse(text) catch e { fail Problem.bad_data("{file}: {e.message}") }
 }
 
