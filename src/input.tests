@@ -135,3 +135,9 @@ test "a needed column can't be named twice" {
 
   expect read_production("week,made,made\n2026-W02,1,1\n") fails Invalid { .. }
 }
+
+test "a quote that's left open isn't closed by the inches in a later call's note" {
+  expect read_calls(log_with([`"smoke`, "no power", `crack of 2"`], 3, ",")) fails Invalid {
+    message: "line 2: a quote runs on into another call: close it, or put the note on one line",
+  }
+}
