@@ -141,3 +141,21 @@ test "a quote that's left open isn't closed by the inches in a later call's note
     message: "line 2: a quote runs on into another call: close it, or put the note on one line",
   }
 }
+
+test "whatever is typed in the notes, each call is read or the log is refused" (
+  drawn: [List<Key>; 3],
+  place: Place,
+) {
+  notes = [each("", `"`) + typed(drawn[0]), typed(drawn[1]), typed(drawn[2]) + each("", `"`)]
+  log = read_calls(log_with(notes, place, each(",", ";", "\t", "|"))) catch _ { return }
+  expect log == calls_up_to(3)
+}
+
+test "nor can a column's name swallow a call" {
+  expect read_calls("serial,week,failed,\"note\nK1,2026-W02,2026-01-06,2\"\n") fails Invalid { .. }
+}
+
+test "a note of several lines may mention another call" {
+  note = "\"as K7,\nK7,2026-W02,2026-01-06\nin 2026-W02, and on 2026-01-06, it smoked, twice\""
+  expect read_calls(log_with([note, "x"], each(0..=3), ",")) == calls_up_to(2)
+}
