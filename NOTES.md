@@ -1,6 +1,7 @@
 # Notes
 
 ## Open questions
+- **Should a quoted note that holds another whole call be refused?** `"smoke` in one note and `crack of 2"` in a later one are well-formed CSV for one long note, which swallows the calls between them. That can't be told from a row that was pasted into a note. Such a log used to be drawn, so "no call is lost" and "a log that was drawn keeps its cells" can't both hold. Rule 2 wins, and it's refused. Other notes of several lines are read, and the production file isn't checked for this.
 - **When does the log end?** The spec doesn't say how old each batch is by now. It ends with the week of the latest failure, or today if that's sooner, unless `--as-of` gives a day. So a log that was cut off on a Monday, and is read a week later, shows a seventh of its last week's rates. Ending on the day of the latest failure would mend that, but would invent a sevenfold surge in a log that dates every failure by its Monday.
 - **What if two calls about one serial number disagree?** The earliest failure date wins, and then the earliest production week.
 - **Is a spike in one calendar week, in only a few batches, a bad run?** One week can't be told from news that reached some owners more than others. The spec says "never" of surges, so such a spike is shaded but not outlined.
@@ -13,6 +14,8 @@
 4. A surge that hits all batches in the same calendar week is never outlined as a bad batch.
 5. A run of weeks that plainly fails more than the others is outlined, even if it's most of production, and with wear and news on top of it.
 6. The picture never replaces an input file.
+7. No call is lost or merged with another because of what's typed in a note: it's counted, or the log is refused.
+8. A log that an earlier version drew keeps the same cells, unless it's refused for a lone late date, or for rule 7.
 
 ## Other rules
 - A unit's age is the ISO week that it failed in minus the one that it was made in, so it starts at 0.

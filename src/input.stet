@@ -57,9 +57,14 @@ fn for_each_row(text: Str, columns: [Str], handle: fn(Int, [Text]) fails Invalid
     if reader.next() { check_quotes(reader, lines) }
     names = reader.row.map(name => unicode.trim(name).lower_ascii())
     positions = columns.map(column => find_column(reader.line, names, column))
+
+    // A row of production can't take a call with it, since a call from an unlisted week is refused.
+    are_calls = columns.has("serial")
+    if are_calls { check_for_lost_calls(reader, names, separator) }
     while reader.next() {
       check_quotes(reader, lines)
       if reader.row.size != names.size { fail malformed(reader.line, :wrong_cell_count) }
+      if are_calls { check_for_lost_calls(reader, names, separator) }
 
       // A spreadsheet saves an empty row as a line of separators.
       if reader.row.all(cell => unicode.trim(cell).is_empty()) { continue }
@@ -108,6 +113,35 @@ fn check_quotes(reader: csv.Reader, lines: [Str]) {
 
     line += cell.count("\n")
   }
+}
+
+// A quote that's left open in one note is closed by a later one such as `2"`, which is well-formed
+// CSV. The cell between them has a line that ends as a call does, and one that starts as one does.
+fn check_for_lost_calls(reader: csv.Reader, names: [Text], separator: csv.Separator) {
+  for at, cell in reader.row {
+    if not cell.has('\n') { continue }
+    (earlier, later) = (names[..at], names[at + 1..])
+    lines = cell.split('\n').map(line => split_plainly(line, separator))
+    has_end = lines[..lines.size - 1].any(
+      pieces => pieces.size > later.size and could_be_of_call(later, pieces.last_items(later.size))
+    )
+    has_start = lines[1..].any(
+      pieces => pieces.size > earlier.size and could_be_of_call(earlier, pieces[..earlier.size])
+    )
+    if has_end and has_start {
+      advice = "close it, or put the note on one line"
+      fail invalid(reader.line, "a quote runs on into another call: {advice}")
+    }
+  }
+}
+
+fn could_be_of_call(names: [Text], cells: [Text]) -> Bool {
+  for at, name in names {
+    if name == "week" and weeks.parse(cells[at]) is none { return false }
+    if name == "failed" and weeks.parse_day(cells[at]) is none { return false }
+  }
+
+  true
 }
 
 fn malformed(line: Int, kind: csv.ErrorKind) -> Invalid { invalid(line, "{kind.message()}") }
