@@ -2,10 +2,6 @@
 
 ## Open questions
 - **Should a quoted note that holds another whole call be refused?** `"smoke` in one note and `crack of 2"` in a later one are well-formed CSV for one long note, which swallows the calls between them. That can't be told from a row that was pasted into a note. Such a log used to be drawn, so "no call is lost" and "a log that was drawn keeps its cells" can't both hold. Rule 2 wins, and it's refused. Other notes of several lines are read, and the production file isn't checked for this.
-- **When does the log end?** The spec doesn't say how old each batch is by now. It ends with the week of the latest failure, or today if that's sooner, unless `--as-of` gives a day. So a log that was cut off on a Monday, and is read a week later, shows a seventh of its last week's rates. Ending on the day of the latest failure would mend that, but would invent a sevenfold surge in a log that dates every failure by its Monday.
-- **What if two calls about one serial number disagree?** The earliest failure date wins, and then the earliest production week.
-- **Is a spike in one calendar week, in only a few batches, a bad run?** One week can't be told from news that reached some owners more than others. The spec says "never" of surges, so such a spike is shaded but not outlined.
-- **When rules 4 and 5 pull apart, which wins?** Months of news can look like a bad run, and so can the first batches before a shutdown. The spec says "never" of surges, so a run that news could explain as well is shaded but not outlined. README.md says how often that misses a real one, and how often months of news still get a run outlined. A stricter bar would trade one for the other.
 
 ## Rules that must always hold
 1. However often people call about one serial number, it counts as one failure.
@@ -18,6 +14,11 @@
 8. A log that an earlier version drew keeps the same cells, unless it's refused for a lone late date, or for rule 7.
 
 ## Other rules
+- `--as-of` is optional. So without it, a log that was cut off on a Monday, and is read a week later, shows a seventh of its last week's rates.
+- If two calls about one serial number disagree, the earliest failure date wins, and then the earliest production week.
+- A spike in one calendar week is shaded but not outlined, even if it's in only a few batches.
+- Rule 4 comes ahead of rule 5, so a run that news could explain as well is shaded but not outlined. The owner accepts the limits that README.md gives for months of news.
+- Rates are per working unit, and not per unit made.
 - A unit's age is the ISO week that it failed in minus the one that it was made in, so it starts at 0.
 - If the log ends partway through a week, that week's rates are scaled by the days that it covers.
 - A week with no production is a blank column. So is the rest of a column once all its units have failed.
