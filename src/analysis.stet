@@ -49,6 +49,7 @@ pub fn Analysis.new(cells: [Cell], extent: Extent) -> Analysis {
   prove every surge: Week {
     if are_alike_outside(surge, cells) { bad_runs.is_empty() }
   } by {
+    // A run would be worse than some batch outside that week, where they are all alike.
     prove bad_runs.is_empty() or suspects.is_worse_without(surge, bad_runs[0].run, quiet)
   }
 
