@@ -24,7 +24,7 @@
 - A week with no production is a blank column. So is the rest of a column once all its units have failed.
 - Serial numbers are compared without surrounding spaces of any kind or ASCII case, and column names likewise. Commas, semicolons, tabs and bars all work as separators.
 - A cell with spaces before an opening quote, or after a closing one, is refused.
-- One byte that isn't UTF-8 has the whole file read as Latin-1, after any byte-order mark. So in a file that mixes the two, a UTF-8 no-break space beside a serial number leaves an `Â` in it.
+- One byte that isn't UTF-8 has the whole file read as Latin-1. A UTF-8 byte-order mark or space in it keeps its meaning, for the sake of rule 1.
 - These stop the run, with nothing drawn: a row that can't be read, a production week that's listed twice, a failure from an unlisted week or from before its week, and more failures than units. Of the calls about one serial number, only the one that counts is checked against production.
 - Without `--as-of`, ten years with no production and no failure is refused as a mistyped year, and so is a failure that's later than tomorrow in UTC. `--as-of` is taken at its word, even if it's in the future.
 - The four busy weeks before a lone late failure are Monday-to-Sunday weeks too: that of the last failure before the silence, and the three before it. That refusal comes ahead of the two above, and gives the serial number in capitals.

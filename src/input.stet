@@ -8,14 +8,20 @@ import ./weeks { Week }
 // A mistake in a file. The message says where it is.
 pub data Invalid { message: Text }
 
-// A file that isn't UTF-8 is Latin-1, though it may have begun as UTF-8 with a byte-order mark.
+// A file that isn't UTF-8 is Latin-1. It may have been UTF-8 until someone added a note, so its
+// byte-order mark and its spaces keep their meaning, or a repeat call would be a second failure.
 pub fn decode(bytes: [u8]) -> Text {
-  if bytes.utf8() is some(text) {
-    text
-  } else {
-    Text.from_latin1(bytes.strip_prefix("\u{feff}") else bytes)
-  }
+  if bytes.utf8() is some(text) { return text }
+
+  var text = Text.from_latin1(bytes.strip_prefix("\u{feff}") else bytes)
+  for space in wide_spaces.chars { text = text.replace(Text.from_latin1("{space}"), " ") }
+
+  text
 }
+
+// The white space in Unicode that takes more than one byte in UTF-8.
+const wide_spaces = "\u{85}\u{a0}\u{1680}\u{2000}\u{2001}\u{2002}\u{2003}\u{2004}\u{2005}\u{2006}"
+  + "\u{2007}\u{2008}\u{2009}\u{200a}\u{2028}\u{2029}\u{202f}\u{205f}\u{3000}"
 
 // Returns the number made in each week.
 pub fn read_production(text: Str) -> Map<Week, Units> {

@@ -26,6 +26,16 @@ test "nor do the spaces that come with a serial number that's pasted" {
   expect calls_problem("{space},2026-W07,2026-03-01") == "line 2: the serial number is blank"
 }
 
+test "nor do they once a Latin-1 note is added to the file" {
+  for code in u32(0x80)..=0xFFFF {
+    space = Char.of(code) else continue
+    if not space.is_space() { continue }
+    row = "{space}AB1{space},1970-W01,1970-01-04,caf"
+    log = read_calls(decode(concat(["serial,week,failed,note\n", row, [0xE9]])))
+    expect log.map(call => call.serial) == ["AB1"]
+  }
+}
+
 test "a mistake in the production figures is refused" {
   expect production_problem("7,1") == `line 2: expected a week such as 2026-W07, but found "7"`
   expect production_problem("2026-W07,-1") == `line 2: expected a number of units, but found "-1"`
