@@ -1,7 +1,7 @@
 # Notes
 
 ## Open questions
-- **Should a quoted note that holds another whole call be refused?** `"smoke` in one note and `crack of 2"` in a later one are well-formed CSV for one long note, which swallows the calls between them. That can't be told from a row that was pasted into a note. Such a log used to be drawn, so "no call is lost" and "a log that was drawn keeps its cells" can't both hold. Rule 2 wins, and it's refused. Other notes of several lines are read, and the production file isn't checked for this.
+None.
 
 ## Rules that must always hold
 1. However often people call about one serial number, it counts as one failure.
@@ -9,20 +9,24 @@
 3. An age that a batch hasn't reached is blank, and stays out of every rate.
 4. A surge that hits all batches in the same calendar week is never outlined as a bad batch.
 5. A run of weeks that plainly fails more than the others is outlined, even if it's most of production, and with wear and news on top of it.
-6. The picture never replaces an input file.
-7. No call is lost or merged with another because of what's typed in a note: it's counted, or the log is refused.
+6. The picture never replaces an input file, and the sales are one.
+7. No call is lost or merged with another because of what's typed in a note: it's counted, or the log is refused. Nor is a row of sales lost that way.
 8. A log that an earlier version drew keeps the same cells, unless it's refused for a lone late date, or for rule 7.
+9. Waiting in stock never gets a batch outlined or a week marked as a surge, and doesn't hide a run whose sold units plainly fail more.
+10. An unsold unit is in no rate. In a run's numbers, each unit made is exactly one of failed, in service and in stock.
+11. If every unit is sold in the week it's made, the cells, runs and surges are the same as without `--sales`.
 
 ## Other rules
 - `--as-of` is optional. So without it, a log that was cut off on a Monday, and is read a week later, shows a seventh of its last week's rates.
 - If two calls about one serial number disagree, the earliest failure date wins, and then the earliest production week.
 - A spike in one calendar week is shaded but not outlined, even if it's in only a few batches.
 - Rule 4 comes ahead of rule 5, so a run that news could explain as well is shaded but not outlined. The owner accepts the limits that README.md gives for months of news.
-- Rates are per working unit, and not per unit made.
+- Rates are per working unit, and not per unit made. With `--sales`, a cell's working units are those sold up to and including its week, less the failures in earlier weeks.
 - A unit's age is the ISO week that it failed in minus the one that it was made in, so it starts at 0.
 - If the log ends partway through a week, that week's rates are scaled by the days that it covers.
-- A week with no production is a blank column. So is the rest of a column once all its units have failed.
+- A week with no production is a blank column. So is a batch with nothing sold, and like a shutdown it's off the axis if it's at either end. A cell with no working units is blank, and its column resumes if more are sold.
 - Serial numbers are compared without surrounding spaces of any kind or ASCII case, and column names likewise. Commas, semicolons, tabs and bars all work as separators.
+- A quoted note that runs on over another call or another row of sales is refused, even if it's a row that was pasted into a note. Other notes of several lines are read, and the production file isn't checked for this.
 - A cell with spaces before an opening quote, or after a closing one, is refused.
 - One byte that isn't UTF-8 has the whole file read as Latin-1. A UTF-8 byte-order mark or space in it keeps its meaning, for the sake of rule 1.
 - These stop the run, with nothing drawn: a row that can't be read, a production week that's listed twice, a failure from an unlisted week or from before its week, and more failures than units. Of the calls about one serial number, only the one that counts is checked against production.
@@ -35,3 +39,8 @@
 - A surge lasts up to about eight weeks. A longer rise shows in the news profile, but isn't marked.
 - A batch or an age that has only been seen during a surge has no bar in its profile, and such a batch isn't judged.
 - The darkest shade covers about the top 1% of the cells that have failures. A bar that's too long for its chart is cut off with a white slash.
+- A unit is in service from the Monday of the week it's sold, so a sale in the log's last week counts even if its date is after `--as-of`. Later sales are stock, and sales never move the log's end.
+- With `--sales`, wear follows time in service in the runs, the surges and all three profiles. A row of the map is still weeks since production.
+- With `--sales`, each suspect run is followed by its numbers at the log's end, with any unsold batches inside it. The picture has them for the worst run.
+- The last findings are the stretches of batches that were made by the log's end and had nothing sold, oldest first. A shutdown doesn't break a stretch, and doesn't begin or end one.
+- Sales are refused for the first of these: a row that can't be read, is of an unlisted week or is sold before its week, even if it has no units; the oldest batch with more sold than made; the oldest batch that has had more failures than sales by some week of the log; and nothing sold by the last week. The first two cover sales after the log's end.
