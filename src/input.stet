@@ -1,8 +1,9 @@
-// Reads the production figures and the hotline's log, which are CSV with a header row.
+// Reads the production figures, the hotline's log and the sales, which are CSV with a header row.
 import csv
 import unicode
 import ./calls { Call, Failure }
 import ./grid { Units }
+import ./sales { Sale }
 import ./weeks { Week }
 
 // A mistake in a file. The message says where it is.
@@ -26,9 +27,12 @@ const wide_spaces = "\u{85}\u{a0}\u{1680}\u{2000}\u{2001}\u{2002}\u{2003}\u{2004
 // Returns the number made in each week.
 pub fn read_production(text: Str) -> Map<Week, Units> {
   var production = Map<Week, Units>(), total = 0
-  for_each_row(text, ["week", "made"], (line, cells) => {
+
+  // A row that's lost in a note can't take a call or a sale with it, since those are refused if
+  // their week is unlisted.
+  for_each_row(text, ["week", "made"], none, (line, cells) => {
     week = read_week(line, cells[0])
-    made = cells[1].parse_digits(10) else fail unexpected(line, "a number of units", cells[1])
+    made = read_units(line, cells[1])
     total = total.checked_add(made) else fail invalid(line, "too many units to add up")
 
     // Adding the two up would hide a row that was pasted twice, which halves that week's rates.
@@ -42,7 +46,7 @@ pub fn read_production(text: Str) -> Map<Week, Units> {
 
 pub fn read_calls(text: Str) -> List<Call> {
   var log = List<Call>()
-  for_each_row(text, ["serial", "week", "failed"], (line, cells) => {
+  for_each_row(text, ["serial", "week", "failed"], "call", (line, cells) => {
     if cells[0].is_empty() { fail invalid(line, "the serial number is blank") }
     made_in = read_week(line, cells[1])
     failed_on =
@@ -53,8 +57,28 @@ pub fn read_calls(text: Str) -> List<Call> {
   log
 }
 
-// Passes each row's line number to `handle`, with its trimmed cells in the order of `columns`.
-fn for_each_row(text: Str, columns: [Str], handle: fn(Int, [Text]) fails Invalid) {
+pub fn read_sales(text: Str, production: Map<Week, Units>) -> List<Sale> {
+  var rows = List<Sale>()
+  for_each_row(text, ["week", "sold", "units"], "row of sales", (line, cells) => {
+    (made_in, sold_in) = (read_week(line, cells[0]), read_week(line, cells[1]))
+    units = read_units(line, cells[2])
+    if not production.has(made_in) {
+      fail invalid(line, "the production figures don't list {weeks.name(made_in)}")
+    }
+
+    if sold_in < made_in {
+      fail invalid(line, "units made in {weeks.name(made_in)} were sold in {weeks.name(sold_in)}")
+    }
+
+    rows.push(Sale { made_in, sold_in, units })
+  })
+
+  rows
+}
+
+// Passes each row's line number to `handle`, with its trimmed cells in the order of `columns`. If
+// there's a `row_name`, a quote that runs on over another row is refused by that name.
+fn for_each_row(text: Str, columns: [Str], row_name: Str?, handle: fn(Int, [Text]) fails Invalid) {
   {
     separator = find_separator(text, columns)
     repaired = csv.repair(text, separator, csv.Leniency { quotes: :allow_bare })
@@ -63,14 +87,12 @@ fn for_each_row(text: Str, columns: [Str], handle: fn(Int, [Text]) fails Invalid
     if reader.next() { check_quotes(reader, lines) }
     names = reader.row.map(name => unicode.trim(name).lower_ascii())
     positions = columns.map(column => find_column(reader.line, names, column))
-
-    // A row of production can't take a call with it, since a call from an unlisted week is refused.
-    are_calls = columns.has("serial")
-    if are_calls { check_for_lost_calls(reader, names, separator) }
+    used = names.map(name => if columns.has(name) { Text(name) } else { "" })
+    if row_name is some(name) { check_for_lost_rows(reader, used, separator, name) }
     while reader.next() {
       check_quotes(reader, lines)
       if reader.row.size != names.size { fail malformed(reader.line, :wrong_cell_count) }
-      if are_calls { check_for_lost_calls(reader, names, separator) }
+      if row_name is some(name) { check_for_lost_rows(reader, used, separator, name) }
 
       // A spreadsheet saves an empty row as a line of separators.
       if reader.row.all(cell => unicode.trim(cell).is_empty()) { continue }
@@ -122,28 +144,30 @@ fn check_quotes(reader: csv.Reader, lines: [Str]) {
 }
 
 // A quote that's left open in one note is closed by a later one such as `2"`, which is well-formed
-// CSV. The cell between them has a line that ends as a call does, and one that starts as one does.
-fn check_for_lost_calls(reader: csv.Reader, names: [Text], separator: csv.Separator) {
+// CSV. The cell between them has a line that ends as a row does, and one that starts as one does.
+// `names` is blank for a column that isn't used.
+fn check_for_lost_rows(reader: csv.Reader, names: [Text], separator: csv.Separator, row_name: Str) {
   for at, cell in reader.row {
     if not cell.has('\n') { continue }
     (earlier, later) = (names[..at], names[at + 1..])
     lines = cell.split('\n').map(line => split_plainly(line, separator))
     has_end = lines[..lines.size - 1].any(
-      pieces => pieces.size > later.size and could_be_of_call(later, pieces.last_items(later.size))
+      pieces => pieces.size > later.size and could_be_of_row(later, pieces.last_items(later.size))
     )
     has_start = lines[1..].any(
-      pieces => pieces.size > earlier.size and could_be_of_call(earlier, pieces[..earlier.size])
+      pieces => pieces.size > earlier.size and could_be_of_row(earlier, pieces[..earlier.size])
     )
     if has_end and has_start {
       advice = "close it, or put the note on one line"
-      fail invalid(reader.line, "a quote runs on into another call: {advice}")
+      fail invalid(reader.line, "a quote runs on into another {row_name}: {advice}")
     }
   }
 }
 
-fn could_be_of_call(names: [Text], cells: [Text]) -> Bool {
+fn could_be_of_row(names: [Text], cells: [Text]) -> Bool {
   for at, name in names {
-    if name == "week" and weeks.parse(cells[at]) is none { return false }
+    if name is "week" | "sold" and weeks.parse(cells[at]) is none { return false }
+    if name == "units" and cells[at].parse_digits(10) is none { return false }
     if name == "failed" and weeks.parse_day(cells[at]) is none { return false }
   }
 
@@ -154,6 +178,10 @@ fn malformed(line: Int, kind: csv.ErrorKind) -> Invalid { invalid(line, "{kind.m
 
 fn read_week(line: Int, cell: Str) -> Week {
   weeks.parse(cell) else fail unexpected(line, "a week such as 2026-W07", cell)
+}
+
+fn read_units(line: Int, cell: Str) -> Units {
+  cell.parse_digits(10) else fail unexpected(line, "a number of units", cell)
 }
 
 fn invalid(line: Int, problem: Str) -> Invalid { Invalid { message: "line {line}: {problem}" } }

@@ -169,3 +169,64 @@ test "a note of several lines may mention another call" {
   note = "\"as K7,\nK7,2026-W02,2026-01-06\nin 2026-W02, and on 2026-01-06, it smoked, twice\""
   expect read_calls(log_with([note, "x"], each(0..=3), ",")) == calls_up_to(2)
 }
+
+fn sales_in(text: Str) -> List<Sale> { read_sales(text, Map.of_pairs([(0, 9), (1, 9), (2, 0)])) }
+
+fn sales_problem(rows: Str) -> Text {
+  _ = sales_in("week,sold,units\n{rows}") catch e { return e.message }
+  ""
+}
+
+test "sales are read as the other files are, and either week may be any date in it" {
+  text = "Shop; Units ;week;SOLD\r\nA;4;1970-W01;1970-01-14\r\n;;;\r\n2\";0;1970-01-11;1970-01-05"
+  expect sales_in(text)
+    == [Sale { made_in: 0, sold_in: 2, units: 4 }, Sale { made_in: 1, sold_in: 1, units: 0 }]
+}
+
+test "a mistake in the sales is refused" {
+  expect sales_problem("1970-W01,soon,1")
+    == `line 2: expected a week such as 2026-W07, but found "soon"`
+  expect sales_problem("1970-W01,1970-W01,-1")
+    == `line 2: expected a number of units, but found "-1"`
+  expect sales_problem("1970-W01,1970-W01,1\n1970-W04,1970-W09,{each(0, 1)}")
+    == "line 3: the production figures don't list 1970-W04"
+  expect sales_problem("1970-W02,1970-01-04,1")
+    == "line 2: units made in 1970-W02 were sold in 1970-W01"
+}
+
+// Sales with one row for each note, which is written as it's given. The notes' column has a name
+// that only the log uses.
+fn sales_with(notes: [Text], place: Place, separator: Str) -> Text {
+  var names: List<Text> = ["week", "sold", "units", "failed"]
+  names.insert(place, "note")
+  var text = names.join(separator)
+  for at, note in notes {
+    var cells: List<Text> = [weeks.name(0), weeks.name(at), "1", ""]
+    cells.insert(place, note)
+    text += "\n" + cells.join(separator)
+  }
+
+  text
+}
+
+test "a quoted note may have several lines, but can't run on over another row of sales" {
+  place = each(0..=3)
+  expect sales_in(sales_with(["\"a, b, c, d, e\nf, g, h, i, j\"", "x"], place, ",")).size == 2
+  expect sales_in(sales_with([`"promo`, "", `the 2"`], place, ",")) fails Invalid {
+    message: "line 2: a quote runs on into another row of sales: close it, or put the note on one line",
+  }
+}
+
+test "whatever is typed in the notes, each row of sales is read or the file is refused" (
+  drawn: [List<Key>; 3],
+  place: Place,
+) {
+  notes = [each("", `"`) + typed(drawn[0]), typed(drawn[1]), typed(drawn[2]) + each("", `"`)]
+  rows = sales_in(sales_with(notes, place, each(",", ";", "\t", "|"))) catch _ { return }
+  expect rows == List.filled_by(3, at => Sale { made_in: 0, sold_in: at, units: 1 })
+}
+
+test "a log's own columns named sold and units don't let a note swallow a call" {
+  rows = "K1,2026-W02,2026-01-06,?,?,\"smoke\nK2,2026-W02,2026-01-06,?,?,2\"\n"
+  expect read_calls("serial,week,failed,sold,units,note\n{rows}") fails Invalid { .. }
+}
