@@ -3,12 +3,18 @@
 // A unit's age is the week that it failed in minus the week that it was made in. So each cell lies
 // in exactly one calendar week, and each calendar week is exactly one diagonal.
 import ./calls { Failure }
+import ./sales { Sale }
 import ./weeks { Day, Week }
 
 pub type Units = Int where it >= 0
 
-// One week's production. `failures` has an item for each age that the batch has reached.
-pub data Batch { week: Week, made: Units, failures: List<Int> }
+// One week's production. The lists have an item for each age that the batch has reached.
+pub data Batch {
+  week: Week,
+  made: Units,
+  sold: List<Int>,  // up to and including that age
+  failures: List<Int>,
+}
 
 // The log ends with the day `as_of`.
 pub type Grid { pub readonly as_of: Day, pub readonly batches: List<Batch> }
@@ -19,20 +25,35 @@ pub type Grid { pub readonly as_of: Day, pub readonly batches: List<Batch> }
 
   // A batch has a cell for every age that it has reached, and for no other.
   claim every batch in @batches {
-    batch.failures.size == max(weeks.of(@as_of) - batch.week + 1, 0)
+    batch.sold.size == batch.failures.size == max(weeks.of(@as_of) - batch.week + 1, 0)
   }
 
-  // No batch has more failures than units.
-  claim every batch in @batches { batch.failures.sum() <= batch.made }
+  // No batch has ever had more failures than sales, or more sales than units.
+  claim every batch in @batches {
+    every age in 0..batch.failures.size {
+      batch.failures[..age + 1].sum() <= batch.sold[age] <= batch.made
+    }
+  }
+
   claim every batch in @batches {
     every count in batch.failures { count >= 0 }
   }
 
-// The ways in which the calls can contradict the production figures.
-pub type Mismatch = never_made(Failure) | failed_before_made(Failure) | too_many_failures(Week)
+// The ways in which the files can contradict each other.
+pub type Mismatch =
+  | never_made(Failure)
+  | failed_before_made(Failure)
+  | too_many_failures(Week)
+  | oversold(Week)
+  | failed_unsold(batch: Week, week: Week)
 
 // Counts the failures up to the day `as_of`. `production` has the number made in each week.
-pub fn Grid.new(production: Map<Week, Units>, failures: [Failure], as_of: Day) -> Grid {
+pub fn Grid.new(
+  production: Map<Week, Units>,
+  failures: [Failure],
+  as_of: Day,
+  sold: List<Sale>? = none,
+) -> Grid {
   // A cell counts the failures of its own production week and age, and no others.
   claim if succeeds {
     every batch in result.batches {
@@ -42,12 +63,19 @@ pub fn Grid.new(production: Map<Week, Units>, failures: [Failure], as_of: Day) -
     }
   }
 
-  // Its working units are those that were made, less the failures in earlier weeks.
+  // Its working units are those that have been sold, less the failures in earlier weeks.
+  claim if succeeds {
+    every batch in result.batches {
+      every age in 0..batch.sold.size {
+        batch.sold[age] == sales.sold_by(sold, batch.week, batch.made, batch.week + age)
+      }
+    }
+  }
+
   claim if succeeds {
     every batch in result.batches {
       every age in 0..=batch.failures.size {
-        batch.working_at(age)
-          == batch.made - count_before(failures, as_of, batch.week, batch.week + age)
+        batch.failures[..age].sum() == count_before(failures, as_of, batch.week, batch.week + age)
       }
     }
   }
@@ -61,8 +89,8 @@ pub fn Grid.new(production: Map<Week, Units>, failures: [Failure], as_of: Day) -
       }
   }
 
-  // Only failures that contradict the production figures are refused.
-  claim succeeds == agrees(production, failures, as_of)
+  // Only files that contradict each other are refused.
+  claim succeeds == agrees(production, failures, as_of, sold)
 
   // Every failure belongs to a batch in the grid, and isn't older than it. So none is dropped.
   claim if succeeds {
@@ -77,36 +105,66 @@ pub fn Grid.new(production: Map<Week, Units>, failures: [Failure], as_of: Day) -
     if weeks.of(failure.failed_on) < failure.made_in { fail Mismatch.failed_before_made(failure) }
   }
 
+  if sold is some(rows) and sales.first_oversold(rows, production) is some(week) {
+    fail Mismatch.oversold(week)
+  }
+
   counts = count_by_cell(failures, as_of)
   var batches = List<Batch>()
   for week, made in production {
     ages = max(weeks.of(as_of) - week + 1, 0)
     by_age = List.filled_by(ages, age => counts.get((week, week + age)) else 0)
     proof sum_of_cells(failures, as_of, week, by_age, ages)
-    if by_age.sum() > made { fail Mismatch.too_many_failures(week) }
-    batches.push(Batch { week, made, failures: by_age })
+    if sold is none and by_age.sum() > made { fail Mismatch.too_many_failures(week) }
+    totals = sales.running_totals(sold, week, made, ages)
+    batches.push(Batch { week, made, sold: totals, failures: by_age })
   }
 
   batches.sort_by(batch => batch.week)
   prove every batch in batches {
     every age in 0..=batch.failures.size {
-      batch.working_at(age)
-        == batch.made - count_before(failures, as_of, batch.week, batch.week + age)
+      batch.failures[..age].sum() == count_before(failures, as_of, batch.week, batch.week + age)
     }
   } by {
     sum_of_cells(failures, as_of, batch.week, batch.failures, age)
   }
 
+  for batch in batches {
+    if batch.first_shortfall() is some(age) {
+      fail Mismatch.failed_unsold(batch.week, batch.week + age)
+    }
+  }
+
   Grid { as_of, batches }
 }
 
-// Each failure is of a unit that had been made, and no week has more failures than units.
-pub spec fn agrees(production: Map<Week, Units>, failures: [Failure], as_of: Day) -> Bool {
+// The first age by which more units had failed than were sold.
+fn Batch.first_shortfall(self) -> Int? {
+  var failed = 0
+  for age, count in @failures {
+    failed += count
+    if failed > @sold[age] { return age }
+  }
+
+  none
+}
+
+// Each failure is of a unit that had been made. No batch has more sales than units, or has had more
+// failures than sales by any week of the log.
+pub spec fn agrees(
+  production: Map<Week, Units>,
+  failures: [Failure],
+  as_of: Day,
+  sold: List<Sale>?,
+) -> Bool {
   every failure in failures {
     production.has(failure.made_in) and weeks.of(failure.failed_on) >= failure.made_in
   }
-    and every week, made in production {
-      count_before(failures, as_of, week, weeks.of(as_of) + 1) <= made
+    and every batch, made in production {
+      not (sold is some(rows) and sales.is_oversold(rows, batch, made))
+        and every week in batch..=weeks.of(as_of) {
+          count_before(failures, as_of, batch, week + 1) <= sales.sold_by(sold, batch, made, week)
+        }
     }
 }
 
@@ -124,7 +182,7 @@ pub proof fn had_a_unit(failures: [Failure], as_of: Day, failure: Failure) {
   require failures.has(failure) and failure.failed_on.day_number() <= as_of.day_number()
 
   claim count_before(failures, as_of, failure.made_in, weeks.of(failure.failed_on))
-    < count_before(failures, as_of, failure.made_in, weeks.of(as_of) + 1)
+    < count_before(failures, as_of, failure.made_in, weeks.of(failure.failed_on) + 1)
 }
 
 // A batch's first cells add up to its failures before that age.
@@ -169,7 +227,7 @@ pub data Cell {
   batch: Week,
   week: Week,
   failures: Int,
-  working: Int,  // the units that hadn't failed before this week
+  working: Int,  // the units that are sold by this week, and hadn't failed before it
   days: Int,     // how much of the week the log covers
 }
 
@@ -220,30 +278,34 @@ pub fn Grid.cells(self) -> List<Cell> {
 }
 
 fn Batch.cells(self, as_of: Day) -> List<Cell> {
-  proved require @failures.size == max(weeks.of(as_of) - @week + 1, 0)
-  proved require every count in @failures { count >= 0 }
-  claim every age, cell in result { cell.week == @week + age and is_cell_of(self, as_of, cell) }
+  proved require @sold.size == @failures.size == max(weeks.of(as_of) - @week + 1, 0)
+  claim every cell in result { is_cell_of(self, as_of, cell) }
   claim every age in 0..@failures.size {
-    if @working_at(age) > 0 { age < result.size }
+    if @working_at(age) > 0 { has_cell(result, @week, @week + age) }
   }
 
-  now = weeks.of(as_of)
-  var cells = List<Cell>(), working: Int = @made
-  for age, failures in @failures {
-    invariant working == @working_at(age) and cells.size == age
+  claim is_in_order(result)
 
-    if working <= 0 { break }
+  now = weeks.of(as_of)
+  var cells = List<Cell>(), failed = 0
+  for age, failures in @failures {
+    invariant failed == @failures[..age].sum()
+
     week = @week + age
+    working = @sold[age] - failed
     days = if week == now { as_of.weekday() } else { 7 }
-    cells.push(Cell { batch: @week, week, failures, working, days })
-    working -= failures
+    if working > 0 {
+      cells.push(Cell { batch: @week, week, failures, working, days })
+    }
+
+    failed += failures
   }
 
   cells
 }
 
 pub spec fn Batch.working_at(self, age: Int) -> Int {
-  @made - @failures[..age.clamp(0, @failures.size)].sum()
+  (@sold.get(age) else 0) - @failures[..age.clamp(0, @failures.size)].sum()
 }
 
 // How many of a week's seven days are in the log. Week 0 starts on day -3.
@@ -280,26 +342,20 @@ pub data Extent { first: Week, last: Week, now: Week }
 
 pub fn Extent.oldest_age(self) -> Int { @now - @first }
 
-// Returns none if nothing had been made by the end of the log.
+// Returns none if nothing had been sold by the end of the log.
 pub fn Grid.extent(self) -> Extent? {
-  claim (result is none) == every batch in @batches { not batch.has_units_by(@as_of) }
+  claim (result is none) == every batch in @batches { not batch.has_sales() }
   claim if result is some(extent) {
     extent.now == weeks.of(@as_of)
       and every batch in @batches {
-        if batch.has_units_by(@as_of) { extent.first <= batch.week <= extent.last }
+        if batch.has_sales() { extent.first <= batch.week <= extent.last }
       }
-      and any batch in @batches { batch.has_units_by(@as_of) and batch.week == extent.first }
-      and any batch in @batches { batch.has_units_by(@as_of) and batch.week == extent.last }
+      and any batch in @batches { batch.has_sales() and batch.week == extent.first }
+      and any batch in @batches { batch.has_sales() and batch.week == extent.last }
   }
 
-  now = weeks.of(@as_of)
-  made = @batches.filter_map(batch => if batch.made > 0 and batch.week <= now {
-    batch.week
-  } else {
-    none
-  })
-
-  Extent { first: try made.first(), last: try made.last(), now }
+  in_use = @batches.filter_map(batch => if batch.has_sales() { batch.week } else { none })
+  Extent { first: try in_use.first(), last: try in_use.last(), now: weeks.of(@as_of) }
 }
 
-pub spec fn Batch.has_units_by(self, day: Day) -> Bool { @made > 0 and @week <= weeks.of(day) }
+pub fn Batch.has_sales(self) -> Bool { @sold.any(total => total > 0) }

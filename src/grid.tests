@@ -52,3 +52,53 @@ test "the cells hold every failure up to the end" (drawn: List<(Small, Small)>, 
     expect cell.failures == drawn.count(pair => pair == (cell.batch, cell.age()))
   }
 }
+
+fn sale(made_in: Week, sold_in: Week, units: Units) -> Sale { Sale { made_in, sold_in, units } }
+
+test "a column is blank while it has no units in service, and resumes when more are sold" {
+  sold = [sale(0, 4, 30), sale(0, 1, 1), sale(0, 1, 1), sale(0, 6, 900), sale(2, 6, 500)]
+  grid = Grid(production(), [failure(0, 1), failure(0, 2), failure(0, 4)], weeks.sunday(5), sold)
+  expect grid.cells().map(cell => (cell.batch, cell.week, cell.failures, cell.working))
+    == [(0, 1, 1, 2), (0, 2, 1, 1), (0, 4, 1, 30), (0, 5, 0, 29)]
+  expect grid.extent()?.last == 0
+}
+
+// Follows each unit by itself. It has a batch, a wait in stock and perhaps a time to failure.
+test "a cell's working units are those that are sold and haven't failed yet" (
+  units: List<(Small, Small, Small?)>,
+  now: Small,
+) {
+  var made = Map<Week, Units>(), sold = List<Sale>(), failures = List<Failure>()
+  for (batch, wait, life) in units {
+    made.get_or_insert(batch, 0) += 1
+    sold.push(sale(batch, batch + wait, 1))
+    if life is some(served) { failures.push(failure(batch, batch + wait + served)) }
+  }
+
+  var expected = List<(Int, Int, Int)>()
+  for batch in 0..=5 {
+    for week in 0..=now + 4 {
+      working = units.count(((made_in, wait, life)) => {
+        made_in == batch and batch + wait <= week <= batch + wait + (life else 99)
+      })
+
+      if working > 0 { expected.push((batch, week, working)) }
+    }
+  }
+
+  cells = Grid(made, failures, weeks.sunday(now + 4), sold).cells()
+  expect cells.map(cell => (Int(cell.batch), Int(cell.week), cell.working)) == expected
+}
+
+test "the oldest batch with more sold than made is refused, whenever they were sold" {
+  huge = Int.max_value()
+  sold = [sale(2, 2, 501), sale(0, 0, each(1000, huge)), sale(0, 99, each(1, huge))]
+  expect Grid(production(), [], weeks.sunday(5), sold) fails :oversold(0)
+}
+
+test "so is the oldest with more failures than sales, in its first such week" {
+  failures = [failure(3, 3), failure(2, 2), failure(0, 5), failure(0, 4), failure(0, 3)]
+  sold = [sale(0, 1, 1), sale(0, 6, 999)]
+  expect Grid(production(), failures, weeks.sunday(9), sold) fails :failed_unsold(0, 4)
+  expect Grid(production(), failures, weeks.sunday(1), sold).cells().size == 1
+}

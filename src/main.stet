@@ -1,4 +1,4 @@
-// complaints PRODUCTION CALLS [--as-of DATE] [--out FILE]
+// complaints PRODUCTION CALLS [--sales FILE] [--as-of DATE] [--out FILE]
 import cli
 import io
 import system
@@ -12,12 +12,17 @@ import ./weeks { Day }
 data Options {
   production: cli.File,  // CSV with the columns week and made
   calls: cli.File,  // CSV with the columns serial, week and failed
+  sales: cli.File?,  // CSV with the columns week, sold and units: count only units that are sold
   as_of: Day?,  // the log's last day (default: the latest failure's Sunday, or today if sooner)
   out: cli.File?,  // save the SVG here instead of printing it
 }
 
 Options is cli.Cli {
-  production as "PRODUCTION", calls as "CALLS", as_of as "--as-of DATE", out as "-o --out FILE"
+  production as "PRODUCTION",
+  calls as "CALLS",
+  sales as "--sales FILE",
+  as_of as "--as-of DATE",
+  out as "-o --out FILE"
 }
 
 // The ways that a run can fail. Each one holds the message for the user.
@@ -38,30 +43,37 @@ claim never uses files except [files.read, io.save_or_print]
 claim never uses io.save_or_print except [run]
 
 fn run(options: Options) {
-  // It isn't saved until the system has said that the output is neither input.
+  // It isn't saved until the system has said that the output is none of the inputs.
   claim before io.save_or_print(out, _) {
     if out is some(path) {
       io.is_same_file(options.production.path(), path) returned false
         and io.is_same_file(options.calls.path(), path) returned false
+        and if options.sales is some(file) { io.is_same_file(file.path(), path) returned false }
     }
   }
 
-  // The report is of what was read from the two files, up to the day that was asked for.
-  claim before Report.new(production, log, given_end, _) {
+  // The report is of what was read from the files, up to the day that was asked for.
+  claim before Report.new(production, log, given_end, _, sold) {
     given_end == options.as_of
       and (any input.read_production(_) returned read { identical(read, production) })
       and (any input.read_calls(_) returned read { read == log })
+      and (sold is none) == (options.sales is none)
+      and if sold is some(rows) {
+        any input.read_sales(_, _) returned read { read == rows }
+      }
   }
 
   production = read(options.production, text => input.read_production(text))
   log = read(options.calls, text => input.read_calls(text))
+  sold = options.sales.map(file => read(file, text => input.read_sales(text, production)))
   if options.out is some(out) {
     refuse_to_replace(options.production, out)
     refuse_to_replace(options.calls, out)
+    if options.sales is some(file) { refuse_to_replace(file, out) }
   }
 
   today = Day(time.date(Clock.now()))
-  outcome = Report(production, log, options.as_of, today) catch e {
+  outcome = Report(production, log, options.as_of, today, sold) catch e {
     fail Problem.bad_data(e.message)
   }
 

@@ -227,3 +227,68 @@ test "a quote that isn't closed is refused" with scenarios {
     expect run_command("made calls") == refusal(1, "calls: line 2: a quote isn't closed")
   })
 }
+
+// Two batches of 100, with three failures up to 2026-W07.
+fn write_small_sales(sold: Str) {
+  write_file("made", "week,made\n2026-W02,100\n2026-W03,100\n")
+  write_file(
+    "calls",
+    header + "A1,2026-W02,2026-01-14\nA2,2026-W02,2026-01-28\nB1,2026-W03,2026-02-11\n",
+  )
+  write_file("sales", "week,sold,units\n{sold}")
+}
+
+test "with --sales, only the units that are sold by the log's last week count" with scenarios {
+  with_tool(() => {
+    write_small_sales("2026-W02,2026-W03,40\n2026-W03,2026-02-15,7\n2026-W02,2026-W20,60\n")
+    drawn = run_command("made calls --sales sales --as-of 2026-02-11").stdout
+    expect drawn.contains("Made 2026-W02, age 5: 0 of 38 failed in 2026-W07")
+    expect drawn.contains("Made 2026-W03, age 4: 1 of 7 failed in 2026-W07")
+    expect drawn.count(", age ") == 6
+    expect caption("made calls --sales sales") == caption("made calls")
+  })
+}
+
+test "sales that contradict the other files are refused" with scenarios {
+  (sold, message) = each(
+    (
+      "2026-W02,2026-W03,1\n2026-W02,2026-W06,99\n2026-W03,2026-W03,100\n",
+      "by 2026-W05, more units from 2026-W02 had failed than were sold",
+    ),
+    (
+      "2026-W02,2026-W02,100\n2026-W03,2026-W03,60\n2026-W03,2026-W20,41\n",
+      "more units from 2026-W03 were sold than were made",
+    ),
+    (
+      "2026-W02,2026-W02,100\n2026-W03,2026-W02,60\n",
+      "sales: line 3: units made in 2026-W03 were sold in 2026-W02",
+    ),
+  )
+
+  with_tool(() => {
+    write_small_sales(sold)
+    expect run_command("made calls --sales sales -o map.svg") == refusal(1, message)
+    expect read_file("map.svg") is none
+  })
+}
+
+test "so is a log by whose last week nothing was sold" with scenarios {
+  sold = each("", "2026-W02,2026-W02,0\n2026-W02,2026-W04,100\n")
+  with_tool(() => {
+    write_small_sales(sold)
+    write_file("calls", header)
+    expect run_command("made calls --sales sales")
+      == refusal(1, "no units had been sold by 2026-01-18")
+  })
+}
+
+test "the sales have to be there, and the picture never replaces them" with scenarios {
+  with_tool(() => {
+    expect run_command("made calls --sales x") == refusal(2, "\"x\": no such file or folder")
+    write_small_sales("2026-W02,2026-W02,100\n2026-W03,2026-W03,100\n")
+    before = read_file("sales")
+    expect run_command("made calls --sales sales -o ./sales")
+      == refusal(2, "--out is one of the inputs")
+    expect read_file("sales") == before
+  })
+}

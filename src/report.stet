@@ -3,6 +3,7 @@ import ./analysis { Analysis }
 import ./calls { Call, Failure }
 import ./grid { Cell, Extent, Grid, Mismatch, Units }
 import ./input { Invalid }
+import ./sales { Sale }
 import ./silence
 import ./weeks { Day, Week }
 
@@ -22,6 +23,7 @@ pub fn Report.new(
   log: [Call],
   given_end: Day?,
   today: Day,
+  sold: List<Sale>? = none,
 ) -> Report {
   // The log ends on the day that was given, or else late enough that no failure is left out.
   claim if succeeds {
@@ -38,16 +40,19 @@ pub fn Report.new(
   // Unless it's asked to, the log doesn't go on into the future.
   claim if succeeds and given_end is none { has_come(result.as_of, one_per_serial(log), today) }
 
-  // Each cell is of an age that was reached, and has the numbers that the two files give it.
+  // Each cell is of an age that was reached, and has the numbers that the files give it.
   claim if succeeds {
-    every cell in result.cells { is_true(cell, production, one_per_serial(log), result.as_of) }
+    every cell in result.cells {
+      is_true(cell, production, one_per_serial(log), result.as_of, sold)
+    }
   }
 
   // No age that was reached with working units is blank, and none has two cells.
   claim if succeeds {
     grid.is_in_order(result.cells) and every batch, made in production {
       every week in batch..=weeks.of(result.as_of) {
-        if grid.count_before(one_per_serial(log), result.as_of, batch, week) < made {
+        if grid.count_before(one_per_serial(log), result.as_of, batch, week)
+            < sales.sold_by(sold, batch, made, week) {
           grid.has_cell(result.cells, batch, week)
         }
       }
@@ -80,13 +85,13 @@ pub fn Report.new(
   // Otherwise, once it's known when the log ends, only a contradiction or a lack of units is
   // refused.
   claim if given_end is some(day) {
-    succeeds == can_be_drawn(production, one_per_serial(log), day)
+    succeeds == can_be_drawn(production, one_per_serial(log), day, sold)
   }
 
   claim if given_end is none
       and not silence.has_lone_late(one_per_serial(log))
       and end_of_log(production, one_per_serial(log), today) returns day {
-    succeeds == can_be_drawn(production, one_per_serial(log), day)
+    succeeds == can_be_drawn(production, one_per_serial(log), day, sold)
   }
 
   failures = one_per_serial(log)
@@ -95,8 +100,9 @@ pub fn Report.new(
   }
 
   as_of = given_end else end_of_log(production, failures, today)
-  counted = Grid(production, failures, as_of) catch mismatch { fail explain(mismatch, log) }
-  extent = counted.extent() else fail Invalid { message: "no units had been made by {as_of}" }
+  counted = Grid(production, failures, as_of, sold) catch mismatch { fail explain(mismatch, log) }
+  verb = if sold is none { "made" } else { "sold" }
+  extent = counted.extent() else fail Invalid { message: "no units had been {verb} by {as_of}" }
   cells = counted.cells()
   prove every failure in failures {
     if is_by(failure, as_of) {
@@ -133,18 +139,31 @@ spec fn has_come(day: Day, failures: [Failure], today: Day) -> Bool {
   days_ahead <= 0 or (days_ahead == 1 and any failure in failures { failure.failed_on == day })
 }
 
-spec fn is_true(cell: Cell, production: Map<Week, Units>, failures: [Failure], as_of: Day) -> Bool {
+spec fn is_true(
+  cell: Cell,
+  production: Map<Week, Units>,
+  failures: [Failure],
+  as_of: Day,
+  sold: List<Sale>?,
+) -> Bool {
   made = production.get(cell.batch) else return false
   cell.batch <= cell.week <= weeks.of(as_of)
     and cell.failures == grid.count_in_cell(failures, as_of, cell.batch, cell.week)
-    and cell.working == made - grid.count_before(failures, as_of, cell.batch, cell.week)
+    and cell.working
+      == sales.sold_by(sold, cell.batch, made, cell.week)
+        - grid.count_before(failures, as_of, cell.batch, cell.week)
     and cell.working > 0
     and cell.days == grid.days_covered(cell.week, as_of)
 }
 
-spec fn can_be_drawn(production: Map<Week, Units>, failures: [Failure], as_of: Day) -> Bool {
-  grid.agrees(production, failures, as_of)
-    and any week, made in production { made > 0 and week <= weeks.of(as_of) }
+spec fn can_be_drawn(
+  production: Map<Week, Units>,
+  failures: [Failure],
+  as_of: Day,
+  sold: List<Sale>?,
+) -> Bool {
+  grid.agrees(production, failures, as_of, sold)
+    and any week, made in production { sales.sold_by(sold, week, made, weeks.of(as_of)) > 0 }
 }
 
 // The log ends with its last week, or with today if that week isn't over.
@@ -228,6 +247,9 @@ fn explain(mismatch: Mismatch, log: [Call]) -> Invalid {
     :never_made(failure) => "{unit(failure, log)}, which the production figures don't list"
     :failed_before_made(failure) => "{unit(failure, log)}, but failed on {failure.failed_on}"
     :too_many_failures(week) => "more units from {weeks.name(week)} failed than were made"
+    :oversold(week) => "more units from {weeks.name(week)} were sold than were made"
+    :failed_unsold(batch, week) =>
+      "by {weeks.name(week)}, more units from {weeks.name(batch)} had failed than were sold"
   }
 
   Invalid { message }
