@@ -1,12 +1,25 @@
 // Fits the three effects by maximum likelihood. A cell's failures are Poisson, with the mean
 //
 //     exposure × rate at its age × effect of its batch × effect of its calendar week
+part wear
+
 import ./grid { Cell, Extent }
+import ./service { Service }
 import ./weeks { Week }
 
 // `batch` and `week` are indexed from the week `first`. Where there were no cells to fit, an age's
 // rate is 0 and the other effects are 1.
-pub data Model { first: Week, age: List<F64>, batch: List<F64>, week: List<F64> }
+// If units have waited in stock, `age` is by weeks in service.
+pub data Model {
+  first: Week,
+  age: List<F64>,
+  batch: List<F64>,
+  week: List<F64>,
+  in_service: InService? = none,
+}
+
+// `means` has the mean of a model's `age` for each of the service's places.
+pub data InService { service: Frozen<Service>, means: List<F64> }
 
 // Failures that were seen, against those that a model expects.
 pub data Tally { observed: F64 = 0.0, expected: F64 = 0.0 }
@@ -38,7 +51,21 @@ pub fn Tally.deviance(self) -> F64 {
 }
 
 pub fn Model.expected(self, cell: Cell) -> F64 {
-  cell.exposure() * @age[cell.age()] * @batch[cell.batch - @first] * @week[cell.week - @first]
+  cell.exposure() * @wear(cell) * @batch[cell.batch - @first] * @week[cell.week - @first]
+}
+
+fn Model.wear(self, cell: Cell) -> F64 {
+  match @in_service {
+    some(mixed) => mixed.means[mixed.service.place(cell)]
+    none => @age[cell.age()]
+  }
+}
+
+fn Model.scale_wear(edit self, factor: F64) {
+  for edit rate in @age { rate *= factor }
+  if edit @in_service is some(mixed) {
+    for edit mean in mixed.means { mean *= factor }
+  }
 }
 
 pub fn Model.batch_ratio(self, batch: Week, other: Week) -> F64 {
@@ -88,7 +115,20 @@ const max_rounds = 2000
 
 // Gives each batch an effect of its own.
 pub fn each_batch(cells: [Cell], extent: Extent) -> Model {
-  grouped(cells, extent, batch => batch - extent.first)
+  with_least_news(cells, extent, batch => batch - extent.first)
+}
+
+// As `grouped`. Where sales come in step, wear and news can stand in for each other, and this puts
+// such a pattern down to wear.
+pub fn with_least_news(cells: [Cell], extent: Extent, group_of: fn(Week) -> Int) -> Model {
+  service = extent.service else return grouped(cells, extent, group_of)
+  var model = solve(cells, extent, has_news: false, group_of)
+  model.settle(service, cells, has_news: true, groups_in(extent, group_of))
+  model
+}
+
+fn groups_in(extent: Extent, group_of: fn(Week) -> Int) -> List<Int> {
+  List.filled_by(extent.last - extent.first + 1, at => group_of(extent.first + at))
 }
 
 // Gives one effect to each group of batches. The groups are numbered from 0.
@@ -103,9 +143,20 @@ pub fn without_news(cells: [Cell], extent: Extent) -> Model {
 
 fn solve(cells: [Cell], extent: Extent, has_news: Bool, group_of: fn(Week) -> Int) -> Model {
   size = extent.oldest_age() + 1
-  groups = List.filled_by(extent.last - extent.first + 1, at => group_of(extent.first + at))
-  failures = smoothed_failures(cells)
+  groups = groups_in(extent, group_of)
+  if extent.service is some(service) {
+    var model = Model {
+      first: extent.first,
+      age: List.filled(size, smoothed_failures(cells).sum() / cells.sum(cell => cell.exposure())),
+      batch: groups.map(_ => 1.0),
+      week: List.filled(size, 1.0),
+    }
 
+    model.settle(service, cells, has_news, groups)
+    return model
+  }
+
+  failures = smoothed_failures(cells)
   var age = Factor(size, cells.map(cell => cell.age()), failures)
   var week = Factor(size, cells.map(cell => cell.week - extent.first), failures)
   var group = Factor(size + 1, cells.map(cell => groups[cell.batch - extent.first]), failures)
@@ -191,29 +242,47 @@ pub fn Model.level_batches(edit self, cells: [Cell], is_ordinary: fn(Week) -> Bo
 
   // Shrinking the batches hides a part of the slope, so it takes a few rounds to remove.
   steepest = max_trend.ln() / F64(@age.size)
+  starts = @service_starts(cells)
   var moved = 0.0
   for _ in 0..8 {
     @center_batches(fitted)
     levels = fitted.map((at, count) => BatchLevel {
-      at,
+      start: starts[at],
       log_effect: @batch[at].ln(),
       shrunk: ((count + 1.0) / (count / @batch[at] + 1.0)).ln(),
       has_failures: with_failures.has(at),
     })
 
-    wanted = (moved + median_slope(levels)).clamp(-steepest, steepest)
-    @move_trend(wanted - moved)
+    wanted =
+      (moved + median_slope(levels.sorted_by(level => level.start))).clamp(-steepest, steepest)
+    @move_trend(wanted - moved, starts)
     moved = wanted
   }
 
+  // Moving a trend is only exact for batches that were each sold in one week.
+  if @in_service?.service is some(service) { @settle(service, cells, has_news: true, groups: none) }
   @center_batches(fitted)
+}
+
+// When each batch's units went into service, on average, in weeks from `first`.
+fn Model.service_starts(self, cells: [Cell]) -> List<F64> {
+  var starts = List.filled_by(@batch.size, at => F64(at))
+  service = @in_service?.service else return starts
+  served = service.means(List.filled_by(@age.size, weeks => F64(weeks)))
+  for column in cells.chunks_by(cell => cell.batch) {
+    total =
+      column.sum(cell => cell.exposure() * (F64(cell.week - @first) - served[service.place(cell)]))
+    starts[column[0].batch - @first] = total / column.sum(cell => cell.exposure())
+  }
+
+  starts
 }
 
 // `fitted` has the failures of each ordinary batch.
 fn Model.center_batches(edit self, fitted: Map<Int, F64>) {
   level = fitted.values().sum() / fitted.map((at, count) => count / @batch[at]).sum()
   for edit effect in @batch { effect /= level }
-  for edit rate in @age { rate *= level }
+  @scale_wear(level)
 }
 
 // Scales the calendar weeks so that those of `cells` are 1 on average.
@@ -221,11 +290,11 @@ pub fn Model.center_weeks(edit self, cells: [Cell]) {
   level = total(cells.map(cell => @week_tally(cell))).ratio() else return
   if level == 0.0 { return }
   for edit effect in @week { effect /= level }
-  for edit rate in @age { rate *= level }
+  @scale_wear(level)
 }
 
-fn Model.move_trend(edit self, slope: F64) {
-  for at in 0..@batch.size { @batch[at] /= (slope * F64(at)).exp() }
+fn Model.move_trend(edit self, slope: F64, starts: [F64]) {
+  for at, start in starts { @batch[at] /= (slope * start).exp() }
   for at in 0..@age.size {
     @age[at] /= (slope * F64(at)).exp()
     @week[at] *= (slope * F64(at)).exp()
@@ -233,7 +302,7 @@ fn Model.move_trend(edit self, slope: F64) {
 }
 
 // `shrunk` is pulled toward an effect of 1 by one failure, since thin batches are mostly noise.
-type BatchLevel { at: Int, log_effect: F64, shrunk: F64, has_failures: Bool }
+type BatchLevel { start: F64, log_effect: F64, shrunk: F64, has_failures: Bool }
 
 // The median slope between nearby batches. Few such pairs straddle the end of a bad run, so even a
 // long run can't tilt it.
@@ -242,6 +311,9 @@ fn median_slope(levels: [BatchLevel]) -> F64 {
   var slopes = List<F64>()
   for index, later in levels {
     for earlier in levels[..index].last_items(reach) {
+      // Batches that were sold together say nothing about a trend.
+      if later.start - earlier.start < 0.5 { continue }
+
       // Two batches that never failed have no noise, and shrinking would make them look different.
       rise = if later.has_failures or earlier.has_failures {
         later.shrunk - earlier.shrunk
@@ -249,7 +321,7 @@ fn median_slope(levels: [BatchLevel]) -> F64 {
         later.log_effect - earlier.log_effect
       }
 
-      slopes.push(rise / F64(later.at - earlier.at))
+      slopes.push(rise / (later.start - earlier.start))
     }
   }
 

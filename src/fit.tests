@@ -1,3 +1,4 @@
+import ./markets { Selling }
 import ./planted { Bump, Wear, World }
 
 fn is_close(found: F64, planted: F64) -> Bool { (found / planted - 1.0).abs() < 0.02 }
@@ -48,3 +49,44 @@ test "leveling the batches changes no expected count, however sparse the log" (s
 }
 
 expect [median([]), median([3.0, 1.0, 2.0]), median([4.0, 1.0])] == [none, 2.0, 2.5]
+
+test "the fit separates them where units wait in stock, too" {
+  set_time_limit(120s)
+
+  // After waits, all sales are in even weeks. No fit can then tell news in those from wear.
+  selling = each(Selling.all)
+  world = World {
+    batches: 16,
+    weeks: 24,
+    usual: 500.0,
+    wear: each(Wear.rising, Wear.early),
+    runs: [Bump { first: 8, last: 11, size: 3.0 }],
+    surges: [Bump { first: 20, last: 20, size: if selling == :after_waits { 1.0 } else { 4.0 } }],
+  }
+
+  report = markets.report(world, selling)
+  var model = each_batch(report.cells, report.extent)
+  model.level_batches(report.cells, batch => not (8 <= batch <= 11))
+  for at, effect in model.batch {
+    expect (effect / planted.size_at(world.runs, at)).is_near(1.0, 0.05)
+  }
+
+  for at in 13..24 {
+    expect (model.week[at] / model.week[16] / planted.size_at(world.surges, at)).is_near(1.0, 0.05)
+  }
+
+  for served in 0..8 {
+    expect (1e6 * model.age[served] * model.week[16] / 500.0 / world.wear.at(served)).is_near(
+      1.0,
+      0.1,
+    )
+  }
+}
+
+test "leveling them gives finite effects, however sparse the log and the sales" (seed: u8) {
+  world = World { batches: 8, weeks: 14, units: each(30, 1000), usual: each(0.0, 0.05, 5.0), seed }
+  report = markets.report(world, Selling.all[Int(seed) % Selling.all.size])
+  var model = each_batch(report.cells, report.extent)
+  model.level_batches(report.cells, _ => true)
+  expect report.cells.all(cell => 0.0 < model.expected(cell) < 1000.0)
+}

@@ -4,6 +4,7 @@
 // in exactly one calendar week, and each calendar week is exactly one diagonal.
 import ./calls { Failure }
 import ./sales { Sale }
+import ./service { Service }
 import ./weeks { Day, Week }
 
 pub type Units = Int where it >= 0
@@ -338,7 +339,8 @@ pub spec fn is_in_order(cells: [Cell]) -> Bool {
 }
 
 // The first and last batches that have cells, and the week in which the log ends.
-pub data Extent { first: Week, last: Week, now: Week }
+// If any of them has had units in stock, `service` says how long each cell's have been in service.
+pub data Extent { first: Week, last: Week, now: Week, service: Frozen<Service>? = none }
 
 pub fn Extent.oldest_age(self) -> Int { @now - @first }
 
@@ -355,7 +357,12 @@ pub fn Grid.extent(self) -> Extent? {
   }
 
   in_use = @batches.filter_map(batch => if batch.has_sales() { batch.week } else { none })
-  Extent { first: try in_use.first(), last: try in_use.last(), now: weeks.of(@as_of) }
+  Extent {
+    first: try in_use.first(),
+    last: try in_use.last(),
+    now: weeks.of(@as_of),
+    service: service.of(@batches).map(found => Frozen.of(found)),
+  }
 }
 
 pub fn Batch.has_sales(self) -> Bool { @sold.any(total => total > 0) }

@@ -45,7 +45,7 @@ pub data World {
 
 fn volume(batch: Week) -> F64 { [1.0, 1.5, 0.5, 1.25, 0.75][batch % 5] }
 
-fn World.made(self, batch: Week) -> Units {
+pub fn World.made(self, batch: Week) -> Units {
   if @shutdown.has(batch) { return 0 }
   (F64(@units) * volume(batch)).to_int() else panic("that's finite")
 }
@@ -55,10 +55,11 @@ pub fn World.extent(self) -> Extent {
   Extent { first: made_in[0], last: made_in[made_in.size - 1], now: @weeks - 1 }
 }
 
-// The failures that the planted causes lead to in a cell, on average.
-pub fn World.mean(self, cell: Cell) -> F64 {
+// The failures that the planted causes lead to in a cell, on average. Its units were in stock for
+// `waited` weeks.
+pub fn World.mean(self, cell: Cell, waited: Int = 0) -> F64 {
   ordinary = @usual * volume(cell.batch)
-  quiet = ordinary * @wear.at(cell.week - cell.batch) * size_at(@runs, cell.batch)
+  quiet = ordinary * @wear.at(cell.week - cell.batch - waited) * size_at(@runs, cell.batch)
   extra = (size_at(@surges, cell.week) - 1.0) * match @shape {
     :multiplies => quiet
     :adds_to_rate => ordinary
@@ -117,7 +118,7 @@ fn World.calls(self) -> List<Call> {
 // Week 0 began on Monday 1969-12-29.
 pub fn day_of(week: Int, weekday: Int) -> Day { Date.from_day_number(week * 7 + weekday - 4) }
 
-fn poisson(edit rng: random.Rng, mean: F64) -> F64 {
+pub fn poisson(edit rng: random.Rng, mean: F64) -> F64 {
   if mean > 100.0 { return max(mean + mean.sqrt() * rng.normal(), 0.0) }
   var count = 0.0, product = rng.float()
   while product > (-mean).exp() {

@@ -1,0 +1,155 @@
+// Fits the effects where units have waited in stock. Wear then follows time in service, so a cell's
+// rate is the mean of its units' rates.
+part of fit
+
+// The effect of wear during a fit.
+pub type Wear {
+  service: Frozen<Service>,
+  places: List<Int>,   // by cell
+  initial: List<F64>,  // by weeks in service
+  rates: List<F64>,    // by weeks in service
+  means: List<F64>,    // by cell
+}
+
+pub fn Wear.new(service: Frozen<Service>, cells: [Cell], initial: [F64]) -> Wear {
+  places = cells.map(cell => service.place(cell))
+  var wear = Wear { service, places, initial, rates: initial, means: [] }
+  wear.update_means()
+  wear
+}
+
+fn Wear.update_means(edit self) {
+  by_place = @service.means(@rates)
+  @means = @places.map(place => by_place[place])
+}
+
+fn Wear.share_out(self, by_cell: [F64]) -> List<F64> {
+  @service.share_out(@places, by_cell, @rates.size)
+}
+
+// As `Factor.refit`.
+pub fn Wear.refit(edit self, failures: [F64], edit fitted: [F64]) {
+  _ = @adjust_rates(failures, fitted)
+  before = replace(edit @means, [])
+  @update_means()
+  for at, mean in @means { fitted[at] *= mean / before[at] }
+}
+
+// Sales that are spread out blur the wear, and a free fit would zigzag to follow the noise. So each
+// rate is drawn toward its neighbors, as far as they've moved from their initial values. A pull is
+// never worth more than this many failures, so a real jump still stands.
+const smoothing = 1.0
+
+// One step of expectation-maximization: it shares each cell's failures among its units by their
+// rates, and scales each rate to its share. Returns the failures at each time in service, and
+// roughly how much the deviance improved. `means` is then out of date.
+fn Wear.adjust_rates(edit self, failures: [F64], fitted: [F64]) -> (List<F64>, F64) {
+  seen = @share_out(List.filled_by(failures.size, at => failures[at] / @means[at]))
+  exposed = @share_out(List.filled_by(fitted.size, at => fitted[at] / @means[at]))
+  moved = List.filled_by(@rates.size, served => @rates[served] / @initial[served])
+  var observed = List<F64>(), gain = 0.0
+  for served, edit rate in @rates {
+    var count = rate * seen[served], expected = rate * exposed[served]
+    for neighbor in [max(served - 1, 0), min(served + 1, moved.size - 1)] {
+      count += smoothing
+      expected += smoothing * 2.0 * moved[served] / (moved[served] + moved[neighbor])
+    }
+
+    rate *= count / expected
+    gain += (count - expected).powi(2) / expected
+    observed.push(count)
+  }
+
+  (observed, gain)
+}
+
+// Past this gain in a round, for each week of the log, a fit is only following the noise.
+const tolerance_per_week = 0.00001
+
+// Fits the wear from where it stands, and the weeks if there's news. If there are `groups`, which
+// has one for each batch, their effects are fitted too.
+fn Model.settle(
+  edit self,
+  service: Frozen<Service>,
+  cells: [Cell],
+  has_news: Bool,
+  groups: List<Int>?,
+) {
+  if cells.is_empty() { return }
+  failures = smoothed_failures(cells)
+  base = cells.map(cell => cell.exposure() * @batch[cell.batch - @first])
+  var wear = Wear(service, cells, @age)
+  var week = Factor(@week.size, cells.map(cell => cell.week - @first), failures)
+  var group = Factor(
+    @week.size + 1,
+    cells.map(cell => match groups {
+      some(group_of) => group_of[cell.batch - @first]
+      none => 0
+    }),
+    failures,
+  )
+
+  week.effects = @week
+  var paces = [Pace(wear.rates), Pace(week.effects), Pace(group.effects)]
+  var fitted = copy base, streak = 0
+  for round in 1..=max_rounds {
+    for at, mean in wear.means {
+      fitted[at] = base[at] * mean * week.effect_of(at) * group.effect_of(at)
+    }
+
+    var gain = 0.0
+    if has_news { gain += week.adjust(edit fitted) }
+    if groups is not none { gain += group.adjust(edit fitted) }
+    (observed, wear_gain) = wear.adjust_rates(failures, fitted)
+    if gain + wear_gain < tolerance_per_week * F64(@age.size) or round == max_rounds { break }
+
+    progress = paces[0].progress(wear.rates, observed)
+      + paces[1].progress(week.effects, week.observed)
+      + paces[2].progress(group.effects, group.observed)
+    streak = if progress > 0.0 { streak + 1 } else { 0 }
+    momentum = F64(streak) / F64(streak + 3)
+    paces[0].carry_on(edit wear.rates, momentum)
+    paces[1].carry_on(edit week.effects, momentum)
+    paces[2].carry_on(edit group.effects, momentum)
+    wear.update_means()
+  }
+
+  @age = wear.rates
+  @week = week.effects
+  if groups is some(group_of) {
+    for at, edit effect in @batch { effect *= group.effects[group_of[at]] }
+  }
+
+  @in_service = InService { service, means: service.means(@age) }
+}
+
+fn Factor.effect_of(self, cell: Int) -> F64 { @effects[@level_of_cell[cell]] }
+
+// Plain steps would take thousands of rounds to settle, so each round carries on in the direction
+// of the last one, for as long as the steps agree with that (Nesterov's momentum, with restarts).
+// The effects were at `reached` after the last step, and the next one begins at `start`.
+type Pace { reached: List<F64>, start: List<F64> }
+
+fn Pace.new(effects: [F64]) -> Pace { Pace { reached: copy effects, start: copy effects } }
+
+// This is positive if the step to `effects` went the same way as the whole round.
+fn Pace.progress(self, effects: [F64], weights: [F64]) -> F64 {
+  var sum = 0.0
+  for at, effect in effects {
+    sum += weights[at] * (effect / @start[at]).ln() * (effect / @reached[at]).ln()
+  }
+
+  sum
+}
+
+// Momentum moves no effect by more than this factor in a round.
+const longest_stride = 2.0
+
+fn Pace.carry_on(edit self, edit effects: [F64], momentum: F64) {
+  for at, edit effect in effects {
+    stride = (effect / @reached[at]).pow(momentum).clamp(1.0 / longest_stride, longest_stride)
+    @reached[at] = effect
+    effect *= stride
+    @start[at] = effect
+  }
+}
