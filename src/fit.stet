@@ -68,6 +68,15 @@ fn Model.scale_wear(edit self, factor: F64) {
   }
 }
 
+pub fn Model.deviance(self, cells: [Cell]) -> F64 {
+  var deviance = 0.0
+  for at, observed in smoothed_failures(cells) {
+    deviance += Tally { observed, expected: @expected(cells[at]) }.deviance()
+  }
+
+  deviance
+}
+
 pub fn Model.batch_ratio(self, batch: Week, other: Week) -> F64 {
   @batch[batch - @first] / @batch[other - @first]
 }
@@ -123,12 +132,8 @@ pub fn each_batch(cells: [Cell], extent: Extent) -> Model {
 pub fn with_least_news(cells: [Cell], extent: Extent, group_of: fn(Week) -> Int) -> Model {
   service = extent.service else return grouped(cells, extent, group_of)
   var model = solve(cells, extent, has_news: false, group_of)
-  model.settle(service, cells, has_news: true, groups_in(extent, group_of))
+  model.settle(service, cells, week => week - extent.first, group_of)
   model
-}
-
-fn groups_in(extent: Extent, group_of: fn(Week) -> Int) -> List<Int> {
-  List.filled_by(extent.last - extent.first + 1, at => group_of(extent.first + at))
 }
 
 // Gives one effect to each group of batches. The groups are numbered from 0.
@@ -141,21 +146,23 @@ pub fn without_news(cells: [Cell], extent: Extent) -> Model {
   solve(cells, extent, has_news: false, batch => batch - extent.first)
 }
 
-fn solve(cells: [Cell], extent: Extent, has_news: Bool, group_of: fn(Week) -> Int) -> Model {
-  size = extent.oldest_age() + 1
-  groups = groups_in(extent, group_of)
-  if extent.service is some(service) {
-    var model = Model {
-      first: extent.first,
-      age: List.filled(size, smoothed_failures(cells).sum() / cells.sum(cell => cell.exposure())),
-      batch: groups.map(_ => 1.0),
-      week: List.filled(size, 1.0),
-    }
+// As `without_news`, but one calendar week has an effect of its own.
+pub fn with_news_in(week: Week, cells: [Cell], extent: Extent) -> Model {
+  service = extent.service else panic("it's only asked where units have been in stock")
+  var model = flat_model(cells, extent)
+  model.settle(service, cells, other => Int(other == week), batch => batch - extent.first)
+  model
+}
 
-    model.settle(service, cells, has_news, groups)
+fn solve(cells: [Cell], extent: Extent, has_news: Bool, group_of: fn(Week) -> Int) -> Model {
+  if extent.service is some(service) {
+    var model = flat_model(cells, extent)
+    model.settle(service, cells, week => if has_news { week - extent.first } else { 0 }, group_of)
     return model
   }
 
+  size = extent.oldest_age() + 1
+  groups = List.filled_by(extent.last - extent.first + 1, at => group_of(extent.first + at))
   failures = smoothed_failures(cells)
   var age = Factor(size, cells.map(cell => cell.age()), failures)
   var week = Factor(size, cells.map(cell => cell.week - extent.first), failures)
@@ -260,7 +267,11 @@ pub fn Model.level_batches(edit self, cells: [Cell], is_ordinary: fn(Week) -> Bo
   }
 
   // Moving a trend is only exact for batches that were each sold in one week.
-  if @in_service?.service is some(service) { @settle(service, cells, has_news: true, groups: none) }
+  if @in_service?.service is some(service) {
+    first = @first
+    @settle(service, cells, week => week - first, _ => 0)
+  }
+
   @center_batches(fitted)
 }
 

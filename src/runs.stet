@@ -57,12 +57,7 @@ fn search(start: Model, cells: [Cell], extent: Extent, has_room: fn(Run) -> Bool
 // fit.
 fn Run.misfit(self, cells: [Cell], extent: Extent) -> F64 {
   model = @fit(cells, extent)
-  var deviance = 0.0
-  for at, observed in fit.smoothed_failures(cells) {
-    deviance += Tally { observed, expected: model.expected(cells[at]) }.deviance()
-  }
-
-  deviance + news_cost * news_variance(model, cells)
+  model.deviance(cells) + news_cost * news_variance(model, cells)
 }
 
 // Each calendar week counts by its failures.

@@ -31,8 +31,25 @@ pub fn find(cells: [Cell], extent: Extent) -> List<Week> {
     found = next
   }
 
-  found
+  if extent.service is none { return found }
+  found.filter(
+    week => needs_news(week, without(cells, found.filter(other => other != week)), extent)
+  )
 }
+
+// In deviance. Chance gives this much in about one week of 16,000.
+const least_gain = 16.0
+
+// After weeks of slow sales, a rush may be nearly all there is to show how new units fail, or how
+// good a batch is. So a surge also has to be more than wear and the batches can be bent to explain.
+fn needs_news(week: Week, cells: [Cell], extent: Extent) -> Bool {
+  with_news = fit.with_news_in(week, cells, extent)
+  fit.without_news(cells, extent).deviance(cells) - with_news.deviance(cells) >= least_gain
+}
+
+// Weeks with next to nothing in service would make the usual level 0. So in a fit without news,
+// each week counts as if it also had this many failures, just as they were expected.
+const stock_padding = 5.0
 
 // With few batches, noise or a bad run can raise some weeks in the full fit, and lower their ages
 // to match. So a surge also has to stand out from a fit of the other weeks in which none has an
@@ -42,7 +59,12 @@ fn find_without_news(raised: [Week], cells: [Cell], extent: Extent) -> List<Week
 
   // A batch that has only been seen in the raised weeks may simply be bad.
   known = Set.of(quiet.map(cell => cell.batch))
-  find_against(fit.without_news(quiet, extent), cells.filter(cell => known.has(cell.batch)))
+  padding = if extent.service is none { 0.0 } else { stock_padding }
+  find_against(
+    fit.without_news(quiet, extent),
+    cells.filter(cell => known.has(cell.batch)),
+    padding,
+  )
 }
 
 // Leaves out the cells of some calendar weeks.
@@ -56,7 +78,7 @@ pub fn without(cells: [Cell], set_aside: [Week]) -> List<Cell> {
 // One calendar week's cells, by batch, against what their ages and batches alone would lead to.
 type Diagonal { week: Week, tallies: List<Tally>, level: F64 }
 
-fn find_against(model: Model, cells: [Cell]) -> List<Week> {
+fn find_against(model: Model, cells: [Cell], padding: F64 = 0.0) -> List<Week> {
   var by_week = Map<Week, List<Tally>>()
   for cell in cells {
     tally = model.week_tally(cell)
@@ -64,7 +86,8 @@ fn find_against(model: Model, cells: [Cell]) -> List<Week> {
   }
 
   var diagonals = by_week.map((week, tallies) => {
-    Diagonal { week, tallies, level: fit.total(tallies).ratio() else panic("some were expected") }
+    total = fit.total(tallies).plus(Tally { observed: padding, expected: padding })
+    Diagonal { week, tallies, level: total.ratio() else panic("some were expected") }
   })
 
   diagonals.sort_by(diagonal => diagonal.week)

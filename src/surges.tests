@@ -1,3 +1,4 @@
+import ./markets { Selling }
 import ./planted { Bump, Shape, Wear, World }
 
 fn found_in(world: World) -> List<Week> { find(world.cells(), world.extent()) }
@@ -72,4 +73,42 @@ test "no run is a surge, wherever it and a shutdown are" {
       }
     }
   }
+}
+
+fn found_with(selling: Selling, world: World) -> List<Week> {
+  report = markets.report(world, selling)
+  find(report.cells, report.extent)
+}
+
+test "no way of selling makes a surge out of wear or a bad run" {
+  set_time_limit(120s)
+  (selling, wear) = (each(Selling.all), each(Wear.all))
+  for seed in 0..12 {
+    world = World {
+      batches: 14,
+      weeks: [14, 16, 24][seed % 3],
+      usual: [2.0, 50.0][seed % 2],
+      wear,
+      runs: [Bump { first: 8, last: 11, size: if seed < 6 { 1.0 } else { 4.0 } }],
+      seed,
+    }
+
+    expect found_with(selling, world) == []
+  }
+}
+
+test "a surge is found in its week, however the units were sold" {
+  set_time_limit(120s)
+  week = each(19, 25)
+  world = World {
+    batches: 20,
+    weeks: 26,
+    usual: 20.0,
+    wear: each(Wear.flat, Wear.rising, Wear.early),
+    surges: [Bump { first: week, last: week, size: 5.0 }],
+    shape: each(Shape.multiplies, Shape.adds_to_rate),
+    seed: 1,
+  }
+
+  expect found_with(each(Selling.all), world) == [week]
 }

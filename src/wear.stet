@@ -66,30 +66,41 @@ fn Wear.adjust_rates(edit self, failures: [F64], fitted: [F64]) -> (List<F64>, F
 // Past this gain in a round, for each week of the log, a fit is only following the noise.
 const tolerance_per_week = 0.00001
 
-// Fits the wear from where it stands, and the weeks if there's news. If there are `groups`, which
-// has one for each batch, their effects are fitted too.
+// The model to start from, in which every unit has the same rate.
+fn flat_model(cells: [Cell], extent: Extent) -> Model {
+  size = extent.oldest_age() + 1
+  rate = if cells.is_empty() {
+    0.0
+  } else {
+    smoothed_failures(cells).sum() / cells.sum(cell => cell.exposure())
+  }
+
+  Model {
+    first: extent.first,
+    age: List.filled(size, rate),
+    batch: List.filled(extent.last - extent.first + 1, 1.0),
+    week: List.filled(size, 1.0),
+  }
+}
+
+// Fits the effects from where they stand. The calendar weeks of one group only move together, and
+// so do the batches of one. The groups are numbered from 0.
 fn Model.settle(
   edit self,
   service: Frozen<Service>,
   cells: [Cell],
-  has_news: Bool,
-  groups: List<Int>?,
+  week_group: fn(Week) -> Int,
+  batch_group: fn(Week) -> Int,
 ) {
   if cells.is_empty() { return }
   failures = smoothed_failures(cells)
-  base = cells.map(cell => cell.exposure() * @batch[cell.batch - @first])
-  var wear = Wear(service, cells, @age)
-  var week = Factor(@week.size, cells.map(cell => cell.week - @first), failures)
-  var group = Factor(
-    @week.size + 1,
-    cells.map(cell => match groups {
-      some(group_of) => group_of[cell.batch - @first]
-      none => 0
-    }),
-    failures,
-  )
+  base = cells.map(cell => @age_tally(cell).expected)
+  week_groups = List.filled_by(@week.size, at => week_group(@first + at))
+  batch_groups = List.filled_by(@batch.size, at => batch_group(@first + at))
 
-  week.effects = @week
+  var wear = Wear(service, cells, @age)
+  var week = Factor(@week.size + 1, cells.map(cell => week_groups[cell.week - @first]), failures)
+  var group = Factor(@week.size + 1, cells.map(cell => batch_groups[cell.batch - @first]), failures)
   var paces = [Pace(wear.rates), Pace(week.effects), Pace(group.effects)]
   var fitted = copy base, streak = 0
   for round in 1..=max_rounds {
@@ -97,9 +108,7 @@ fn Model.settle(
       fitted[at] = base[at] * mean * week.effect_of(at) * group.effect_of(at)
     }
 
-    var gain = 0.0
-    if has_news { gain += week.adjust(edit fitted) }
-    if groups is not none { gain += group.adjust(edit fitted) }
+    gain = week.adjust(edit fitted) + group.adjust(edit fitted)
     (observed, wear_gain) = wear.adjust_rates(failures, fitted)
     if gain + wear_gain < tolerance_per_week * F64(@age.size) or round == max_rounds { break }
 
@@ -115,11 +124,8 @@ fn Model.settle(
   }
 
   @age = wear.rates
-  @week = week.effects
-  if groups is some(group_of) {
-    for at, edit effect in @batch { effect *= group.effects[group_of[at]] }
-  }
-
+  for at, edit effect in @week { effect *= week.effects[week_groups[at]] }
+  for at, edit effect in @batch { effect *= group.effects[batch_groups[at]] }
   @in_service = InService { service, means: service.means(@age) }
 }
 
