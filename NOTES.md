@@ -1,7 +1,7 @@
 # Notes
 
 ## Open questions
-None.
+- **If a slow seller brings as many calls as a full batch, is it bad, or is that news?** Without sales, news that brings as many calls from every batch would explain it, and rule 4 wins. But the ticket on sales has just such a run outlined (its case 3), as rule 9 asks. So where a run and the other batches differ in the share that's sold, such news clears the run only if it fits clearly better, as when it starts and ends. README.md gives the cost in false outlines.
 
 ## Rules that must always hold
 1. However often people call about one serial number, it counts as one failure.

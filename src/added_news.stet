@@ -6,7 +6,9 @@
 // that down to the batches that were of those ages at the time.
 //
 // Or news may add as many calls to every batch, whatever its size, so that small ones look bad.
-import ./fit { Factor, Tally }
+// Where units are in stock, a batch may get all of those calls, or only the share that's in
+// service.
+import ./fit { Factor, Tally, Wear }
 import ./grid { Cell, Extent }
 import ./runs { Run }
 
@@ -22,9 +24,17 @@ pub fn leaves_standing(run: Run, cells: [Cell], extent: Extent, needed: F64) -> 
 
   limit = week_limit(run, cells, extent)
   failures = fit.smoothed_failures(cells)
-  var alike = Spread.all.map(spread => Rival(cells, extent, spread, _ => 0))
-  var apart = Spread.all.map(spread => {
-    Rival(cells, extent, spread, cell => if run.has(cell.batch) { 1 } else { 0 })
+  spreads = Spread.all.filter(spread => spread != :by_share_sold or extent.service is not none)
+  var alike =
+    spreads.map(spread => Rival(cells, extent, spread, spread.handicap(run, cells, needed), _ => 0))
+  var apart = spreads.map(spread => {
+    Rival(
+      cells,
+      extent,
+      spread,
+      spread.handicap(run, cells, needed),
+      cell => if run.has(cell.batch) { 1 } else { 0 },
+    )
   })
 
   for stage in 1..=most_stages {
@@ -42,7 +52,8 @@ pub fn leaves_standing(run: Run, cells: [Cell], extent: Extent, needed: F64) -> 
 
 // What the best of them would come to, if each kept up its pace for some more stages.
 fn least_deviance(rivals: [Rival], more_stages: Int) -> F64 {
-  deviances = rivals.map(rival => rival.deviance - rival.last_gain * F64(more_stages))
+  deviances =
+    rivals.map(rival => rival.deviance + rival.handicap - rival.last_gain * F64(more_stages))
   deviances.min_by(deviance => deviance) else panic("there's a rival for each spread")
 }
 
@@ -58,28 +69,64 @@ fn week_limit(run: Run, cells: [Cell], extent: Extent) -> F64 {
 }
 
 // How a week's extra calls are shared among the batches.
-type Spread = by_unit | by_batch
+type Spread = by_unit | by_batch | by_share_sold
 
 fn Spread.weight(self, cell: Cell) -> F64 {
   match self {
     :by_unit => cell.exposure()
     :by_batch => F64(cell.days)
+    :by_share_sold => cell.exposure() / F64(cell.working + cell.in_stock)
   }
 }
 
+// A run and the other batches differ in stock if one has sold this many times the other's share.
+const unlike_stock = 1.25
+
+// A bad run that's mostly in stock may bring just as many calls as the others, week after week, and
+// news by batch would always explain that. News by share sold does the same if it's the others that
+// are in stock. Such news has to fit clearly better than the run does, and by chance it gains up to
+// 1 in deviance for each week.
+fn Spread.handicap(self, run: Run, cells: [Cell], needed: F64) -> F64 {
+  ours = share_sold(cells.filter(cell => run.has(cell.batch)))
+  theirs = share_sold(cells.filter(cell => not run.has(cell.batch)))
+  is_helped_by_stock = match self {
+    :by_unit => false
+    :by_batch => theirs > unlike_stock * ours
+    :by_share_sold => ours > unlike_stock * theirs
+  }
+
+  if not is_helped_by_stock { return 0.0 }
+  weeks = F64(Set.of(cells.filter(cell => run.has(cell.batch)).map(cell => cell.week)).size)
+  needed + weeks + 2.0 * (2.0 * weeks).sqrt()
+}
+
+fn share_sold(cells: [Cell]) -> F64 {
+  cells.sum(cell => F64(cell.working)) / cells.sum(cell => F64(cell.working + cell.in_stock))
+}
+
+// Wear follows a cell's age, unless units have waited in stock.
+type Aging = by_age(Factor) | in_service(Wear)
+
 // A fit in progress. `product` and `added` are the model's two terms, for each cell.
 type Rival {
-  age: Factor,
+  age: Aging,
   week: Factor,
   group: Factor,
   extra: Factor,
   product: List<F64>,
   added: List<F64>,
+  handicap: F64,  // added to the deviance
   deviance: F64 = F64.max_value(),
   last_gain: F64 = 0.0,  // what the last stage took off the deviance
 }
 
-fn Rival.new(cells: [Cell], extent: Extent, spread: Spread, group_of: fn(Cell) -> Int) -> Rival {
+fn Rival.new(
+  cells: [Cell],
+  extent: Extent,
+  spread: Spread,
+  handicap: F64,
+  group_of: fn(Cell) -> Int,
+) -> Rival {
   size = extent.oldest_age() + 1
   failures = fit.smoothed_failures(cells)
   week = Factor(size, cells.map(cell => cell.week - extent.first), failures)
@@ -89,12 +136,16 @@ fn Rival.new(cells: [Cell], extent: Extent, spread: Spread, group_of: fn(Cell) -
   product = cells.map(cell => half_rate * cell.exposure())
   scale = product.sum() / cells.sum(cell => spread.weight(cell))
   Rival {
-    age: Factor(size, cells.map(cell => cell.age()), failures),
+    age: match extent.service {
+      some(service) => :in_service(Wear(service, cells, List.filled(size, 1.0)))
+      none => :by_age(Factor(size, cells.map(cell => cell.age()), failures))
+    },
     week,
     group: Factor(2, cells.map(cell => group_of(cell)), failures),
     extra: week,
     product,
     added: cells.map(cell => scale * spread.weight(cell)),
+    handicap,
   }
 }
 
@@ -104,7 +155,11 @@ fn Rival.improve(edit self, failures: [F64], limit: F64) {
   for _ in 0..rounds_per_stage {
     product_share = share(failures, @product, @added)
     added_share = share(failures, @added, @product)
-    @age.refit(product_share, edit @product)
+    match edit @age {
+      :by_age(factor) => factor.refit(product_share, edit @product)
+      :in_service(wear) => wear.refit(product_share, edit @product)
+    }
+
     @week.refit_within(limit, product_share, edit @product)
     @group.refit(product_share, edit @product)
     @extra.refit(added_share, edit @added)

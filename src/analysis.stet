@@ -67,11 +67,11 @@ pub fn Analysis.new(cells: [Cell], extent: Extent) -> Analysis {
   }
 }
 
-// Outside one calendar week, batches of the same age fail at the same rate.
+// Outside one calendar week, cells that have a time in service in common fail at the same rate.
 spec fn are_alike_outside(week: Week, cells: [Cell]) -> Bool {
   every a in cells {
     every b in cells {
-      if a.week != week and b.week != week and a.week - a.batch == b.week - b.batch {
+      if a.week != week and b.week != week and grid.share_a_time_in_service(a, b) {
         a.failures * (b.working * b.days) == b.failures * (a.working * a.days)
       }
     }

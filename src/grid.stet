@@ -230,9 +230,28 @@ pub data Cell {
   failures: Int,
   working: Int,  // the units that are sold by this week, and hadn't failed before it
   days: Int,     // how much of the week the log covers
+  in_stock: Int = 0,
+
+  // The batch's ages at its first and latest sales, up to this week.
+  first_sale: Int = 0,
+  last_sale: Int = 0,
 }
 
 pub fn Cell.age(self) -> Int { @week - @batch }
+
+// Whether the two have a number of weeks in service in common, between their newest and oldest
+// sales. If all units were sold as they were made, that's whether they're of the same age.
+pub fn Cell.is_as_worn_as(self, other: Cell) -> Bool {
+  claim result == share_a_time_in_service(self, other)
+
+  max(@age() - @last_sale, other.age() - other.last_sale)
+    <= min(@age() - @first_sale, other.age() - other.first_sale)
+}
+
+pub spec fn share_a_time_in_service(a: Cell, b: Cell) -> Bool {
+  max(a.week - a.batch - a.last_sale, b.week - b.batch - b.last_sale)
+    <= min(a.week - a.batch - a.first_sale, b.week - b.batch - b.first_sale)
+}
 
 // The time in service, in unit-weeks. A unit can fail only once, so failed ones are left out.
 pub fn Cell.exposure(self) -> F64 { F64(@working) * F64(@days) / 7.0 }
@@ -288,15 +307,27 @@ fn Batch.cells(self, as_of: Day) -> List<Cell> {
   claim is_in_order(result)
 
   now = weeks.of(as_of)
-  var cells = List<Cell>(), failed = 0
+  var cells = List<Cell>(), failed = 0, first_sale = 0, last_sale = 0
   for age, failures in @failures {
     invariant failed == @failures[..age].sum()
 
+    if age > 0 and @sold[age - 1] == 0 { first_sale = age }
+    if age > 0 and @sold[age - 1] < @sold[age] { last_sale = age }
     week = @week + age
     working = @sold[age] - failed
     days = if week == now { as_of.weekday() } else { 7 }
+    in_stock = @made - @sold[age]
     if working > 0 {
-      cells.push(Cell { batch: @week, week, failures, working, days })
+      cells.push(Cell {
+        batch: @week,
+        week,
+        failures,
+        working,
+        days,
+        in_stock,
+        first_sale,
+        last_sale,
+      })
     }
 
     failed += failures

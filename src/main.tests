@@ -292,3 +292,92 @@ test "the sales have to be there, and the picture never replaces them" with scen
     expect read_file("sales") == before
   })
 }
+
+// Twelve batches of `made` units from 2026-W02, followed up to the week `last`. `sales_of` gives a
+// batch's sales as (week, units). `count` gives its failures in a week, from its number, the week
+// and the time in service of each sale so far. Weeks have their numbers in 2026.
+fn findings_of_twelve(
+  made_each: Int,
+  last: Int,
+  sales_of: fn(Int) -> List<(Int, Int)>,
+  count: fn(Int, Int, [Int]) -> Int,
+) -> List<Text> {
+  zero = (weeks.parse("2026-W01") else panic("that's a week")) - 1
+  var production = "week,made\n", log = copy header, sold = "week,sold,units\n"
+  for batch in 2..=13 {
+    made_in = weeks.name(zero + batch)
+    production += "{made_in},{made_each}\n"
+    own = sales_of(batch)
+    for (week, units) in own { sold += "{made_in},{weeks.name(zero + week)},{units}\n" }
+    for week in batch..=last {
+      served = own.map(row => week - row.0).filter(time => time >= 0)
+      for unit in 0..count(batch, week, served) {
+        log += "K{batch}-{week}-{unit},{made_in},{weeks.sunday(zero + week)}\n"
+      }
+    }
+  }
+
+  write_file("made", production)
+  write_file("calls", log)
+  write_file("sales", sold)
+  run_command("made calls --sales sales -o map.svg").stderr.lines()[1..].map(line => Text(line))
+}
+
+fn in_halves(first: Int, second: Int) -> List<(Int, Int)> { [(first, 25_000), (second, 25_000)] }
+
+test "batches that are sold together, and fail when new, are no run and no surge" with scenarios {
+  with_tool(() => {
+    expect findings_of_twelve(
+      50_000,
+      22,
+      batch => if batch < 9 { in_halves(batch, batch + 1) } else { in_halves(17, 18) },
+      (_, _, served) => served.sum(time => if time < 2 { 12 } else { 2 }),
+    ) == ["No run of production weeks stands out."]
+  })
+}
+
+test "nor are batches that were sold sooner, and have worn more" with scenarios {
+  with_tool(() => {
+    expect findings_of_twelve(
+      50_000,
+      24,
+      batch => if 6 <= batch <= 9 {
+        in_halves(batch, batch + 1)
+      } else {
+        in_halves(batch + 6, batch + 9)
+      },
+      (_, _, served) => served.sum(time => time + 1).ceil_div(2),
+    ) == ["No run of production weeks stands out."]
+  })
+}
+
+test "a run that's mostly in stock is outlined, though it brings no more calls" with scenarios {
+  with_tool(() => {
+    expect findings_of_twelve(
+      100_000,
+      20,
+      batch => match batch {
+        6 | 9 => [(batch + 1, 25_000)]
+        7 => [(8, 25_000), (21, 50_000)]
+        8 => [(22, 100_000)]
+        else => [(batch + 1, 100_000)]
+      },
+      (_, _, served) => 4 * served.size,
+    ) == ["Suspect run: units made in 2026-W06 to 2026-W09 fail at 4.0× the rate of the others."]
+  })
+}
+
+test "a surge is measured by the units that are in service" with scenarios {
+  with_tool(() => {
+    expect findings_of_twelve(
+      50_000,
+      22,
+      batch => if batch < 9 { in_halves(batch, batch + 1) } else { in_halves(15, 16) },
+      (_, week, served) => served.size * if week == 19 { 12 } else { 2 },
+    )
+      == [
+        "No run of production weeks stands out.",
+        "Surge: failures across the batches rose to 6.0× a quiet week's in 2026-W19.",
+      ]
+  })
+}

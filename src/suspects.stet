@@ -115,8 +115,8 @@ fn judge(run: Run, cells: [Cell], extent: Extent, batches: Int) -> Verdict {
   if added_news.leaves_standing(run, other_weeks, extent, needed) { :bad(run) } else { :cleared }
 }
 
-// Whichever calendar week is left out, the run has a higher rate than another batch at some age.
-// That's the least that a bad run shows, and more than wear and a one-week surge can.
+// Whichever calendar week is left out, the run has a higher rate than another batch that's as
+// worn. That's the least that a bad run shows, and more than wear and a one-week surge can.
 pub spec fn is_worse_without_any_week(run: Run, cells: [Cell]) -> Bool {
   every left_out: Week { is_worse_without(left_out, run, cells) }
 }
@@ -132,7 +132,7 @@ pub spec fn is_worse_without(left_out: Week?, run: Run, cells: [Cell]) -> Bool {
 pub spec fn counts_against(run: Run, ours: Cell, theirs: Cell) -> Bool {
   run.first <= ours.batch <= run.last
     and not (run.first <= theirs.batch <= run.last)
-    and ours.week - ours.batch == theirs.week - theirs.batch
+    and grid.share_a_time_in_service(ours, theirs)
     and ours.failures > 0
     and ours.failures * (theirs.working * theirs.days)
       > theirs.failures * (ours.working * ours.days)
@@ -148,7 +148,7 @@ fn outlasts_any_week(run: Run, cells: [Cell]) -> Bool {
   worse_pair(run, cells, ours.week) is not none and worse_pair(run, cells, theirs.week) is not none
 }
 
-// Finds a cell of the run, and another batch's cell of the same age with a lower rate.
+// Finds a cell of the run, and another batch's cell that's as worn with a lower rate.
 fn worse_pair(run: Run, cells: [Cell], left_out: Week?) -> (Cell, Cell)? {
   claim (result is not none) == is_worse_without(left_out, run, cells)
   claim if result is some((ours, theirs)) {
@@ -159,7 +159,7 @@ fn worse_pair(run: Run, cells: [Cell], left_out: Week?) -> (Cell, Cell)? {
     if not run.has(ours.batch) or ours.week == left_out or ours.failures <= 0 { continue }
     for theirs in cells {
       if run.has(theirs.batch) or theirs.week == left_out { continue }
-      if theirs.age() == ours.age() and ours.fails_more_than(theirs) { return (ours, theirs) }
+      if ours.is_as_worn_as(theirs) and ours.fails_more_than(theirs) { return (ours, theirs) }
     }
   }
 

@@ -1,5 +1,6 @@
 import random
 import ./analysis { Analysis }
+import ./markets { Selling }
 import ./plain_verdict
 import ./planted { Bump, Shape, Wear, World }
 
@@ -530,4 +531,52 @@ test "so is a long run that's worse in one part, even with a shutdown in it" {
   shutdown = each(List<Week>(), weeks_from(10, 12))
   expect outlined(World { batches: 23, weeks: 28, usual: 200.0, runs, shutdown, seed: 1 })
     == [Run { first, last }]
+}
+
+fn outlined_with(selling: Selling, world: World) -> List<Run> {
+  markets.report(world, selling).analysis.suspects.map(suspect => suspect.run)
+}
+
+test "no way of selling gets a harmless batch outlined, even with a surge" {
+  set_time_limit(120s)
+  (selling, wear) = (each(Selling.all), each(Wear.all))
+  for seed in 0..8 {
+    week = 12 + seed
+    surges = [Bump { first: week, last: week, size: if seed < 4 { 1.0 } else { 8.0 } }]
+    usual = [2.0, 50.0][seed % 2]
+    world = World { batches: 14, weeks: 22, usual, wear, surges, shape: Shape.all[seed % 4], seed }
+    expect outlined_with(selling, world) == []
+  }
+}
+
+test "nor does it hide a plain run" {
+  set_time_limit(120s)
+  (first, last) = each((8, 11), (2, 3))
+  world = World {
+    batches: 16,
+    weeks: 28,
+    usual: 50.0,
+    wear: each(Wear.flat, Wear.rising, Wear.early),
+    runs: [Bump { first, last, size: 3.0 }],
+    surges: [Bump { first: 24, last: 24, size: 5.0 }],
+    seed: 1,
+  }
+
+  expect outlined_with(each(Selling.all), world) == [Run { first, last }]
+}
+
+test "a run that was shipped late is outlined, though it's better than the others at every age" {
+  runs = [Bump { first: 8, last: 11, size: 3.0 }]
+  world = World { batches: 16, weeks: 26, usual: 1000.0, wear: :steep, runs }
+  report = markets.report(world, :late_run)
+  unaware = report.cells.map(cell => Cell { ..cell, first_sale: 0, last_sale: 0 })
+  expect not outlasts_any_week(Run { first: 8, last: 11 }, unaware)
+  expect report.analysis.suspects.map(suspect => suspect.run) == [Run { first: 8, last: 11 }]
+}
+
+test "months of news aren't outlined where batches sell at different speeds" {
+  set_time_limit(120s)
+  surges = [Bump { first: 10, last: 21, size: 4.0 }]
+  world = World { batches: 14, weeks: 24, usual: 50.0, surges, shape: each(Shape.all), seed: 1 }
+  expect outlined_with(each(Selling.unevenly, Selling.in_season, Selling.slow_run), world) == []
 }
