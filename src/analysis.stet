@@ -56,7 +56,11 @@ pub fn Analysis.new(cells: [Cell], extent: Extent) -> Analysis {
   model = fit_effects(quiet, extent, bad_runs)
   refitted = ranges.refits(model, quiet, redrawn => fit_effects(redrawn, extent, bad_runs))
   by_batch = profile(quiet, model, refitted, cell => cell.batch, Model.batch_tally)
-  by_age = profile(quiet, model, refitted, Cell.age, age_tally_per_1000)
+  by_age = match extent.service {
+    some(service) => ranges.wear_profile(quiet, model, refitted, service)
+    none => profile(quiet, model, refitted, Cell.age, age_tally_per_1000)
+  }
+
   by_week = profile(cells, model, refitted, cell => cell.week, Model.week_tally)
   Analysis {
     batches: by_batch,
@@ -80,8 +84,8 @@ spec fn are_alike_outside(week: Week, cells: [Cell]) -> Bool {
 
 // An ordinary batch and an average quiet week have effects of 1.
 fn fit_effects(quiet: [Cell], extent: Extent, bad_runs: [Suspect]) -> Model {
-  var model = fit.each_batch(quiet, extent)
-  model.level_batches(quiet, batch => not bad_runs.any(suspect => suspect.run.has(batch)))
+  var model =
+    fit.around_ordinary(quiet, extent, batch => not bad_runs.any(suspect => suspect.run.has(batch)))
   model.center_weeks(quiet)
   model
 }

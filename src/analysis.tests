@@ -1,5 +1,6 @@
 import ./calls { Failure }
 import ./grid { Grid, Units }
+import ./markets { Selling }
 import ./planted { Bump, Shape, Wear, World }
 import ./runs { Run }
 
@@ -118,4 +119,25 @@ test "a log with nothing but wear has neither" {
 test "a bad run that only fails at certain ages is still a bad run" {
   found = analyze_only(cell => 5 <= cell.batch <= 8 and 3 <= cell.age() <= 4)
   expect found.suspects.map(suspect => suspect.run) == [Run { first: 5, last: 8 }]
+}
+
+test "each profile shows its own cause where units wait in stock, too" {
+  set_time_limit(120s)
+  wear = each(Wear.flat, Wear.rising, Wear.early)
+  runs = [Bump { first: 8, last: 11, size: 3.0 }]
+  surges = [Bump { first: 23, last: 23, size: 5.0 }]
+  world = World { batches: 16, weeks: 26, usual: 500.0, wear, runs, surges }
+  found = markets.report(world, each(Selling.all)).analysis
+  expect found.batches.size == 16
+  for bar in found.batches { expect is_close(bar.value, planted.size_at(runs, bar.at)) }
+
+  // The earlier weeks may have too few failures for whole numbers to be close.
+  for bar in found.weeks.last_items(13) {
+    expect is_close(bar.value, planted.size_at(surges, bar.at))
+  }
+
+  for bar in found.ages.filter(bar => bar.at < 12) {
+    mean = List.filled_by(bar.width, later => wear.at(bar.at + later)).sum() / F64(bar.width)
+    expect (2.0 * bar.value / mean).is_near(1.0, 0.1)
+  }
 }

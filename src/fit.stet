@@ -129,10 +129,34 @@ pub fn each_batch(cells: [Cell], extent: Extent) -> Model {
 
 // As `grouped`. Where sales come in step, wear and news can stand in for each other, and this puts
 // such a pattern down to wear.
-pub fn with_least_news(cells: [Cell], extent: Extent, group_of: fn(Week) -> Int) -> Model {
+fn with_least_news(cells: [Cell], extent: Extent, group_of: fn(Week) -> Int) -> Model {
   service = extent.service else return grouped(cells, extent, group_of)
   var model = solve(cells, extent, has_news: false, group_of)
   model.settle(service, cells, week => week - extent.first, group_of)
+  model
+}
+
+// Takes the ordinary batches to be alike, at 1, and gives each of the others an effect of its own.
+pub fn around_ordinary(cells: [Cell], extent: Extent, is_ordinary: fn(Week) -> Bool) -> Model {
+  if extent.service is none {
+    var model = each_batch(cells, extent)
+    model.level_batches(cells, is_ordinary)
+    return model
+  }
+
+  // A batch that has hardly been sold can't have an effect of its own, so these share one.
+  var model = with_least_news(cells, extent, batch => if is_ordinary(batch) {
+    0
+  } else {
+    batch - extent.first + 1
+  })
+
+  if cells.first_where(cell => is_ordinary(cell.batch)) is some(cell) {
+    level = model.batch[cell.batch - model.first]
+    for edit effect in model.batch { effect /= level }
+    model.scale_wear(level)
+  }
+
   model
 }
 

@@ -11,7 +11,7 @@ const ramp: List<Text> = ["#fdf0cf", "#f9c877", "#ee8a45", "#cd4540", "#85204f",
 
 const legend_steps = 24
 
-pub fn draw(cells: [Cell], extent: Extent) -> Html {
+pub fn draw(cells: [Cell], extent: Extent, has_sales: Bool) -> Html {
   darkest = darkest_rate(cells)
   tiles = cells.map(cell => {
     area = layout.cell(extent, cell.batch, cell.age())
@@ -21,7 +21,7 @@ pub fn draw(cells: [Cell], extent: Extent) -> Html {
   """
     <g id='cells' shape-rendering='crispEdges'>
     {tiles}</g>
-    {axes(extent)}{legend(darkest)}
+    {axes(extent)}{legend(darkest, has_sales)}
     """
 }
 
@@ -64,7 +64,7 @@ fn axes(extent: Extent) -> List<Html> {
   parts
 }
 
-fn legend(darkest: F64) -> List<Html> {
+fn legend(darkest: F64, has_sales: Bool) -> List<Html> {
   bar = Area { left: layout.margin, top: 184.0, width: 168.0, height: 12.0 }
   step = bar.width / F64(legend_steps)
   tiles = List.filled_by(legend_steps, at => {
@@ -73,15 +73,21 @@ fn legend(darkest: F64) -> List<Html> {
     svg.tile(area, shade(share), svg.number(share * darkest))
   })
 
+  (counted, blank) = if has_sales {
+    ("per 1,000 units in service", "Blank: no units in service")
+  } else {
+    ("per 1,000 working units", "Blank: no units of that age")
+  }
+
   below = bar.bottom() + 14.0
   [
     svg.text("label", bar.left, bar.top - 24.0, "Failures a week"),
-    svg.text("note", bar.left, bar.top - 8.0, "per 1,000 working units"),
+    svg.text("note", bar.left, bar.top - 8.0, counted),
     "<g shape-rendering='crispEdges'>{tiles}</g>\n",
     svg.text("tick", bar.left, below, "0"),
     svg.text("tick middle", bar.left + bar.width / 2.0, below, svg.number(darkest / 4.0)),
     svg.text("tick end", bar.right(), below, "{svg.number(darkest)}+"),
-    svg.text("note", bar.left, below + 20.0, "Blank: no units of that age"),
+    svg.text("note", bar.left, below + 20.0, blank),
     svg.text("note", bar.left, below + 36.0, "Thin lines: 95% ranges"),
   ]
 }

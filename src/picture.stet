@@ -18,8 +18,8 @@ pub fn draw(shown: Report) -> Text {
     {style}<rect width='100%' height='100%' fill='white'/>
     {svg.text("title", margin, 46.0, title)}{svg.text("note", margin, 68.0, shown.caption)}
     {headlines(shown.analysis)}
-    {heat_map.draw(shown.cells, shown.extent)}
-    {profiles.draw(shown.analysis, shown.extent)}
+    {heat_map.draw(shown.cells, shown.extent, shown.has_sales)}
+    {profiles.draw(shown.analysis, shown.extent, shown.has_sales)}
     {marks.draw(shown.analysis, shown.extent)}
     </svg>
 

@@ -3,8 +3,10 @@ import time { Date }
 import ./analysis { Analysis }
 import ./calls { Call, Failure }
 import ./grid { Units }
+import ./markets
 import ./planted { Bump, World }
 import ./ranges { Estimate }
+import ./sales { Sale }
 import ./weeks { Day, Week }
 
 fn picture_of(world: World) -> Text {
@@ -181,4 +183,36 @@ test "every run is outlined and every surge marked, and the heading names the wo
   expect drawn.count("class='tab'") == 4
   expect drawn.contains("1970-W14 fail at 4.0× the rate of the others. (1 more outlined)")
   expect drawn.contains("6.0× a quiet week&#39;s in 1970-W17. (1 more marked)")
+}
+
+// With 10 weeks, a row is 56 high, up from y = 850.
+test "with sales, the legend and the wear profile say that they're of units in service" {
+  drawn = draw(markets.report(World { batches: 10, weeks: 10, usual: 50.0 }, :steadily))
+  expect drawn.contains(">per 1,000 units in service<")
+  expect drawn.contains(">Wear effect (weeks in service)<") and drawn.contains("weeks are grouped")
+  bars = drawn.lines().filter(line => line.contains("<title>Weeks in service "))
+  expect bars.map(bar => Text(bar.cut_text("service ").1?.cut(':').0 else ""))
+    == ["0", "1", "2", "3", "4 to 7", "8 to 9"]
+  expect (number_in(bars[4], "y"), number_in(bars[4], "height")) == (406.48, 215.04)
+}
+
+// `drawn` has a production week, a wait in stock, a number of units, and how many of those fail
+// after how long.
+test "any small log with sales is drawn with real numbers" (
+  drawn: List<(Small, Small, u32, u8, Small)>,
+  now: Small,
+) {
+  set_time_limit(120s)
+  var made = Map<Week, Units>(), sold = List<Sale>(), log = List<Call>()
+  for (made_in, wait, spare, count, life) in drawn + [(0, 0, 1, 0, 0)] {
+    units = Int(spare) + count
+    made.get_or_insert(made_in, 0) += units
+    sold.push(Sale { made_in, sold_in: made_in + wait, units })
+    failure = Failure { made_in, failed_on: weeks.sunday(made_in + wait + life) }
+    for _ in 0..count { log.push(Call { serial: "S{log.size}", failure }) }
+  }
+
+  today = weeks.sunday(3 * now)
+  picture = draw(Report(made, log, today, today, sold))
+  expect not picture.lower_ascii().contains("nan") and not picture.contains("inf")
 }

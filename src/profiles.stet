@@ -7,8 +7,8 @@ import ./ranges { Estimate }
 import ./svg { Point }
 import ./weeks
 
-pub fn draw(found: Analysis, extent: Extent) -> List<Html> {
-  batch_profile(found, extent) + age_profile(found, extent) + week_profile(found, extent)
+pub fn draw(found: Analysis, extent: Extent, has_sales: Bool) -> List<Html> {
+  batch_profile(found, extent) + age_profile(found, extent, has_sales) + week_profile(found, extent)
 }
 
 const plain_color = "#8e8a99"
@@ -42,8 +42,9 @@ fn week_profile(found: Analysis, extent: Extent) -> List<Html> {
     + layout.week_labels(axis, panel.baseline, "Week of failure")
 }
 
-// Left of the map, with each bar beside its row.
-fn age_profile(found: Analysis, extent: Extent) -> List<Html> {
+// Left of the map, with each bar beside its row. With sales, the rows' numbers are its weeks in
+// service.
+fn age_profile(found: Analysis, extent: Extent, has_sales: Bool) -> List<Html> {
   panel = Panel(layout.ages(extent), :left, layout.age_baseline, found.ages, 0.0)
   var parts = List<Html>()
   for value in [0.0, panel.top / 2.0, panel.top] {
@@ -53,10 +54,17 @@ fn age_profile(found: Analysis, extent: Extent) -> List<Html> {
   }
 
   left = panel.baseline - layout.age_depth
-  parts.push(svg.text("label", left, map.bottom() + 38.0, "Wear effect (rows)"))
+  heading = if has_sales { "Wear effect (weeks in service)" } else { "Wear effect (rows)" }
+  parts.push(svg.text("label", left, map.bottom() + 38.0, heading))
   parts.push(svg.text("note", left, map.bottom() + 54.0, "failures a week per 1,000"))
+  if found.ages.any(bar => bar.width > 1) {
+    parts.push(svg.text("note", left, map.bottom() + 70.0, "Wide bars: weeks are grouped"))
+  }
+
   parts + found.ages.map(bar => {
-    panel.bar(bar, plain_color, "Age {bar.at}: {svg.number(bar.value)} a week per 1,000")
+    span = if bar.width > 1 { "{bar.at} to {bar.at + bar.width - 1}" } else { "{bar.at}" }
+    name = if has_sales { "Weeks in service" } else { "Age" }
+    panel.bar(bar, plain_color, "{name} {span}: {svg.number(bar.value)} a week per 1,000")
   })
 }
 
@@ -95,8 +103,8 @@ fn Panel.point(self, along: F64, value: F64) -> Point {
 }
 
 fn Panel.bar(self, bar: Estimate, color: Str, tip: Str) -> Html {
-  middle = @axis.middle(bar.at)
-  half = min(@axis.slot_size() * 0.42, 24.0)
+  middle = (@axis.edge(bar.at) + @axis.edge(bar.at + bar.width)) / 2.0
+  half = min(@axis.slot_size() * 0.42, 24.0) + @axis.slot_size() * F64(bar.width - 1) / 2.0
   area = svg.between(@point(middle - half, 0.0), @point(middle + half, bar.value))
   tile = svg.tile(area, color, "{tip} ({svg.number(bar.low)} to {svg.number(bar.high)})")
 

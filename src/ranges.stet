@@ -6,10 +6,11 @@
 import random
 import ./fit { Model, Tally }
 import ./grid { Cell }
+import ./service { Service }
 
-// One bar of a profile, for the week or the age `at`. Counting noise alone could put it anywhere
-// from `low` to `high`, with about 95% confidence.
-pub data Estimate { at: Int, value: F64, low: F64, high: F64 }
+// One bar of a profile, for `width` weeks or ages from `at`. Counting noise alone could put it
+// anywhere from `low` to `high`, with about 95% confidence.
+pub data Estimate { at: Int, value: F64, low: F64, high: F64, width: Int = 1 }
 
 // A long log is slow to refit, and its effects hardly wander.
 const most_refits = 32
@@ -62,6 +63,40 @@ pub fn profile(
   })
 
   bars.sorted_by(bar => bar.at)
+}
+
+// Returns bars of failures a week per 1,000 units, by weeks in service. Single weeks are hard to
+// tell apart when sales are spread out, so all but the first few are grouped.
+pub fn wear_profile(
+  cells: [Cell],
+  model: Model,
+  refitted: [Model],
+  service: Frozen<Service>,
+) -> List<Estimate> {
+  tallies = model.wear_tallies(service, cells)
+  seen =
+    List.filled_by(tallies.size, served => served).filter(served => tallies[served].expected > 0.0)
+  seen.chunks_by(served => group_start(served)).map(group => {
+    tally = fit.total(group.map(served => tallies[served])).scaled(0.001)
+    fitted = group.sum(served => model.age[served] * tallies[served].expected)
+
+    // The failures are only a share of those of the cells, so here the refits move them too.
+    variance = refitted.sum(other => {
+      (group.sum(served => other.age[served] * tallies[served].expected) / fitted).ln().powi(2)
+    })
+
+    beyond_count = max(variance / F64(refitted.size) - 1.0 / (fitted + 1.0), 0.0)
+    Estimate {
+      ..estimate(group[0], tally, beyond_count),
+      width: group[group.size - 1] - group[0] + 1,
+    }
+  })
+}
+
+// Four weeks at a time for the first year, and then quarters.
+fn group_start(served: Int) -> Int {
+  width = if served < 4 { 1 } else if served < 52 { 4 } else { 13 }
+  served / width * width
 }
 
 // `variance` is that of the logarithm of what's expected. The square root of a Poisson count has a

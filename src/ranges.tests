@@ -1,4 +1,5 @@
 import ./analysis { Analysis }
+import ./markets { Selling }
 import ./planted { Bump, Wear, World, size_at }
 
 // The kinds of bar. A run's and a surge's are counted apart, since they're the ones that people
@@ -6,11 +7,15 @@ import ./planted { Bump, Wear, World, size_at }
 type Kind = ordinary_batch | bad_batch | age | quiet_week | surge_week
 
 // For each kind, the share of its ranges that hold the planted value, in 200 logs.
-fn coverage(base: World) -> Map<Kind, F64> {
+fn coverage(base: World, selling: Selling? = none) -> Map<Kind, F64> {
   var hits = Map<Kind, List<Bool>>()
   for seed in 0..200 {
     world = World { ..base, seed }
-    found = Analysis(world.cells(), world.extent())
+    found = match selling {
+      some(way) => markets.report(world, way).analysis
+      none => Analysis(world.cells(), world.extent())
+    }
+
     for bar in found.batches {
       size = size_at(world.runs, bar.at)
       kind: Kind = if size > 1.0 { :bad_batch } else { :ordinary_batch }
@@ -18,7 +23,9 @@ fn coverage(base: World) -> Map<Kind, F64> {
     }
 
     for bar in found.ages {
-      rate = 1000.0 * world.usual * world.wear.at(bar.at) / F64(world.units)
+      wear =
+        List.filled_by(bar.width, later => world.wear.at(bar.at + later)).sum() / F64(bar.width)
+      rate = 1000.0 * world.usual * wear / F64(world.units)
       hits.get_or_insert(:age, []).push(bar.low <= rate <= bar.high)
     }
 
@@ -50,6 +57,16 @@ test "about 95% of the ranges hold the planted value, for each kind of bar" {
   runs = [Bump { first: batches / 4, last: batches / 4 + 1, size: 3.0 }]
   surges = [Bump { first: weeks * 3 / 4, last: weeks * 3 / 4, size: 5.0 }]
   shares = coverage(World { batches, weeks, usual, wear, runs, surges, last_days: 4 })
+  expect shares.size == Kind.all.size
+  for _, share in shares { expect share >= 0.91 }
+}
+
+test "so they do where units wait in stock" {
+  set_time_limit(120s)
+  (selling, wear) = each((Selling.unevenly, Wear.early), (Selling.late_run, Wear.flat))
+  runs = [Bump { first: 2, last: 3, size: 3.0 }]
+  surges = [Bump { first: 11, last: 11, size: 5.0 }]
+  shares = coverage(World { batches: 10, weeks: 14, usual: 30.0, wear, runs, surges }, selling)
   expect shares.size == Kind.all.size
   for _, share in shares { expect share >= 0.91 }
 }

@@ -13,6 +13,7 @@ pub data Report {
   extent: Extent,
   analysis: Analysis,
   caption: Text,  // what was counted
+  has_sales: Bool = false,
 }
 
 // Ten years without production or a failure.
@@ -120,7 +121,14 @@ pub fn Report.new(
     caption += ", {(failures.size - shown).with_commas()} failed later"
   }
 
-  Report { as_of, cells, extent, analysis: Analysis(cells, extent), caption: caption + ")." }
+  Report {
+    as_of,
+    cells,
+    extent,
+    analysis: Analysis(cells, extent),
+    caption: caption + ").",
+    has_sales: sold is not none,
+  }
 }
 
 fn one_per_serial(log: [Call]) -> List<Failure> {

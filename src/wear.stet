@@ -129,6 +129,17 @@ fn Model.settle(
   @in_service = InService { service, means: service.means(@age) }
 }
 
+// As `age_tally`, but for each number of weeks in service, with each cell's failures shared among
+// its units by their rates.
+pub fn Model.wear_tallies(self, service: Frozen<Service>, cells: [Cell]) -> List<Tally> {
+  wear = Wear(service, cells, @age)
+  seen = wear.share_out(List.filled_by(cells.size, at => F64(cells[at].failures) / wear.means[at]))
+  exposed = wear.share_out(cells.map(cell => @age_tally(cell).expected))
+  List.filled_by(@age.size, served => {
+    Tally { observed: @age[served] * seen[served], expected: exposed[served] }
+  })
+}
+
 fn Factor.effect_of(self, cell: Int) -> F64 { @effects[@level_of_cell[cell]] }
 
 // Plain steps would take thousands of rounds to settle, so each round carries on in the direction
