@@ -363,7 +363,12 @@ test "a run that's mostly in stock is outlined, though it brings no more calls" 
         else => [(batch + 1, 100_000)]
       },
       (_, _, served) => 4 * served.size,
-    ) == ["Suspect run: units made in 2026-W06 to 2026-W09 fail at 4.0× the rate of the others."]
+    )
+      == [
+        "Suspect run: units made in 2026-W06 to 2026-W09 fail at 4.0× the rate of the others.",
+        "In that run: 400,000 made, 152 failed, 74,848 in service, 325,000 in stock.",
+        "Not sold yet: 2026-W08 (100,000 in stock).",
+      ]
   })
 }
 
@@ -379,5 +384,65 @@ test "a surge is measured by the units that are in service" with scenarios {
         "No run of production weeks stands out.",
         "Surge: failures across the batches rose to 6.0× a quiet week's in 2026-W19.",
       ]
+  })
+}
+
+test "stretches with nothing sold are listed, if they were made by the log's end" with scenarios {
+  with_tool(() => {
+    write_file(
+      "made",
+      [
+        "week,made\n2026-W02,1000\n2026-W03,2\n2026-W04,700\n2026-W05,0",
+        "2026-W07,800\n2026-W08,900\n2026-W09,1000\n2026-W10,1100",
+      ].join("\n"),
+    )
+    write_file(
+      "calls",
+      [
+        "serial,week,failed\nA1,2026-W03,2026-01-21\nA2,2026-W03,2026-01-22",
+        "a2,2026-W03,2026-01-30\nB1,2026-W09,2026-03-10",
+      ].join("\n"),
+    )
+    write_file(
+      "sales",
+      [
+        "shop,Units,week,sold\nnorth,1,2026-W03,2026-01-23\nsouth,1,2026-01-14,2026-W04",
+        "north,0,2026-W04,2026-W06\nnorth,300,2026-W08,2026-02-28\nsouth,400,2026-W09,2026-03-02",
+      ].join("\n"),
+    )
+    expect run_command("made calls --sales sales --as-of 2026-02-25").stderr.lines()[1..] == [
+      "No run of production weeks stands out.",
+      "Not sold yet: 2026-W02 (1,000 in stock).",
+      "Not sold yet: 2026-W04 to 2026-W07 (1,500 in stock).",
+      "Not sold yet: 2026-W09 (1,000 in stock).",
+    ]
+  })
+}
+
+test "each run is followed by its numbers, and the picture has the worst one's" with scenarios {
+  with_tool(() => {
+    expect findings_of_twelve(
+      10_000,
+      20,
+      batch => if batch == 13 { [] } else { [(batch + 1, 8000)] },
+      (batch, week, served) => {
+        usual = if batch == 4 { 30 } else if batch == 9 { 60 } else { 10 }
+        served.size * usual * if week == 17 { 4 } else { 1 }
+      },
+    ).map(line => Text(line.cut_text(" fail at ").0.cut_text(" rose to ").0))
+      == [
+        "Suspect run: units made in 2026-W04",
+        "In that run: 10,000 made, 570 failed, 7,430 in service, 2,000 in stock.",
+        "Suspect run: units made in 2026-W09",
+        "In that run: 10,000 made, 840 failed, 7,160 in service, 2,000 in stock.",
+        "Surge: failures across the batches",
+        "Not sold yet: 2026-W13 (10,000 in stock).",
+      ]
+
+    drawn = read_file("map.svg") else panic("it was saved")
+    expect drawn.count("In that run: ") == 1
+    expect drawn.contains(
+      ">In that run: 10,000 made, 840 failed, 7,160 in service, 2,000 in stock.<"
+    )
   })
 }

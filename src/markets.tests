@@ -33,12 +33,13 @@ fn Selling.share(self, batch: Int, week: Int) -> F64 {
   }
 }
 
-// What the command makes of a world's production figures, calls and sales.
-pub fn report(world: World, selling: Selling) -> Report {
+// What the command makes of a world's production figures, calls and sales. Each week of its
+// shutdown makes `never_sold` units.
+pub fn report(world: World, selling: Selling, never_sold: Units = 0) -> Report {
   var rng = random.new(world.seed else 0), production = Map<Week, Units>()
   var sold = List<Sale>(), log = List<Call>()
   for batch in 0..world.batches {
-    production[batch] = world.made(batch)
+    production[batch] = if world.shutdown.has(batch) { never_sold } else { world.made(batch) }
     var stock: Int = world.made(batch), working = Map<Week, Int>()
     for week in batch..world.weeks {
       units = whole(F64(stock) * selling.share(batch, week))

@@ -4,6 +4,7 @@ import time { Date }
 import ./calls { Call, Failure }
 import ./grid { Cell, Extent, Units }
 import ./report { Report }
+import ./sales { Sale }
 import ./weeks { Day, Week }
 
 // How the rate changes with age. Each is about 1 on average over a year.
@@ -89,11 +90,11 @@ pub fn World.cells(self) -> List<Cell> {
 }
 
 // What the command makes of this world's production figures and calls.
-pub fn World.report(self) -> Report {
+pub fn World.report(self, sold: List<Sale>? = none) -> Report {
   var production = Map<Week, Units>()
   for batch in reverse 0..@batches { production[batch] = @made(batch) }
   today = day_of(@weeks - 1, @last_days)
-  Report(production, @calls(), today, today)
+  Report(production, @calls(), today, today, sold)
 }
 
 // The calls are spread over the days of each week. Every third owner calls again a week later.

@@ -5,6 +5,7 @@ import ./grid { Cell, Extent, Grid, Mismatch, Units }
 import ./input { Invalid }
 import ./sales { Sale }
 import ./silence
+import ./stock { Account }
 import ./weeks { Day, Week }
 
 pub data Report {
@@ -12,8 +13,8 @@ pub data Report {
   cells: List<Cell>,
   extent: Extent,
   analysis: Analysis,
-  caption: Text,  // what was counted
-  has_sales: Bool = false,
+  caption: Text,                    // what was counted
+  accounts: List<Account>? = none,  // by batch, if there are sales figures
 }
 
 // Ten years without production or a failure.
@@ -127,7 +128,7 @@ pub fn Report.new(
     extent,
     analysis: Analysis(cells, extent),
     caption: caption + ").",
-    has_sales: sold is not none,
+    accounts: if sold is none { none } else { stock.by_batch(counted) },
   }
 }
 
@@ -281,7 +282,14 @@ fn unit(failure: Failure, log: [Call]) -> Text {
 
 // What was found, a sentence to a line.
 pub fn Report.findings(self) -> List<Text> {
-  var lines = @analysis.suspects.map(suspect => analysis.describe_suspect(suspect))
+  var lines = List<Text>()
+  for suspect in @analysis.suspects {
+    lines.push(analysis.describe_suspect(suspect))
+    if @accounts is some(batches) { lines.push(stock.describe_run(suspect.run, batches)) }
+  }
+
   if lines.is_empty() { lines.push(analysis.no_suspect) }
-  lines + @analysis.waves.map(wave => analysis.describe_wave(wave))
+  lines += @analysis.waves.map(wave => analysis.describe_wave(wave))
+  if @accounts is some(batches) { lines += stock.describe_unsold(batches) }
+  lines
 }

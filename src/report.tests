@@ -1,4 +1,5 @@
 // These tests go from production figures and calls to the findings, as the command does.
+import ./markets
 import ./planted { Bump, Shape, Wear, World }
 
 type Small = Int where 0 <= it <= 5
@@ -121,4 +122,48 @@ test "the refusal names the earliest late failure, and of a tie the serial that 
   late = [call_in("B", 9, 3), call_in("D", 9, 2), call_in("A1", 9, 2), call_in("C", 9, 2)]
   message = refusal(busy + each(late, late.reversed())) else "none"
   expect message.starts_with("serial C failed on 1970-03-03, ")
+}
+
+test "if every unit is sold as it's made, the report is the same as without sales" (
+  shut: Small,
+  bad: Small,
+  weeks_after: Small,
+  last_days: Weekday,
+  wear: Wear,
+  seed: u8,
+) {
+  world = World {
+    batches: 9,
+    weeks: 9 + weeks_after,
+    units: 100 + 10 * Int(seed),
+    usual: 20.0,
+    wear,
+    runs: one_week(bad, 3.0),
+    surges: one_week(7, 4.0),
+    shutdown: [shut],
+    last_days,
+    seed,
+  }
+
+  sold = List.filled_by(9, week => Sale { made_in: week, sold_in: week, units: world.made(week) })
+  (with_sales, plain) = (world.report(sold), world.report())
+  expect with_sales.cells == plain.cells and with_sales.analysis == plain.analysis
+}
+
+test "a batch with nothing sold is treated like a shutdown" {
+  unsold = each(0, 4, 11)
+  world = World {
+    batches: 12,
+    weeks: 16,
+    usual: 20.0,
+    runs: [Bump { first: 3, last: 5, size: 3.0 }],
+    shutdown: [unsold],
+    seed: 1,
+  }
+
+  selling = each(markets.Selling.at_once, markets.Selling.steadily)
+  (held, shut) = (markets.report(world, selling, never_sold: 5000), markets.report(world, selling))
+  expect held.cells == shut.cells and held.analysis == shut.analysis
+  expect (held.extent.first, held.extent.last) == (shut.extent.first, shut.extent.last)
+  expect held.findings().last() == "Not sold yet: {weeks.name(unsold)} (5,000 in stock)."
 }

@@ -1,0 +1,61 @@
+// Where the units are at the end of the log: what to recall, and what to hold.
+import ./grid { Grid, Units }
+import ./runs { Run }
+import ./weeks { Week }
+
+// Each unit that was made in the weeks from `first` to `last` is in just one of the last three.
+pub data Account {
+  first: Week,
+  last: Week,
+  made: Units,
+  failed: Units,
+  in_service: Units,
+  in_stock: Units,
+} where made == failed + in_service + in_stock
+
+// Returns an account for each batch that has units and was made by the end of the log, in order.
+pub fn by_batch(counted: Grid) -> List<Account> {
+  counted.batches.filter(batch => batch.made > 0 and not batch.sold.is_empty()).map(batch => {
+    (sold, failed) = (batch.sold[batch.sold.size - 1], batch.failures.sum())
+    Account {
+      first: batch.week,
+      last: batch.week,
+      made: batch.made,
+      failed,
+      in_service: sold - failed,
+      in_stock: batch.made - sold,
+    }
+  })
+}
+
+// Adds up the accounts of the batches from `first` to `last`.
+fn total(batches: [Account], first: Week, last: Week) -> Account {
+  inside = batches.filter(batch => first <= batch.first <= last)
+  Account {
+    first,
+    last,
+    made: inside.sum(batch => batch.made),
+    failed: inside.sum(batch => batch.failed),
+    in_service: inside.sum(batch => batch.in_service),
+    in_stock: inside.sum(batch => batch.in_stock),
+  }
+}
+
+pub fn describe_run(run: Run, batches: [Account]) -> Text {
+  sum = total(batches, run.first, run.last)
+  sold = "{sum.failed.with_commas()} failed, {sum.in_service.with_commas()} in service"
+  "In that run: {sum.made.with_commas()} made, {sold}, {sum.in_stock.with_commas()} in stock."
+}
+
+// A line for each stretch of batches that have had nothing sold. A shutdown has no account, so it
+// doesn't break one.
+pub fn describe_unsold(batches: [Account]) -> List<Text> {
+  stretches = batches.chunks_by(batch => batch.is_unsold()).filter(same => same[0].is_unsold())
+  stretches.map(stretch => {
+    sum = total(stretch, stretch[0].first, stretch[stretch.size - 1].last)
+    span = weeks.span_name(sum.first, sum.last)
+    "Not sold yet: {span} ({sum.in_stock.with_commas()} in stock)."
+  })
+}
+
+fn Account.is_unsold(self) -> Bool { @in_stock == @made }
