@@ -38,8 +38,8 @@ pub fn leaves_standing(run: Run, cells: [Cell], extent: Extent, needed: F64) -> 
   })
 
   for stage in 1..=most_stages {
-    for edit rival in alike { rival.improve(failures, limit) }
-    for edit rival in apart { rival.improve(failures, limit) }
+    alike.parallel_each((_, edit rival) => rival.improve(failures, limit))
+    apart.parallel_each((_, edit rival) => rival.improve(failures, limit))
     if stage < least_stages { continue }
 
     to_beat = least_deviance(apart, 0) + needed

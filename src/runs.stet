@@ -1,4 +1,5 @@
 // Proposes the runs of production weeks that look the worst. The module suspects judges them.
+import parallel
 import ./fit { Model, Tally }
 import ./grid { Cell, Extent }
 import ./weeks { Week }
@@ -26,21 +27,22 @@ const step_batches = 4
 const news_cost = 40.0
 
 // Returns a run that `has_room` allows.
-pub fn propose(cells: [Cell], extent: Extent, has_room: fn(Run) -> Bool) -> Run? {
+pub fn propose(cells: [Cell], extent: Extent, has_room: pure fn(Run) -> Bool) -> Run? {
   // A fit with all batches alike would turn a long run into a slope, so start with each on its own.
   var model = fit.each_batch(cells, extent)
   model.level_batches(cells, _ => true)
 
   // That fit can be tilted, as by a shutdown, so start from two others as well.
   var found = List<Run>()
-  for start in [model, fit.grouped(cells, extent, _ => 0), fit.without_news(cells, extent)] {
-    if search(start, cells, extent, has_room) is some(run) { found.push_unique(run) }
+  starts = [model, fit.grouped(cells, extent, _ => 0), fit.without_news(cells, extent)]
+  for best in parallel.map(starts, start => search(start, cells, extent, has_room)) {
+    if best is some(run) { found.push_unique(run) }
   }
 
   found.min_by(run => run.misfit(cells, extent))
 }
 
-fn search(start: Model, cells: [Cell], extent: Extent, has_room: fn(Run) -> Bool) -> Run? {
+fn search(start: Model, cells: [Cell], extent: Extent, has_room: pure fn(Run) -> Bool) -> Run? {
   var run = try scan(Columns(cells, start), has_room)
 
   // Ages and weeks are measured better once the other batches are pooled, so look again.
@@ -87,7 +89,7 @@ fn Columns.new(cells: [Cell], model: Model) -> Columns {
 fn Columns.between(self, from: Int, to: Int) -> Tally { @before[to].minus(@before[from]) }
 
 // Tries every run, for the one whose own rate would improve the likelihood the most.
-fn scan(columns: Columns, has_room: fn(Run) -> Bool) -> Run? {
+fn scan(columns: Columns, has_room: pure fn(Run) -> Bool) -> Run? {
   count = columns.batches.size
   whole = columns.between(0, count)
   level = try whole.ratio()
@@ -135,7 +137,7 @@ pub fn candidates(
   lead: Run,
   cells: [Cell],
   extent: Extent,
-  has_room: fn(Run) -> Bool,
+  has_room: pure fn(Run) -> Bool,
   needed: F64,
 ) -> List<Run> {
   rough = Columns(cells, lead.fit(cells, extent))

@@ -1,4 +1,5 @@
 // Decides which runs of production weeks are outlined.
+import parallel
 import ./added_news
 import ./fit { Tally }
 import ./grid { Cell, Extent }
@@ -233,10 +234,12 @@ fn deciding_week(
     []
   }
 
-  calendar.first_where(week => {
+  deciding = try parallel.find_where(calendar, week => {
     not spared.any(span => span.0 <= week <= span.1)
       and not passes_without(week, week, run, cells, extent, needed)
   })
+
+  calendar[deciding]
 }
 
 // Halves the weeks from `first` to `last` until the run passes without them, and returns those
@@ -255,8 +258,12 @@ fn needless_spans(
   if passes_without(first, last, run, cells, extent, needed) { return [(first, last)] }
 
   middle = first + (last - first) / 2
-  needless_spans(first, middle, run, cells, extent, needed)
-    + needless_spans(middle + 1, last, run, cells, extent, needed)
+  (earlier, later) = parallel.both_complete(
+    () => needless_spans(first, middle, run, cells, extent, needed),
+    () => needless_spans(middle + 1, last, run, cells, extent, needed),
+  )
+
+  earlier + later
 }
 
 // The run passes without this week, or passes twice over without some weeks that include it.
