@@ -132,6 +132,10 @@ pub fn Grid.new(
 
   for batch in batches {
     if batch.first_shortfall() is some(age) {
+      spec week = batch.week + age
+      prove production.get(batch.week) == batch.made and batch.week <= week <= weeks.of(as_of)
+      prove count_before(failures, as_of, batch.week, week + 1)
+        > sales.sold_by(sold, batch.week, batch.made, week)
       fail Mismatch.failed_unsold(batch.week, batch.week + age)
     }
   }
@@ -141,8 +145,18 @@ pub fn Grid.new(
 
 // The first age by which more units had failed than were sold.
 fn Batch.first_shortfall(self) -> Int? {
+  proved require @sold.size == @failures.size
+  claim if result is some(age) {
+    0 <= age < @sold.size and @failures[..age + 1].sum() > @sold[age]
+  }
+
+  claim every age in 0..(result else @sold.size) { @failures[..age + 1].sum() <= @sold[age] }
+
   var failed = 0
   for age, count in @failures {
+    invariant failed == @failures[..age].sum()
+    invariant every earlier in 0..age { @failures[..earlier + 1].sum() <= @sold[earlier] }
+
     failed += count
     if failed > @sold[age] { return age }
   }

@@ -75,19 +75,31 @@ test "a cell's working units are those that are sold and haven't failed yet" (
     if life is some(served) { failures.push(failure(batch, batch + wait + served)) }
   }
 
-  var expected = List<(Int, Int, Int)>()
+  var expected = List<(Int, Int, Int, Int, Int, Int)>()
   for batch in 0..=5 {
     for week in 0..=now + 4 {
       working = units.count(((made_in, wait, life)) => {
         made_in == batch and batch + wait <= week <= batch + wait + (life else 99)
       })
 
-      if working > 0 { expected.push((batch, week, working)) }
+      if working == 0 { continue }
+      waits = units.filter(unit => unit.0 == batch).map(unit => unit.1).sorted()
+      over = waits.filter(wait => batch + wait <= week)
+      expected.push((batch, week, working, waits.size - over.size, over[0], over[over.size - 1]))
     }
   }
 
   cells = Grid(made, failures, weeks.sunday(now + 4), sold).cells()
-  expect cells.map(cell => (Int(cell.batch), Int(cell.week), cell.working)) == expected
+  expect cells.map(
+    cell => (
+      Int(cell.batch),
+      Int(cell.week),
+      cell.working,
+      cell.in_stock,
+      cell.first_sale,
+      cell.last_sale,
+    )
+  ) == expected
 }
 
 test "the oldest batch with more sold than made is refused, whenever they were sold" {

@@ -76,6 +76,20 @@ pub fn Report.new(
       and every cell in result.cells { result.extent.first <= cell.batch <= result.extent.last }
   }
 
+  // With sales, each batch that was made by the end has one account, with the files' numbers.
+  claim if succeeds { (result.accounts is none) == (sold is none) }
+  claim if succeeds and result.accounts is some(accounts) {
+    stock.is_in_order(accounts)
+      and (every account in accounts {
+        is_true_account(account, production, one_per_serial(log), result.as_of, sold)
+      })
+      and every batch, made in production {
+        if made > 0 and batch <= weeks.of(result.as_of) {
+          any account in accounts { account.first == batch }
+        }
+      }
+  }
+
   // The findings come from those cells.
   claim if succeeds {
     identical(result.analysis, Analysis(result.cells, result.extent))
@@ -105,6 +119,14 @@ pub fn Report.new(
   counted = Grid(production, failures, as_of, sold) catch mismatch { fail explain(mismatch, log) }
   verb = if sold is none { "made" } else { "sold" }
   extent = counted.extent() else fail Invalid { message: "no units had been {verb} by {as_of}" }
+  prove every batch in counted.batches {
+    every age in 0..batch.sold.size {
+      batch.sold[age] <= sales.sold_by(sold, batch.week, batch.made, weeks.of(as_of))
+    }
+  } by {
+    sales.stay_sold(sold, batch.week, batch.made, batch.week + age, weeks.of(as_of))
+  }
+
   cells = counted.cells()
   prove every failure in failures {
     if is_by(failure, as_of) {
@@ -163,6 +185,19 @@ spec fn is_true(
         - grid.count_before(failures, as_of, cell.batch, cell.week)
     and cell.working > 0
     and cell.days == grid.days_covered(cell.week, as_of)
+}
+
+spec fn is_true_account(
+  account: Account,
+  production: Map<Week, Units>,
+  failures: [Failure],
+  as_of: Day,
+  sold: List<Sale>?,
+) -> Bool {
+  made = production.get(account.first) else return false
+  account.made == made
+    and account.failed == grid.count_before(failures, as_of, account.first, weeks.of(as_of) + 1)
+    and account.in_stock == made - sales.sold_by(sold, account.first, made, weeks.of(as_of))
 }
 
 spec fn can_be_drawn(
