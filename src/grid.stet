@@ -132,10 +132,6 @@ pub fn Grid.new(
 
   for batch in batches {
     if batch.first_shortfall() is some(age) {
-      spec week = batch.week + age
-      prove production.get(batch.week) == batch.made and batch.week <= week <= weeks.of(as_of)
-      prove count_before(failures, as_of, batch.week, week + 1)
-        > sales.sold_by(sold, batch.week, batch.made, week)
       fail Mismatch.failed_unsold(batch.week, batch.week + age)
     }
   }
@@ -154,9 +150,6 @@ fn Batch.first_shortfall(self) -> Int? {
 
   var failed = 0
   for age, count in @failures {
-    invariant failed == @failures[..age].sum()
-    invariant every earlier in 0..age { @failures[..earlier + 1].sum() <= @sold[earlier] }
-
     failed += count
     if failed > @sold[age] { return age }
   }

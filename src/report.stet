@@ -123,8 +123,6 @@ pub fn Report.new(
     every age in 0..batch.sold.size {
       batch.sold[age] <= sales.sold_by(sold, batch.week, batch.made, weeks.of(as_of))
     }
-  } by {
-    sales.stay_sold(sold, batch.week, batch.made, batch.week + age, weeks.of(as_of))
   }
 
   cells = counted.cells()

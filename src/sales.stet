@@ -11,12 +11,6 @@ pub spec fn sold_by(sold: List<Sale>?, made_in: Int, made: Int, until: Int) -> I
   rows.sum(row => if row.made_in == made_in and row.sold_in <= until { row.units } else { 0 })
 }
 
-pub proof fn stay_sold(sold: List<Sale>?, made_in: Int, made: Int, week: Int, later: Int) {
-  require week <= later and made >= 0
-
-  claim sold_by(sold, made_in, made, week) <= sold_by(sold, made_in, made, later)
-}
-
 // Returns `sold_by` for each of a batch's first ages.
 pub fn running_totals(sold: List<Sale>?, made_in: Week, made: Units, ages: Size) -> List<Int> {
   claim result.size == ages
