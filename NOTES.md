@@ -44,3 +44,4 @@
 - With `--sales`, each suspect run is followed by its numbers at the log's end, with any unsold batches inside it. The picture has them for the worst run.
 - The last findings are the stretches of batches that were made by the log's end and had nothing sold, oldest first. A shutdown doesn't break a stretch, and doesn't begin or end one.
 - Sales are refused for the first of these: a row that can't be read, is of an unlisted week or is sold before its week, even if it has no units; the oldest batch with more sold than made; the oldest batch that has had more failures than sales by some week of the log; and nothing sold by the last week. The first two cover sales after the log's end.
+- With `--sales`, a rise in calls that wear can explain as well, as when most units went on sale together, isn't marked as a surge.

@@ -8,8 +8,8 @@ import ./service { Service }
 import ./weeks { Week }
 
 // `batch` and `week` are indexed from the week `first`. Where there were no cells to fit, an age's
-// rate is 0 and the other effects are 1.
-// If units have waited in stock, `age` is by weeks in service.
+// rate is 0 and the other effects are 1. If units have waited in stock, `age` is by weeks in
+// service, and one that no unit had takes its rate from its neighbors.
 pub data Model {
   first: Week,
   age: List<F64>,

@@ -44,3 +44,10 @@ expect_text out 'Suspect run: 2026-W15 to 2026-W18'
 { cat "$sample/calls.csv"; echo TYPO1,2026-W10,2027-01-03; } > typo.csv
 expect_exit 1 "$PROGRAM" "$sample/production.csv" typo.csv
 expect_text err 'serial TYPO1 failed on 2027-01-03'
+
+# This sample was made up with a threefold run in weeks 10 to 13, which was shipped ten weeks late.
+sample=$sample/with-sales
+expect_exit 0 "$PROGRAM" "$sample/production.csv" "$sample/calls.csv" --sales "$sample/sales.csv"
+expect_text err 'units made in 2026-W10 to 2026-W13 fail at 3.5×'
+expect_text out 'In that run: 43,600 made, 556 failed, 42,244 in service, 800 in stock.'
+expect_text err 'Not sold yet: 2026-W24 to 2026-W25 (21,600 in stock).'
