@@ -1,7 +1,7 @@
 # Notes
 
 ## Open questions
-- **If a slow seller brings as many calls as a full batch, is it bad, or is that news?** Without sales, news that brings as many calls from every batch would explain it, and rule 4 wins. But the ticket on sales has just such a run outlined (its case 3), as rule 9 asks. So where a run and the other batches differ in the share that's sold, such news clears the run only if it fits clearly better, as when it starts and ends. README.md gives the cost in false outlines.
+- **What should the table give for a week that isn't N weeks old yet?** The ticket's formula would count the weeks still to come as free of failures, which flatters that week and `all`. Rule 3 forbids that, so it wins. Until the log reaches the Sunday of a week's age N − 1, its row has `made` and the failures so far, but `per_1000` is empty, and it's left out of all three numbers in `all`. So `all` can be less than the sum of the rows, and is `all,0,0,` if no week is old enough.
 
 ## Rules that must always hold
 1. However often people call about one serial number, it counts as one failure.
@@ -15,15 +15,18 @@
 9. Waiting in stock never gets a batch outlined or a week marked as a surge, and doesn't hide a run whose sold units plainly fail more.
 10. An unsold unit is in no rate. In a run's numbers, each unit made is exactly one of failed, in service and in stock.
 11. If every unit is sold in the week it's made, the cells, runs and surges are the same as without `--sales`.
+12. A failure that's in the table is also in the map, under the same production week.
+13. Asking for the table changes neither the saved picture nor the findings.
 
 ## Other rules
 - `--as-of` is optional. So without it, a log that was cut off on a Monday, and is read a week later, shows a seventh of its last week's rates.
 - If two calls about one serial number disagree, the earliest failure date wins, and then the earliest production week.
 - A spike in one calendar week is shaded but not outlined, even if it's in only a few batches.
 - Rule 4 comes ahead of rule 5, so a run that news could explain as well is shaded but not outlined. The owner accepts the limits that README.md gives for months of news.
-- Rates are per working unit, and not per unit made. With `--sales`, a cell's working units are those sold up to and including its week, less the failures in earlier weeks.
+- Where a run and the other batches differ in the share that's sold, news that brings as many calls from every batch clears the run only if it fits clearly better. The owner accepts the limits that README.md gives for such a slow seller.
+- The map's rates are per working unit, and only the table's are per unit made. With `--sales`, a cell's working units are those sold up to and including its week, less the failures in earlier weeks.
 - A unit's age is the ISO week that it failed in minus the one that it was made in, so it starts at 0.
-- If the log ends partway through a week, that week's rates are scaled by the days that it covers.
+- If the log ends partway through a week, that week's rates in the map are scaled by the days that it covers. The table scales nothing, and waits for the week to end.
 - A week with no production is a blank column. So is a batch with nothing sold, and like a shutdown it's off the axis if it's at either end. A cell with no working units is blank, and its column resumes if more are sold.
 - Serial numbers are compared without surrounding spaces of any kind or ASCII case, and column names likewise. Commas, semicolons, tabs and bars all work as separators.
 - A quoted note that runs on over another call or another row of sales is refused, even if it's a row that was pasted into a note. Other notes of several lines are read, and the production file isn't checked for this.
@@ -45,3 +48,6 @@
 - The last findings are the stretches of batches that were made by the log's end and had nothing sold, oldest first. A shutdown doesn't break a stretch, and doesn't begin or end one.
 - Sales are refused for the first of these: a row that can't be read, is of an unlisted week or is sold before its week, even if it has no units; the oldest batch with more sold than made; the oldest batch that has had more failures than sales by some week of the log; and nothing sold by the last week. The first two cover sales after the log's end.
 - With `--sales`, a rise in calls that wear can explain as well, as when most units went on sale together, isn't marked as a surge.
+- The table has a row for each week that's listed, even one that's after the log's end, and none for a week that isn't.
+- The picture is saved before the table is printed, so there's no table if it can't be saved.
+- `--table` with `--sales` is refused before any file is read. So is an N that doesn't fit in 64 bits.
