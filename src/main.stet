@@ -1,8 +1,9 @@
-// complaints PRODUCTION CALLS [--sales FILE] [--as-of DATE] [--out FILE]
+// complaints PRODUCTION CALLS [--sales FILE] [--as-of DATE] [--out FILE] [--table N]
 import cli
 import io
 import system
 import time
+import ./early
 import ./input { Invalid }
 import ./picture
 import ./report { Report }
@@ -15,14 +16,18 @@ data Options {
   sales: cli.File?,  // CSV with the columns week, sold and units: count only units that are sold
   as_of: Day?,  // the log's last day (default: the latest failure's Sunday, or today if sooner)
   out: cli.File?,  // save the SVG here instead of printing it
+  table_weeks: early.Span?,  // print a CSV table of failures in the first N weeks, and not the SVG
 }
+  where table_weeks is none or sales is none,
+    "--table can't be used with --sales: the log doesn't say when a failed unit was sold"
 
 Options is cli.Cli {
   production as "PRODUCTION",
   calls as "CALLS",
   sales as "--sales FILE",
   as_of as "--as-of DATE",
-  out as "-o --out FILE"
+  out as "-o --out FILE",
+  table_weeks as "--table N"
 }
 
 // The ways that a run can fail. Each one holds the message for the user.
@@ -38,7 +43,7 @@ fn refuse_to_replace(source: cli.File, out: cli.File) {
   if is_same { fail Problem.bad_file("--out is one of the inputs") }
 }
 
-// The picture is all that's ever written, and only `run` writes it.
+// The picture is all that's ever saved, and only `run` writes it.
 claim never uses files except [files.read, io.save_or_print]
 claim never uses io.save_or_print except [run]
 
@@ -77,9 +82,18 @@ fn run(options: Options) {
     fail Problem.bad_data(e.message)
   }
 
-  drawn = picture.draw(outcome)
-  io.save_or_print(options.out?.path(), add => add(drawn)) catch e {
-    fail Problem.write_failed("couldn't write the picture: {e}")
+  if options.out is not none or options.table_weeks is none {
+    drawn = picture.draw(outcome)
+    io.save_or_print(options.out?.path(), add => add(drawn)) catch e {
+      fail Problem.write_failed("couldn't write the picture: {e}")
+    }
+  }
+
+  if options.table_weeks is some(span) {
+    text = early.csv(early.rows(outcome.counted, span))
+    io.with_stdout(add => add(text)) catch e {
+      fail Problem.write_failed("couldn't write the table: {e}")
+    }
   }
 
   io.print_error(outcome.caption)

@@ -446,3 +446,179 @@ test "each run is followed by its numbers, and the picture has the worst one's" 
     )
   })
 }
+
+// Three batches, with six failures up to 2026-W09 and then the calls in `more`.
+fn write_three_batches(more: Str = "") {
+  write_file("made", "week,made\n2026-W02,1000\n2026-W03,2000\n2026-W04,500\n")
+  write_file(
+    "calls",
+    [
+      "serial,week,failed\nA1,2026-W02,2026-01-05\nA2,2026-W02,2026-02-01\nA3,2026-W02,2026-02-02",
+      "B1,2026-W03,2026-02-02\nB2,2026-W03,2026-02-09\nC1,2026-W04,2026-02-25\n{more}",
+    ].join("\n"),
+  )
+}
+
+// Runs the command with and without the table, and checks that it prints `lines` under the header
+// and changes nothing else. Returns what it said on standard error.
+fn check_table(span: Int, others: Str, lines: [Str]) -> Text {
+  plain = run_command("made calls {others}")
+  printed = "week,made,failed,per_1000\n{lines.join("\n")}\n"
+  expected = CommandResult { exit_code: 0, stdout: printed, stderr: plain.stderr }
+  expect run_command("made calls --table {span} {others}") == expected
+  expect run_command("made calls --table {span} {others} --out map.svg") == expected
+  expect read_file("map.svg") == plain.stdout
+  plain.stderr
+}
+
+test "--table prints each week's failures in its first N weeks" with scenarios {
+  with_tool(() => {
+    write_three_batches()
+    expect check_table(4, "", [
+      "2026-W02,1000,2,2.00", "2026-W03,2000,1,0.50", "2026-W04,500,0,0.00", "all,3500,3,0.86",
+    ]).starts_with("6 failures up to 2026-03-01")
+  })
+}
+
+test "the table counts a serial number once, on its earliest date" with scenarios {
+  with_tool(() => {
+    write_file("made", "week,made\n2026-W02,400\n2026-W03,600\n")
+    write_file(
+      "calls",
+      [
+        "serial,week,failed\nK1,2026-W02,2026-02-03\nk1,2026-W02,2026-01-14",
+        "K2,2026-W02,2026-01-06\nK2,2026-W02,2026-01-13\nK3,2026-W03,2026-01-25",
+        "K4,2026-W03,2026-01-26\nK5,2026-W03,2026-03-02\n",
+      ].join("\n"),
+    )
+    expect check_table(2, "--as-of 2026-02-18", [
+      "2026-W02,400,2,5.00", "2026-W03,600,1,1.67", "all,1000,3,3.00",
+    ]).starts_with("4 failures up to 2026-02-18, from 7 calls (2 repeats, 1 failed later).")
+  })
+}
+
+test "its figures are rounded, and have no thousands separators" with scenarios {
+  with_tool(() => {
+    write_file(
+      "made",
+      "week,made\n2026-W02,40000\n2026-W03,8000\n2026-W04,1200000\n2026-W05,3\n2026-W06,2\n",
+    )
+    write_file(
+      "calls",
+      [
+        "serial,week,failed\nA1,2026-W02,2026-01-07\nA2,2026-W02,2026-01-14",
+        "A3,2026-W02,2026-01-21\nB1,2026-W03,2026-01-20\nC1,2026-W04,2026-01-27",
+        "D1,2026-W05,2026-01-28\nD2,2026-W05,2026-02-11\nE1,2026-W06,2026-02-03",
+        "E2,2026-W06,2026-02-04\n",
+      ].join("\n"),
+    )
+    _ = check_table(3, "--as-of 2026-03-29", [
+      "2026-W02,40000,3,0.08",
+      "2026-W03,8000,1,0.13",
+      "2026-W04,1200000,1,0.00",
+      "2026-W05,3,2,666.67",
+      "2026-W06,2,2,1000.00",
+      "all,1248005,9,0.01",
+    ])
+  })
+}
+
+test "its rows are the listed weeks, oldest first and by their ISO names" with scenarios {
+  with_tool(() => {
+    write_file("made", "week,made\n2021-W03,250\n2021-01-01,800\n2021-W01,0\n2020-12-23,300\n")
+    write_file(
+      "calls",
+      [
+        "serial,week,failed\nA1,2020-W52,2020-12-27\nA2,2020-W52,2020-12-28",
+        "B1,2020-W53,2020-12-29\nB2,2020-12-30,2021-01-03\nB3,2020-W53,2021-01-04",
+        "C1,2021-W03,2021-01-26\n",
+      ].join("\n"),
+    )
+    _ = check_table(1, "", [
+      "2020-W52,300,1,3.33",
+      "2020-W53,800,2,2.50",
+      "2021-W01,0,0,",
+      "2021-W03,250,0,0.00",
+      "all,1350,3,2.22",
+    ])
+  })
+}
+
+test "a suspect run is still found and drawn with the table" with scenarios {
+  with_tool(() => {
+    zero = (weeks.parse("2026-W01") else panic("that's a week")) - 1
+    var production = "week,made\n", log = copy header
+    for batch in 2..=9 {
+      production += "2026-W0{batch},10000\n"
+      for week in batch..=23 {
+        for unit in 0..if batch is 5 | 6 { 4 } else { 1 } {
+          log += "S{batch}-{week}-{unit},2026-W0{batch},{weeks.sunday(zero + week)}\n"
+        }
+      }
+    }
+
+    write_file("made", production)
+    write_file("calls", log)
+    expect check_table(13, "", [
+      "2026-W02,10000,13,1.30",
+      "2026-W03,10000,13,1.30",
+      "2026-W04,10000,13,1.30",
+      "2026-W05,10000,52,5.20",
+      "2026-W06,10000,52,5.20",
+      "2026-W07,10000,13,1.30",
+      "2026-W08,10000,13,1.30",
+      "2026-W09,10000,13,1.30",
+      "all,80000,182,2.28",
+    ]).contains("Suspect run: units made in 2026-W05 to 2026-W06")
+  })
+}
+
+test "a week that's too young has no figure, and doesn't lower the total's" with scenarios {
+  with_tool(() => {
+    write_three_batches()
+    _ = check_table(7, "", [
+      "2026-W02,1000,3,3.00", "2026-W03,2000,2,1.00", "2026-W04,500,1,", "all,3000,5,1.67",
+    ])
+    _ = check_table(1, "--as-of 2026-01-14", [
+      "2026-W02,1000,1,1.00", "2026-W03,2000,0,", "2026-W04,500,0,", "all,1000,1,1.00",
+    ])
+  })
+}
+
+test "N has to be a whole number, 1 or more" with scenarios {
+  span = each("0", "-1", "1.5", "13w", "")
+  with_tool(() => {
+    refused = run_command("made calls --table {span}")
+    expect refused.exit_code == 2 and refused.stdout == ""
+    expect refused.stderr.lines()[0].contains("--table")
+  })
+}
+
+test "--table can't be used with --sales, whatever the files hold" with scenarios {
+  with_tool(() => {
+    write_three_batches()
+    write_file(
+      "sales",
+      "week,sold,units\n2026-W02,2026-W02,1000\n2026-W03,2026-W03,2000\n2026-W04,2026-W04,500\n",
+    )
+    for files in ["made calls", "calls missing"] {
+      refused = run_command("{files} --table 4 --sales sales -o map.svg")
+      expect refused.exit_code == 2 and refused.stdout == ""
+      expect refused.stderr.starts_with("complaints: --table can't be used with --sales: ")
+    }
+
+    expect read_file("map.svg") is none
+  })
+}
+
+test "there's no table if the log is refused, or the picture can't be saved" with scenarios {
+  with_tool(() => {
+    expect run_command("made calls --table 4 -o calls") == refusal(2, "--out is one of the inputs")
+    unsaved = run_command("made calls --table 4 -o nowhere/map.svg")
+    expect unsaved.exit_code == 3 and unsaved.stdout == ""
+
+    write_three_batches("Z9,2026-W05,2026-02-26\n")
+    expect run_command("made calls --table 4")
+      == refusal(1, "serial Z9 was made in 2026-W05, which the production figures don't list")
+  })
+}

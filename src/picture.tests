@@ -2,7 +2,7 @@ import colors
 import time { Date }
 import ./analysis { Analysis }
 import ./calls { Call, Failure }
-import ./grid { Units }
+import ./grid { Grid, Units }
 import ./markets
 import ./planted { Bump, World }
 import ./ranges { Estimate }
@@ -12,7 +12,8 @@ import ./weeks { Day, Week }
 fn picture_of(world: World) -> Text {
   (cells, extent) = (world.cells(), world.extent())
   as_of = weeks.sunday(extent.now)
-  draw(Report { as_of, cells, extent, analysis: Analysis(cells, extent), caption: "" })
+  counted = Grid(Map(), [], as_of)  // Only the table uses this.
+  draw(Report { as_of, counted, cells, extent, analysis: Analysis(cells, extent), caption: "" })
 }
 
 test "only the ages that a batch has reached are shaded" {

@@ -10,6 +10,7 @@ import ./weeks { Day, Week }
 
 pub data Report {
   as_of: Day,  // the last day of the log
+  counted: Grid,
   cells: List<Cell>,
   extent: Extent,
   analysis: Analysis,
@@ -144,6 +145,7 @@ pub fn Report.new(
 
   Report {
     as_of,
+    counted,
     cells,
     extent,
     analysis: Analysis(cells, extent),

@@ -1,6 +1,7 @@
 #!/usr/bin/env python3
 # Runs the built program on ten years of production and about a million calls, with a known bad run
-# and a known surge, and checks the SVG with a real XML parser.
+# and a known surge, and checks the SVG with a real XML parser. Then it does the same run with a
+# table.
 import datetime
 import os
 import random
@@ -10,10 +11,12 @@ from xml.etree import ElementTree
 WEEKS = 520
 BAD_BATCHES = range(200, 208)
 SURGE_WEEK = 400
+SPAN = 13
 
 rng = random.Random(1)
 days = [str(datetime.date(2016, 1, 4) + datetime.timedelta(weeks=week)) for week in range(WEEKS)]
 failures = repeats = 0
+early = [0] * WEEKS
 with open("made.csv", "w") as made, open("calls.csv", "w") as calls:
     made.write("week,made\n")
     calls.write("serial,week,failed\n")
@@ -24,6 +27,7 @@ with open("made.csv", "w") as made, open("calls.csv", "w") as calls:
             mean += 40 if week == SURGE_WEEK else 0
             for _ in range(max(round(rng.gauss(mean, mean**0.5)), 0)):
                 failures += 1
+                early[batch] += week - batch < SPAN
                 is_repeated = rng.random() < 0.1
                 repeats += is_repeated
                 calls.write(f"S{failures},{days[batch]},{days[week]}\n" * (1 + is_repeated))
@@ -39,3 +43,20 @@ assert surge.endswith("in 2023-W36."), surge
 picture = ElementTree.fromstring(run.stdout)
 assert len(picture.find(".//*[@id='cells']")) == WEEKS * (WEEKS + 1) // 2
 assert len(picture.findall(".//*[@class='outline']")) == 1
+
+with_table = subprocess.run(
+    [*run.args, "--table", str(SPAN), "--out", "map.svg"], capture_output=True, check=True
+)
+with open("map.svg", "rb") as saved:
+    assert saved.read() == run.stdout and with_table.stderr == run.stderr
+
+old_enough = WEEKS - SPAN + 1
+expected = ["week,made,failed,per_1000"]
+for batch, failed in enumerate(early):
+    year, week, _ = datetime.date.fromisoformat(days[batch]).isocalendar()
+    figure = f"{failed / 100:.2f}" if batch < old_enough else ""
+    expected.append(f"{year}-W{week:02},100000,{failed},{figure}")
+
+failed = sum(early[:old_enough])
+expected.append(f"all,{old_enough * 100000},{failed},{failed / old_enough / 100:.2f}")
+assert with_table.stdout.decode() == "\n".join(expected) + "\n"

@@ -27,6 +27,11 @@ ln -s calls.csv link.csv
 expect_exit 2 "$PROGRAM" made.csv calls.csv --out link.csv
 expect_text err '--out is one of the inputs'
 
+if [ -w /dev/full ]; then
+  expect_exit 3 sh -c '"$PROGRAM" made.csv calls.csv --table 2 > /dev/full'
+  expect_text err "couldn't write the table"
+fi
+
 expect_exit 2 "$PROGRAM" made.csv missing
 expect_text err 'no such file or folder'
 
