@@ -68,6 +68,18 @@ fn run(options: Options) {
       }
   }
 
+  // The picture and the table are both of that report, which doesn't depend on --table.
+  claim before picture.draw(shown) {
+    any Report.new(_, _, _, _, _) returned made { identical(made, shown) }
+  }
+
+  claim before early.rows(counted, span) {
+    options.table_weeks == span
+      and any Report.new(_, _, _, _, sold) returned made {
+        sold is none and identical(made.counted, counted)
+      }
+  }
+
   production = read(options.production, text => input.read_production(text))
   log = read(options.calls, text => input.read_calls(text))
   sold = options.sales.map(file => read(file, text => input.read_sales(text, production)))

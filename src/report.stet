@@ -91,6 +91,12 @@ pub fn Report.new(
       }
   }
 
+  // The table is made from the same counts as those cells.
+  claim if succeeds {
+    Grid(production, one_per_serial(log), result.as_of, sold) returns counts
+      and identical(result.counted, counts)
+  }
+
   // The findings come from those cells.
   claim if succeeds {
     identical(result.analysis, Analysis(result.cells, result.extent))
