@@ -66,6 +66,7 @@ pub proof fn rows_are_true(
     }
   }
 
+  // A span may go on past a batch's last cell.
   prove every made_in: Int, week: Int {
     grid.count_before(failures, as_of, made_in, week)
       == grid.count_before(failures, as_of, made_in, min(week, weeks.of(as_of) + 1))
