@@ -1,7 +1,7 @@
 # Notes
 
 ## Open questions
-- **What should the table give for a week that isn't N weeks old yet?** The ticket's formula would count the weeks still to come as free of failures, which flatters that week and `all`. Rule 3 forbids that, so it wins. Until the log reaches the Sunday of a week's age N − 1, its row has `made` and the failures so far, but `per_1000` is empty, and it's left out of all three numbers in `all`. So `all` can be less than the sum of the rows, and is `all,0,0,` if no week is old enough.
+None.
 
 ## Rules that must always hold
 1. However often people call about one serial number, it counts as one failure.
@@ -10,7 +10,7 @@
 4. A surge that hits all batches in the same calendar week is never outlined as a bad batch.
 5. A run of weeks that plainly fails more than the others is outlined, even if it's most of production, and with wear and news on top of it.
 6. The picture never replaces an input file, and the sales are one.
-7. No call is lost or merged with another because of what's typed in a note: it's counted, or the log is refused. Nor is a row of sales lost that way.
+7. No call is lost or merged with another because of what's typed in a note: it's counted, or the log is refused. Nor is a row of sales lost that way. The owner accepts one gap: stray quotes can hide a call if one of the two rows has another mistake.
 8. A log that an earlier version drew keeps the same cells, unless it's refused for a lone late date, or for rule 7.
 9. Waiting in stock never gets a batch outlined or a week marked as a surge, and doesn't hide a run whose sold units plainly fail more.
 10. An unsold unit is in no rate. In a run's numbers, each unit made is exactly one of failed, in service and in stock.
@@ -19,7 +19,8 @@
 13. Asking for the table changes neither the saved picture nor the findings.
 
 ## Other rules
-- `--as-of` is optional. So without it, a log that was cut off on a Monday, and is read a week later, shows a seventh of its last week's rates.
+- The owner has settled these as built, and README.md gives each limit: a week that isn't N weeks old has no figure in the table, and stays out of `all`; stray quotes can hide a production row; the log has no start; a run's ratio covers its whole life; serial numbers are taken as typed; two batches are too few to judge; and a ten-year log with dozens of runs takes minutes.
+- `--as-of` stays optional, as the owner has settled. So without it, a log that was cut off on a Monday, and is read a week later, shows a seventh of its last week's rates.
 - If two calls about one serial number disagree, the earliest failure date wins, and then the earliest production week.
 - A spike in one calendar week is shaded but not outlined, even if it's in only a few batches.
 - Rule 4 comes ahead of rule 5, so a run that news could explain as well is shaded but not outlined. The owner accepts the limits that README.md gives for months of news.
