@@ -124,7 +124,7 @@ fn findings_of_twenty(count: fn(Int, Int) -> Int) -> List<Text> {
 
   write_file("made", production)
   write_file("calls", log)
-  run_command("made calls").stderr.lines()[1..].map(line => Text(line))
+  findings("made calls")
 }
 
 test "a defect that went unnoticed for most of production is outlined" with scenarios {
@@ -145,6 +145,55 @@ test "three good weeks in the middle don't get the rest outlined, nor does a sur
         "No run of production weeks stands out.",
         "Surge: failures across the batches rose to 6.0× a quiet week's in 2026-W17.",
       ]
+  })
+}
+
+// Some batches from 2026-W01, followed up to the week `last`. `count` gives the failures for each
+// batch and age. Weeks have their numbers in 2026.
+fn write_log(batches: Int, last: Int, made_in: fn(Int) -> Int, count: fn(Int, Int) -> Int) {
+  zero = (weeks.parse("2026-W01") else panic("that's a week")) - 1
+  var production = "week,made\n", log = copy header
+  for batch in 1..=batches {
+    name = weeks.name(zero + batch)
+    production += "{name},{made_in(batch)}\n"
+    for age in 0..=last - batch {
+      for unit in 0..count(batch, age) {
+        log += "S{batch}-{age}-{unit},{name},{weeks.sunday(zero + batch + age)}\n"
+      }
+    }
+  }
+
+  write_file("made", production)
+  write_file("calls", log)
+}
+
+fn findings(arguments: Str = "made calls -o map.svg") -> List<Text> {
+  run_command(arguments).stderr.lines()[1..].map(line => Text(line))
+}
+
+test "a run of small batches is outlined, though it brings no more calls" with scenarios {
+  with_tool(() => {
+    write_log(16, 24, batch => if 9 <= batch <= 12 { 1000 } else { 10_000 }, (_, _) => 5)
+    expect findings()
+      == ["Suspect run: units made in 2026-W09 to 2026-W12 fail at 10.3× the rate of the others."]
+  })
+}
+
+test "but not for news that brings as many calls from every batch" with scenarios {
+  with_tool(() => {
+    write_log(
+      16,
+      24,
+      batch => if 9 <= batch <= 12 { 2000 } else { 10_000 },
+      (batch, age) => {
+        (if 9 <= batch <= 12 { 1 } else { 5 }) + (if 17 <= batch + age <= 18 { 20 } else { 0 })
+      },
+    )
+
+    expect findings() == [
+      "No run of production weeks stands out.",
+      "Surge: failures across the batches rose to 6.0× a quiet week's in 2026-W17 to 2026-W18.",
+    ]
   })
 }
 
@@ -320,7 +369,7 @@ fn findings_of_twelve(
   write_file("made", production)
   write_file("calls", log)
   write_file("sales", sold)
-  run_command("made calls --sales sales -o map.svg").stderr.lines()[1..].map(line => Text(line))
+  findings("made calls --sales sales -o map.svg")
 }
 
 fn in_halves(first: Int, second: Int) -> List<(Int, Int)> { [(first, 25_000), (second, 25_000)] }
