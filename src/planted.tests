@@ -35,6 +35,7 @@ pub data World {
   weeks: Int = 40,
   units: Int = 1_000_000,  // in a batch of the usual size
   usual: F64 = 5.0,        // failures in an ordinary cell, while all its units still work
+  volumes: List<F64> = [1.0, 1.5, 0.5, 1.25, 0.75],  // the batches' sizes, over and over
   wear: Wear = :rising,
   runs: List<Bump> = [],
   surges: List<Bump> = [],
@@ -44,11 +45,11 @@ pub data World {
   seed: Int? = none,          // without one, each cell gets its mean
 }
 
-fn volume(batch: Week) -> F64 { [1.0, 1.5, 0.5, 1.25, 0.75][batch % 5] }
+fn World.volume(self, batch: Week) -> F64 { @volumes[batch % @volumes.size] }
 
 pub fn World.made(self, batch: Week) -> Units {
   if @shutdown.has(batch) { return 0 }
-  (F64(@units) * volume(batch)).to_int() else panic("that's finite")
+  (F64(@units) * @volume(batch)).to_int() else panic("that's finite")
 }
 
 pub fn World.extent(self) -> Extent {
@@ -59,7 +60,7 @@ pub fn World.extent(self) -> Extent {
 // The failures that the planted causes lead to in a cell, on average. Its units were in stock for
 // `waited` weeks.
 pub fn World.mean(self, cell: Cell, waited: Int = 0) -> F64 {
-  ordinary = @usual * volume(cell.batch)
+  ordinary = @usual * @volume(cell.batch)
   quiet = ordinary * @wear.at(cell.week - cell.batch - waited) * size_at(@runs, cell.batch)
   extra = (size_at(@surges, cell.week) - 1.0) * match @shape {
     :multiplies => quiet

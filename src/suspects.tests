@@ -580,3 +580,31 @@ test "months of news aren't outlined where batches sell at different speeds" {
   world = World { batches: 14, weeks: 24, usual: 50.0, surges, shape: each(Shape.all), seed: 1 }
   expect outlined_with(each(Selling.unevenly, Selling.in_season, Selling.slow_run), world) == []
 }
+
+// Sixteen batches of one size, but for those of `odd`, which are `volume` times as large.
+fn world_with_size(odd: Bump, volume: F64) -> World {
+  volumes = List.filled_by(16, batch => if odd.first <= batch <= odd.last { volume } else { 1.0 })
+  World { batches: 16, weeks: 24, usual: 40.0, volumes }
+}
+
+test "a plain run is outlined whatever the size of its batches, with or without stock" {
+  set_time_limit(120s)
+  (volume, size) = (each(0.1, 0.2, 0.5, 5.0), each(2.0, 5.0, 10.0))
+  for seed in 0..12 {
+    run = Bump { first: seed, last: seed + 1 + seed % 4, size }
+    wear = [Wear.flat, Wear.flat, Wear.rising][seed % 3]
+    world = World { ..world_with_size(run, volume), runs: [run], wear, seed }
+    found = if seed % 2 == 0 { outlined(world) } else { outlined_with(:steadily, world) }
+    expect found == planted_runs(world)
+  }
+}
+
+test "news that brings as many calls from every batch doesn't get a run of small ones outlined" {
+  set_time_limit(120s)
+  (volume, length) = (each(0.1, 0.2, 0.5), each(1, 2, 6, 12))
+  for seed in 0..12 {
+    small = world_with_size(Bump { first: seed, last: seed + 3, size: 1.0 }, volume)
+    surges = [Bump { first: 23 - seed - length, last: 22 - seed, size: 5.0 }]
+    expect outlined(World { ..small, wear: :flat, surges, shape: :adds_to_batch, seed }) == []
+  }
+}
