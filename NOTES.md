@@ -24,7 +24,7 @@ None.
 - If two calls about one serial number disagree, the earliest failure date wins, and then the earliest production week.
 - A spike in one calendar week is shaded but not outlined, even if it's in only a few batches.
 - Rule 4 comes ahead of rule 5, so a run that news could explain as well is shaded but not outlined. The owner accepts the limits that README.md gives for months of news.
-- Where a run and the other batches differ in the share that's sold, news that brings as many calls from every batch clears the run only if it fits clearly better. The owner accepts the limits that README.md gives for such a slow seller.
+- Where a run's batches are smaller than the others, or differ from them in the share that's sold, news that brings as many calls from every batch clears the run only if it fits clearly better. It does so if the run only stands out in weeks when all the batches' calls were up. The owner accepts the limits that README.md gives for a slow seller.
 - The map's rates are per working unit, and only the table's are per unit made. With `--sales`, a cell's working units are those sold up to and including its week, less the failures in earlier weeks.
 - A unit's age is the ISO week that it failed in minus the one that it was made in, so it starts at 0.
 - If the log ends partway through a week, that week's rates in the map are scaled by the days that it covers. The table scales nothing, and waits for the week to end.

@@ -8,7 +8,7 @@
 // Or news may add as many calls to every batch, whatever its size, so that small ones look bad.
 // Where units are in stock, a batch may get all of those calls, or only the share that's in
 // service.
-import ./fit { Factor, Tally, Wear }
+import ./fit { Factor, Model, Tally, Wear }
 import ./grid { Cell, Extent }
 import ./runs { Run }
 
@@ -22,19 +22,21 @@ const most_stages = 30
 pub fn leaves_standing(run: Run, cells: [Cell], extent: Extent, needed: F64) -> Bool {
   require cells.any(cell => cell.failures > 0)
 
-  limit = week_limit(run, cells, extent)
+  main_fit = run.fit(cells, extent)
+  limit = week_limit(main_fit, cells)
   failures = fit.smoothed_failures(cells)
   spreads = Spread.all.filter(spread => spread != :by_share_sold or extent.service is not none)
-  var alike =
-    spreads.map(spread => Rival(cells, extent, spread, spread.handicap(run, cells, needed), _ => 0))
-  var apart = spreads.map(spread => {
-    Rival(
-      cells,
-      extent,
-      spread,
-      spread.handicap(run, cells, needed),
-      cell => if run.has(cell.batch) { 1 } else { 0 },
-    )
+  mimics = spreads.filter(spread => spread.mimics(run, cells))
+  handicap = if mimics.is_empty() {
+    0.0
+  } else {
+    mimic_handicap(run, main_fit, cells, extent, needed)
+  }
+
+  entrants = spreads.map(spread => (spread, if mimics.has(spread) { handicap } else { 0.0 }))
+  var alike = entrants.map(((spread, cost)) => Rival(cells, extent, spread, cost, _ => 0))
+  var apart = entrants.map(((spread, cost)) => {
+    Rival(cells, extent, spread, cost, cell => Int(run.has(cell.batch)))
   })
 
   for stage in 1..=most_stages {
@@ -60,9 +62,8 @@ fn least_deviance(rivals: [Rival], more_stages: Int) -> F64 {
 // The calendar weeks may differ as much as they do in the main fit, and no more. If they were free,
 // weeks that fall steeply and ages that rise as steeply could pick out any batch beside a shutdown,
 // in a log that has no news at all. Returns the largest effect, whose inverse is the smallest.
-fn week_limit(run: Run, cells: [Cell], extent: Extent) -> F64 {
-  model = run.fit(cells, extent)
-  effects = cells.map(cell => model.week[cell.week - extent.first])
+fn week_limit(model: Model, cells: [Cell]) -> F64 {
+  effects = cells.map(cell => model.week[cell.week - model.first])
   highest = effects.max_by(effect => effect) else panic("there are cells")
   lowest = effects.min_by(effect => effect) else panic("there are cells")
   (highest / lowest).sqrt()
@@ -79,25 +80,48 @@ fn Spread.weight(self, cell: Cell) -> F64 {
   }
 }
 
-// A run and the other batches differ in stock if one has sold this many times the other's share.
-const unlike_stock = 1.25
+// A run and the other batches differ in size, or in the share that's sold, if one has this many
+// times the other's.
+const unlike = 1.25
 
-// A bad run that's mostly in stock may bring just as many calls as the others, week after week, and
-// news by batch would always explain that. News by share sold does the same if it's the others that
-// are in stock. Such news has to fit clearly better than the run does, and by chance it gains up to
-// 1 in deviance for each week.
-fn Spread.handicap(self, run: Run, cells: [Cell], needed: F64) -> F64 {
-  ours = share_sold(cells.filter(cell => run.has(cell.batch)))
-  theirs = share_sold(cells.filter(cell => not run.has(cell.batch)))
-  is_helped_by_stock = match self {
+// A bad run that's small or mostly in stock may bring just as many calls as the others, week after
+// week, and news by batch would always explain that. News by share sold does the same if the run is
+// small, or if it's the others that are in stock.
+fn Spread.mimics(self, run: Run, cells: [Cell]) -> Bool {
+  ours = cells.filter(cell => run.has(cell.batch))
+  theirs = cells.filter(cell => not run.has(cell.batch))
+  is_small = mean_size(theirs) > unlike * mean_size(ours)
+  match self {
     :by_unit => false
-    :by_batch => theirs > unlike_stock * ours
-    :by_share_sold => ours > unlike_stock * theirs
+    :by_batch => is_small or share_sold(theirs) > unlike * share_sold(ours)
+    :by_share_sold => is_small or share_sold(ours) > unlike * share_sold(theirs)
   }
+}
 
-  if not is_helped_by_stock { return 0.0 }
+// Such news has to fit clearly better than the run does, and by chance it gains up to 1 in deviance
+// for each week. But if the run only stands out in weeks when all the batches' calls were up, the
+// log has shown the news, and it has nothing more to prove.
+fn mimic_handicap(run: Run, main_fit: Model, cells: [Cell], extent: Extent, needed: F64) -> F64 {
+  calm = calm_weeks(main_fit, cells)
+  gain = fit.grouped(calm, extent, _ => 0).deviance(calm) - run.fit(calm, extent).deviance(calm)
+  if gain < needed { return 0.0 }
+
   weeks = F64(Set.of(cells.filter(cell => run.has(cell.batch)).map(cell => cell.week)).size)
   needed + weeks + 2.0 * (2.0 * weeks).sqrt()
+}
+
+// A week is calm up to this many times the level of the week that's a quarter of the way up.
+const calm_range = 1.25
+
+// The cells of the weeks that show no sign of news.
+fn calm_weeks(model: Model, cells: [Cell]) -> List<Cell> {
+  calendar = Set.of(cells.map(cell => cell.week)).keys()
+  levels = calendar.map(week => model.week[week - model.first]).sorted_by(level => level)
+  cells.filter(cell => model.week[cell.week - model.first] <= calm_range * levels[levels.size / 4])
+}
+
+fn mean_size(cells: [Cell]) -> F64 {
+  cells.sum(cell => F64(cell.working + cell.in_stock)) / F64(cells.size)
 }
 
 fn share_sold(cells: [Cell]) -> F64 {

@@ -34,7 +34,7 @@ pub data World {
   batches: Int = 40,
   weeks: Int = 40,
   units: Int = 1_000_000,  // in a batch of the usual size
-  usual: F64 = 5.0,        // failures in an ordinary cell, while all its units still work
+  usual: F64 = 5.0,  // failures in an ordinary cell, while all its units still work
   volumes: List<F64> = [1.0, 1.5, 0.5, 1.25, 0.75],  // the batches' sizes, over and over
   wear: Wear = :rising,
   runs: List<Bump> = [],

@@ -593,7 +593,8 @@ test "a plain run is outlined whatever the size of its batches, with or without 
   for seed in 0..12 {
     run = Bump { first: seed, last: seed + 1 + seed % 4, size }
     wear = [Wear.flat, Wear.flat, Wear.rising][seed % 3]
-    world = World { ..world_with_size(run, volume), runs: [run], wear, seed }
+    usual = max(20.0 / volume, 20.0)
+    world = World { ..world_with_size(run, volume), usual, runs: [run], wear, seed }
     found = if seed % 2 == 0 { outlined(world) } else { outlined_with(:steadily, world) }
     expect found == planted_runs(world)
   }
