@@ -197,6 +197,18 @@ test "but not for news that brings as many calls from every batch" with scenario
   })
 }
 
+test "a defect that grows or fades is outlined without the weeks beside it" with scenarios {
+  with_tool(() => {
+    write_log(20, 26, _ => 10_000, (batch, _) => if 6 <= batch <= 15 { batch } else { 2 })
+    expect findings()
+      == ["Suspect run: units made in 2026-W06 to 2026-W15 fail at 5.0× the rate of the others."]
+
+    write_log(20, 26, _ => 10_000, (batch, _) => if 6 <= batch <= 15 { 21 - batch } else { 2 })
+    expect findings()
+      == ["Suspect run: units made in 2026-W06 to 2026-W15 fail at 5.5× the rate of the others."]
+  })
+}
+
 // Forty failures in the four weeks from Monday 2026-01-05, and then the calls in `later`.
 fn write_busy_month(later: Str) {
   var log = copy header
