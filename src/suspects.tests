@@ -609,3 +609,36 @@ test "news that brings as many calls from every batch doesn't get a run of small
     expect outlined(World { ..small, wear: :flat, surges, shape: :adds_to_batch, seed }) == []
   }
 }
+
+// How bad a run is from its first week to its last.
+type Course = grows | fades | peaks | jumps | drops
+
+// `along` goes from 0 to 1.
+fn Course.size(self, along: F64) -> F64 {
+  3.0
+    + 6.0 * match self {
+      :grows => along
+      :fades => 1.0 - along
+      :peaks => 1.0 - (2.0 * along - 1.0).abs()
+      :jumps => along.round()
+      :drops => 1.0 - along.round()
+    }
+}
+
+test "a run whose weeks differ is outlined exactly, at a ratio between its mildest and worst" {
+  set_time_limit(120s)
+  course = each(Course.all)
+  (first, last) = each((5, 14), (3, 10), (11, 20), (3, 20), (0, 9), (14, 23))
+  runs = List.filled_by(last - first + 1, at => {
+    Bump { first: first + at, last: first + at, size: course.size(F64(at) / F64(last - first)) }
+  })
+
+  for seed in 0..6 {
+    wear = [Wear.flat, Wear.rising, Wear.early][seed % 3]
+    surges = [Bump { first: 17, last: 17, size: [1.0, 5.0][seed % 2] }]
+    world = World { batches: 24, weeks: 30, usual: 30.0, wear, runs, surges, seed }
+    found = Analysis(world.cells(), world.extent()).suspects
+    expect found.map(suspect => (suspect.run.first, suspect.run.last)) == [(first, last)]
+    expect 3.0 < found[0].ratio < 9.0
+  }
+}
