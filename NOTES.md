@@ -37,6 +37,7 @@ None.
 - Without `--as-of`, ten years with no production and no failure is refused as a mistyped year, and so is a failure that's later than tomorrow in UTC. `--as-of` is taken at its word, even if it's in the future.
 - The four busy weeks before a lone late failure are Monday-to-Sunday weeks too: that of the last failure before the silence, and the three before it. That refusal comes ahead of the two above, and gives the serial number in capitals.
 - Several separate runs may be outlined. Where there isn't room for them all, the first that's found is kept. The picture's heading names the worst run and the highest surge, and standard error lists them all.
+- A run's ratio is its failures over those that ordinary batches would have had. If its weeks clearly differ, each is measured by itself, so the ratio lies between theirs. Weeks at the mild end of such a run are left out if they're under about 1.5 times the others.
 - A run's ratio leaves out a calendar week that would alone more than double it.
 - One outline may span a shutdown, whose blank columns are then inside it. A shutdown doesn't break a run, and its weeks don't count as batches.
 - The ranges come from random draws with a fixed seed, so the same input and end date always give the same picture.

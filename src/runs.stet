@@ -39,7 +39,7 @@ pub fn propose(cells: [Cell], extent: Extent, has_room: pure fn(Run) -> Bool) ->
     if best is some(run) { found.push_unique(run) }
   }
 
-  found.min_by(run => run.misfit(cells, extent))
+  found.min_by(run => misfit(run.fit(cells, extent), cells))
 }
 
 fn search(start: Model, cells: [Cell], extent: Extent, has_room: pure fn(Run) -> Bool) -> Run? {
@@ -55,15 +55,13 @@ fn search(start: Model, cells: [Cell], extent: Extent, has_room: pure fn(Run) ->
   run
 }
 
-// The deviance that's left once the run has an effect of its own, and the cost of the news in that
-// fit.
-fn Run.misfit(self, cells: [Cell], extent: Extent) -> F64 {
-  model = @fit(cells, extent)
+// The deviance that a fit leaves, and the cost of the news in it.
+pub fn misfit(model: Model, cells: [Cell]) -> F64 {
   model.deviance(cells) + news_cost * news_variance(model, cells)
 }
 
 // Each calendar week counts by its failures.
-fn news_variance(model: Model, cells: [Cell]) -> F64 {
+pub fn news_variance(model: Model, cells: [Cell]) -> F64 {
   effects = cells.map(cell => (model.expected(cell), model.week[cell.week - model.first].ln()))
   total = effects.sum(((count, _)) => count)
   mean = effects.sum(((count, effect)) => count * effect) / total

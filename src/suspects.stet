@@ -5,6 +5,7 @@ import ./fit { Tally }
 import ./grid { Cell, Extent }
 import ./runs { Run, min_ratio }
 import ./surges
+import ./uneven
 import ./weeks { Week }
 
 // `ratio` compares the run with the ordinary batches, at the same ages and in the same weeks.
@@ -56,7 +57,17 @@ pub fn find(quiet: [Cell], extent: Extent) -> List<Suspect> {
   // Pieces that leave less than a quarter are one run, even if a shutdown lies between them.
   sound = batches_in(quiet).count(batch => not found.any(run => run.has(batch)))
   joined = if sound < quarter { [spanning(found)] } else { join_neighbors(found) }
-  measure(joined, surges.without(quiet, set_aside), extent)
+  kept = surges.without(quiet, set_aside)
+  measure(
+    joined.map(run => uneven.trimmed(run, apart_from(joined, run, kept), extent)),
+    kept,
+    extent,
+  )
+}
+
+// Leaves out the batches of `all`, but for those of `run`.
+fn apart_from(all: [Run], run: Run, cells: [Cell]) -> List<Cell> {
+  cells.filter(cell => run.has(cell.batch) or not all.any(other => other.has(cell.batch)))
 }
 
 // Whether enough batches would be left to say what's ordinary, if `run` were outlined as well as
@@ -82,10 +93,7 @@ type Verdict = cleared | rests_on(Week) | bad(Run)
 // Judges each candidate by the batches that aren't in any, and stops at one that isn't cleared.
 fn judge_all(candidates: [Run], cells: [Cell], extent: Extent, batches: Int) -> Verdict {
   for run in candidates {
-    compared = cells.filter(
-      cell => run.has(cell.batch) or not candidates.any(other => other.has(cell.batch))
-    )
-    verdict = judge(run, compared, extent, batches)
+    verdict = judge(run, apart_from(candidates, run, cells), extent, batches)
     if verdict is not :cleared { return verdict }
   }
 
@@ -175,14 +183,18 @@ fn measure(bad_runs: [Run], cells: [Cell], extent: Extent) -> List<Suspect> {
   if bad_runs.is_empty() { return [] }
   ordinary = cells.first_where(cell => not bad_runs.any(run => run.has(cell.batch))) else return []
 
-  group_of_ordinary = bad_runs.size
-  model = fit.grouped(
-    cells,
-    extent,
-    batch => bad_runs.find_where(run => run.has(batch)) else group_of_ordinary,
-  )
-  measured =
-    bad_runs.map(run => Suspect { run, ratio: model.batch_ratio(run.first, ordinary.batch) })
+  // The batches of an even run share an effect, and those of an uneven one each have their own.
+  uneven_runs =
+    bad_runs.filter(run => uneven.is_uneven(run, apart_from(bad_runs, run, cells), extent))
+  model = fit.grouped(cells, extent, batch => {
+    run = bad_runs.first_where(run => run.has(batch)) else return 0
+    1 + (if uneven_runs.has(run) { batch } else { run.first }) - extent.first
+  })
+
+  measured = bad_runs.map(run => {
+    Suspect { run, ratio: model.ratio(cells.filter(cell => run.has(cell.batch)), ordinary.batch) }
+  })
+
   still_bad =
     measured.filter(suspect => suspect.ratio >= min_ratio and outlasts_any_week(suspect.run, cells))
   if still_bad.size == bad_runs.size { return still_bad }
