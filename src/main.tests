@@ -209,6 +209,44 @@ test "a defect that grows or fades is outlined without the weeks beside it" with
   })
 }
 
+fn fails_when_new(batch: Int, age: Int) -> Int {
+  if 9 <= batch <= 12 and age < 2 { 300 } else { 2 }
+}
+
+test "a run that fails when it's new is outlined, and isn't a surge" with scenarios {
+  with_tool(() => {
+    write_log(16, 20, _ => 10_000, fails_when_new)
+    run = "Suspect run: units made in 2026-W09 to 2026-W12 fail at 30.9× the rate of the others."
+    expect findings("made calls -o map.svg --table 4") == [run]
+
+    rows_of_table = run_command("made calls --table 4").stdout.lines()
+    expect rows_of_table[8..10] == ["2026-W08,10000,8,0.80", "2026-W09,10000,604,60.40"]
+    expect rows_of_table[17..] == ["all,160000,2512,15.70"]
+
+    write_file("made", ((read_file("made") else "").bytes) + "2026-W17,10000\n")
+    names = List.filled_by(16, at => "2026-W{(at + 1).zero_pad(2)}")
+    write_file("sales", "week,sold,units\n" + names.map(name => "{name},{name},10000\n").join(""))
+    expect findings("made calls -o map.svg --sales sales") == [
+      run,
+      "In that run: 40,000 made, 2,468 failed, 37,532 in service, 0 in stock.",
+      "Not sold yet: 2026-W17 (10,000 in stock).",
+    ]
+  })
+}
+
+test "a run that wears out early is outlined without the later weeks, or a surge" with scenarios {
+  with_tool(() => {
+    write_log(
+      16,
+      24,
+      _ => 10_000,
+      (batch, age) => if 4 <= batch <= 11 and age >= 10 { 40 } else { 4 },
+    )
+    expect findings()
+      == ["Suspect run: units made in 2026-W04 to 2026-W11 fail at 4.9× the rate of the others."]
+  })
+}
+
 // Forty failures in the four weeks from Monday 2026-01-05, and then the calls in `later`.
 fn write_busy_month(later: Str) {
   var log = copy header
