@@ -141,3 +141,65 @@ test "each profile shows its own cause where units wait in stock, too" {
     expect (2.0 * bar.value / mean).is_near(1.0, 0.1)
   }
 }
+
+// The times in service at which a run fails more.
+type Timing = on_arrival | when_new | less_and_less | for_a_while | when_old | more_and_more
+
+fn Timing.bumps(self, first: Int, last: Int) -> List<Bump> {
+  run = Bump { first, last, size: 60.0 }
+  match self {
+    :on_arrival => [Bump { ..run, oldest: 0 }]
+    :when_new => [Bump { ..run, oldest: 2 }]
+    :less_and_less => List.filled_by(5, age => Bump { ..run, size: 0.4.powi(age - 5), oldest: age })
+    :for_a_while => [Bump { ..run, youngest: 4, oldest: 6 }]
+    :when_old => [Bump { ..run, size: 8.0, youngest: 8 }]
+    :more_and_more =>
+      List.filled_by(8, n => Bump { ..run, size: F64(18 - 2 * n), youngest: 14 - n })
+  }
+}
+
+fn spans(found: Analysis) -> (List<(Int, Int)>, List<(Int, Int)>) {
+  (
+    found.suspects.map(suspect => (suspect.run.first, suspect.run.last)),
+    found.waves.map(wave => (wave.first, wave.last)),
+  )
+}
+
+test "a run is outlined exactly and isn't a surge, whatever the ages at which it fails" {
+  set_time_limit(120s)
+  (timing, (first, last)) = (each(Timing.all), each((0, 3), (3, 10), (8, 11), (13, 14)))
+  for seed in 0..6 {
+    wear = [Wear.flat, Wear.rising, Wear.early][seed % 3]
+    surges: List<Bump> = if seed < 3 { [] } else { [Bump { first: 21, last: 21, size: 6.0 }] }
+    runs = timing.bumps(first, last)
+    world = World { batches: 18, weeks: 28, usual: 20.0, wear, runs, surges, seed }
+    expect spans(analyze(world)) == ([(first, last)], surges.map(news => (news.first, news.last)))
+  }
+}
+
+test "so it is where units wait in stock" {
+  set_time_limit(120s)
+  runs = each(Timing.when_new, Timing.when_old).bumps(4, 7)
+  world = World { batches: 16, weeks: 30, usual: 20.0, wear: :flat, runs, seed: 1 }
+  expect spans(markets.report(world, each(Selling.all)).analysis) == ([(4, 7)], [])
+}
+
+test "such a run's ratio and bars cover its whole life, and it's in no other profile" {
+  runs = each(Timing.when_new, Timing.for_a_while, Timing.when_old).bumps(6, 9)
+  world = World { batches: 16, weeks: 24, units: 1_000_000_000, usual: 1000.0, runs }
+  found = analyze(world)
+  sound = World { ..world, runs: [] }
+  for bar in found.batches {
+    own = world.cells().filter(cell => cell.batch == bar.at)
+    expect is_close(
+      bar.value,
+      own.sum(cell => world.mean(cell)) / own.sum(cell => sound.mean(cell)),
+    )
+  }
+
+  bad_bars = found.batches[6..10].map(bar => bar.value)
+  expect bad_bars.any(bar => bar < found.suspects[0].ratio)
+  expect bad_bars.any(bar => bar > found.suspects[0].ratio)
+  for bar in found.weeks { expect is_close(bar.value, 1.0) }
+  for bar in found.ages { expect is_close(1000.0 * bar.value, world.wear.at(bar.at)) }
+}

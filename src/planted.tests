@@ -23,11 +23,15 @@ pub fn Wear.at(self, age: Int) -> F64 {
 // half of each of the first two.
 pub type Shape = multiplies | adds_to_rate | adds_to_batch | mixed
 
-// Weeks from `first` to `last` whose failures are `size` times the usual.
-pub data Bump { first: Int, last: Int, size: F64 }
+// Weeks from `first` to `last` whose failures are `size` times the usual, in the units that have
+// been in service from `youngest` to `oldest` weeks.
+pub data Bump { first: Int, last: Int, size: F64, youngest: Int = 0, oldest: Int = Int.max_value() }
 
-pub fn size_at(bumps: [Bump], week: Int) -> F64 {
-  bumps.first_where(bump => bump.first <= week <= bump.last)?.size else 1.0
+// Of the bumps that overlap, the first one counts.
+pub fn size_at(bumps: [Bump], week: Int, served: Int = 0) -> F64 {
+  bumps.first_where(bump => {
+    bump.first <= week <= bump.last and bump.youngest <= served <= bump.oldest
+  })?.size else 1.0
 }
 
 pub data World {
@@ -61,8 +65,9 @@ pub fn World.extent(self) -> Extent {
 // `waited` weeks.
 pub fn World.mean(self, cell: Cell, waited: Int = 0) -> F64 {
   ordinary = @usual * @volume(cell.batch)
-  quiet = ordinary * @wear.at(cell.week - cell.batch - waited) * size_at(@runs, cell.batch)
-  extra = (size_at(@surges, cell.week) - 1.0) * match @shape {
+  served = cell.age() - waited
+  quiet = ordinary * @wear.at(served) * size_at(@runs, cell.batch, served)
+  extra = (size_at(@surges, cell.week, served) - 1.0) * match @shape {
     :multiplies => quiet
     :adds_to_rate => ordinary
     :adds_to_batch => @usual
