@@ -1,9 +1,12 @@
 // Fits the three effects by maximum likelihood. A cell's failures are Poisson, with the mean
 //
 //     exposure × rate at its age × effect of its batch × effect of its calendar week
+//
+// A cell that's in one of the model's patches also has that patch's effect.
 part wear
 
 import ./grid { Cell, Extent }
+import ./patch { Patch }
 import ./service { Service }
 import ./weeks { Week }
 
@@ -16,6 +19,8 @@ pub data Model {
   batch: List<F64>,
   week: List<F64>,
   in_service: InService? = none,
+  patches: List<Patch> = [],
+  boosts: List<F64> = [1.0],  // the patches' effects, by `patch.level_of`
 }
 
 // `means` has the mean of a model's `age` for each of the service's places.
@@ -51,7 +56,18 @@ pub fn Tally.deviance(self) -> F64 {
 }
 
 pub fn Model.expected(self, cell: Cell) -> F64 {
-  cell.exposure() * @wear(cell) * @batch[cell.batch - @first] * @week[cell.week - @first]
+  cell.exposure() * @wear(cell) * @quality(cell) * @week[cell.week - @first]
+}
+
+// The effect of the cell's batch, together with that of its patch.
+fn Model.quality(self, cell: Cell) -> F64 {
+  effect = @batch[cell.batch - @first]
+  if @patches.is_empty() { effect } else { effect * @boost(cell) }
+}
+
+// It's 1 outside the patches.
+pub fn Model.boost(self, cell: Cell) -> F64 {
+  @boosts[patch.level_of(cell, @patches, @in_service?.service)]
 }
 
 fn Model.wear(self, cell: Cell) -> F64 {
@@ -93,12 +109,10 @@ fn Model.tally(self, cell: Cell) -> Tally {
 }
 
 // These three leave one effect out of what's expected, so that their ratio measures it.
-pub fn Model.batch_tally(self, cell: Cell) -> Tally {
-  @tally(cell).scaled(1.0 / @batch[cell.batch - @first])
-}
+pub fn Model.batch_tally(self, cell: Cell) -> Tally { @tally(cell).scaled(1.0 / @quality(cell)) }
 
 pub fn Model.age_tally(self, cell: Cell) -> Tally {
-  expected = cell.exposure() * @batch[cell.batch - @first] * @week[cell.week - @first]
+  expected = cell.exposure() * @quality(cell) * @week[cell.week - @first]
   Tally { observed: F64(cell.failures), expected }
 }
 
@@ -130,29 +144,39 @@ const tolerance = 0.0001
 const max_rounds = 2000
 
 // Gives each batch an effect of its own.
-pub fn each_batch(cells: [Cell], extent: Extent) -> Model {
-  with_least_news(cells, extent, batch => batch - extent.first)
+pub fn each_batch(cells: [Cell], extent: Extent, patches: [Patch] = []) -> Model {
+  with_least_news(cells, extent, patches, batch => batch - extent.first)
 }
 
 // As `grouped`. Where sales come in step, wear and news can stand in for each other, and this puts
 // such a pattern down to wear.
-fn with_least_news(cells: [Cell], extent: Extent, group_of: fn(Week) -> Int) -> Model {
-  service = extent.service else return grouped(cells, extent, group_of)
-  var model = solve(cells, extent, has_news: false, group_of)
+fn with_least_news(
+  cells: [Cell],
+  extent: Extent,
+  patches: [Patch],
+  group_of: fn(Week) -> Int,
+) -> Model {
+  service = extent.service else return grouped(cells, extent, group_of, patches)
+  var model = solve(cells, extent, has_news: false, group_of, patches)
   model.settle(service, cells, week => week - extent.first, group_of)
   model
 }
 
 // Takes the ordinary batches to be alike, at 1, and gives each of the others an effect of its own.
-pub fn around_ordinary(cells: [Cell], extent: Extent, is_ordinary: fn(Week) -> Bool) -> Model {
+pub fn around_ordinary(
+  cells: [Cell],
+  extent: Extent,
+  is_ordinary: fn(Week) -> Bool,
+  patches: [Patch] = [],
+) -> Model {
   if extent.service is none {
-    var model = each_batch(cells, extent)
+    var model = each_batch(cells, extent, patches)
     model.level_batches(cells, is_ordinary)
     return model
   }
 
   // A batch that has hardly been sold can't have an effect of its own, so these share one.
-  var model = with_least_news(cells, extent, batch => if is_ordinary(batch) {
+  var model = with_least_news(cells, extent, patches, batch => if is_ordinary(batch) {
     0
   } else {
     batch - extent.first + 1
@@ -168,8 +192,13 @@ pub fn around_ordinary(cells: [Cell], extent: Extent, is_ordinary: fn(Week) -> B
 }
 
 // Gives one effect to each group of batches. The groups are numbered from 0.
-pub fn grouped(cells: [Cell], extent: Extent, group_of: fn(Week) -> Int) -> Model {
-  solve(cells, extent, has_news: true, group_of)
+pub fn grouped(
+  cells: [Cell],
+  extent: Extent,
+  group_of: fn(Week) -> Int,
+  patches: [Patch] = [],
+) -> Model {
+  solve(cells, extent, has_news: true, group_of, patches)
 }
 
 // Gives each batch an effect of its own, and takes all the calendar weeks to be alike.
@@ -185,9 +214,15 @@ pub fn with_news_in(week: Week, cells: [Cell], extent: Extent) -> Model {
   model
 }
 
-fn solve(cells: [Cell], extent: Extent, has_news: Bool, group_of: fn(Week) -> Int) -> Model {
+fn solve(
+  cells: [Cell],
+  extent: Extent,
+  has_news: Bool,
+  group_of: fn(Week) -> Int,
+  patches: [Patch] = [],
+) -> Model {
   if extent.service is some(service) {
-    var model = flat_model(cells, extent)
+    var model = flat_model(cells, extent, patches)
     model.settle(service, cells, week => if has_news { week - extent.first } else { 0 }, group_of)
     return model
   }
@@ -198,20 +233,44 @@ fn solve(cells: [Cell], extent: Extent, has_news: Bool, group_of: fn(Week) -> In
   var age = Factor(size, cells.map(cell => cell.age()), failures)
   var week = Factor(size, cells.map(cell => cell.week - extent.first), failures)
   var group = Factor(size + 1, cells.map(cell => groups[cell.batch - extent.first]), failures)
+  var boost = patch_factor(patches, cells, none, failures)
   var fitted = cells.map(cell => cell.exposure())
   for _ in 0..max_rounds {
     var gain = age.adjust(edit fitted)
+    if not patches.is_empty() { gain += boost.adjust(edit fitted) }
     if has_news { gain += week.adjust(edit fitted) }
     gain += group.adjust(edit fitted)
     if gain < tolerance { break }
   }
 
-  Model {
+  var model = Model {
     first: extent.first,
     age: List.filled_by(size, at => if age.observed[at] > 0.0 { age.effects[at] } else { 0.0 }),
     batch: groups.map(at => group.effects[at]),
     week: week.effects,
+    patches,
+    boosts: List.filled(patches.size + 1, 1.0),
   }
+
+  model.scale_boosts(boost)
+  model
+}
+
+// The effect of being in no patch goes to wear, so that it stays 1.
+fn Model.scale_boosts(edit self, boost: Factor) {
+  @scale_wear(boost.effects[0])
+  for at, edit effect in @boosts {
+    if boost.observed[at] > 0.0 { effect *= boost.effects[at] / boost.effects[0] }
+  }
+}
+
+fn patch_factor(
+  patches: [Patch],
+  cells: [Cell],
+  service: Frozen<Service>?,
+  failures: [F64],
+) -> Factor {
+  Factor(patches.size + 1, cells.map(cell => patch.level_of(cell, patches, service)), failures)
 }
 
 // One of the three effects during a fit. A level is one age, one week or one group.

@@ -1,4 +1,5 @@
 import ./markets { Selling }
+import ./patch { Ages, Axis }
 import ./planted { Bump, Wear, World }
 
 fn is_close(found: F64, planted: F64) -> Bool { (found / planted - 1.0).abs() < 0.02 }
@@ -89,4 +90,23 @@ test "leveling them gives finite effects, however sparse the log and the sales" 
   var model = each_batch(report.cells, report.extent)
   model.level_batches(report.cells, _ => true)
   expect report.cells.all(cell => 0.0 < model.expected(cell) < 1000.0)
+}
+
+test "a patch gets an effect of its own, and leaves the others as they were" {
+  set_time_limit(120s)
+  along = each(Axis.all)
+  odd = [Bump { first: 6, last: 9, size: 20.0, oldest: 1 }]
+  plain = World { batches: 16, weeks: 24, units: 1_000_000_000, usual: 300.0, wear: :flat }
+  world = if along == :batches {
+    World { ..plain, runs: odd }
+  } else {
+    World { ..plain, surges: odd }
+  }
+
+  // A unit's time in service is only known exactly if its batch is sold all at once.
+  report = markets.report(world, each(Selling.at_once, Selling.after_waits))
+  patches = [Patch { along, first: 6, last: 9, ages: Ages { youngest: 0, oldest: 1 } }]
+  model = grouped(report.cells, report.extent, _ => 0, patches)
+  expect is_close(model.boosts[1], 20.0)
+  expect report.cells.all(cell => is_close(model.expected(cell), F64(cell.failures)))
 }

@@ -9,7 +9,8 @@ import ./weeks { Week }
 pub type Service {
   starts: Map<Week, Int>,  // the place of each batch's age 0
   cohorts: List<Cohort>,
-  totals: List<F64>,  // by place, the weights of the cohorts that are there
+  totals: List<F64>,           // by place, the weights of the cohorts that are there
+  mean_times: List<Int> = [],  // by place, in whole weeks
 }
 
 // The units of one batch that were sold in one week. They're in the places `from..to`, and have
@@ -24,6 +25,9 @@ pub fn of(batches: [Batch]) -> Service? {
 
   var service = Service { starts: Map(), cohorts: [], totals: [] }
   for batch in in_use { service.add(batch) }
+  times = List.filled_by(in_use.map(batch => batch.sold.size).max() else 0, weeks => F64(weeks))
+  service.mean_times =
+    service.means(times).map(mean => mean.round().to_int() else panic("it's finite"))
   service
 }
 
@@ -66,6 +70,9 @@ fn Service.add(edit self, batch: Batch) {
 pub fn Service.place(self, cell: Cell) -> Int {
   (@starts.get(cell.batch) else panic("a batch with cells has sales")) + cell.age()
 }
+
+// How many weeks the cell's working units have been in service, on average.
+pub fn Service.mean_time(self, cell: Cell) -> Int { @mean_times[@place(cell)] }
 
 // Takes a value for each number of weeks in service. Returns, by place, its mean over the working
 // units, or 0 if there are none.

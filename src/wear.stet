@@ -67,7 +67,7 @@ fn Wear.adjust_rates(edit self, failures: [F64], fitted: [F64]) -> (List<F64>, F
 const tolerance_per_week = 0.00001
 
 // The model to start from, in which every unit has the same rate.
-fn flat_model(cells: [Cell], extent: Extent) -> Model {
+fn flat_model(cells: [Cell], extent: Extent, patches: [Patch] = []) -> Model {
   size = extent.oldest_age() + 1
   rate = if cells.is_empty() {
     0.0
@@ -80,6 +80,8 @@ fn flat_model(cells: [Cell], extent: Extent) -> Model {
     age: List.filled(size, rate),
     batch: List.filled(extent.last - extent.first + 1, 1.0),
     week: List.filled(size, 1.0),
+    patches,
+    boosts: List.filled(patches.size + 1, 1.0),
   }
 }
 
@@ -101,25 +103,34 @@ fn Model.settle(
   var wear = Wear(service, cells, @age)
   var week = Factor(@week.size + 1, cells.map(cell => week_groups[cell.week - @first]), failures)
   var group = Factor(@week.size + 1, cells.map(cell => batch_groups[cell.batch - @first]), failures)
-  var paces = [Pace(wear.rates), Pace(week.effects), Pace(group.effects)]
+  var boost = patch_factor(@patches, cells, service, failures)
+  var paces = [Pace(wear.rates), Pace(week.effects), Pace(group.effects), Pace(boost.effects)]
   var fitted = copy base, streak = 0
   for round in 1..=max_rounds {
     for at, mean in wear.means {
       fitted[at] = base[at] * mean * week.effect_of(at) * group.effect_of(at)
     }
 
-    gain = week.adjust(edit fitted) + group.adjust(edit fitted)
+    var gain = 0.0
+    if not @patches.is_empty() {
+      for at, edit count in fitted { count *= boost.effect_of(at) }
+      gain = boost.adjust(edit fitted)
+    }
+
+    gain += week.adjust(edit fitted) + group.adjust(edit fitted)
     (observed, wear_gain) = wear.adjust_rates(failures, fitted)
     if gain + wear_gain < tolerance_per_week * F64(@age.size) or round == max_rounds { break }
 
     progress = paces[0].progress(wear.rates, observed)
       + paces[1].progress(week.effects, week.observed)
       + paces[2].progress(group.effects, group.observed)
+      + paces[3].progress(boost.effects, boost.observed)
     streak = if progress > 0.0 { streak + 1 } else { 0 }
     momentum = F64(streak) / F64(streak + 3)
     paces[0].carry_on(edit wear.rates, momentum)
     paces[1].carry_on(edit week.effects, momentum)
     paces[2].carry_on(edit group.effects, momentum)
+    paces[3].carry_on(edit boost.effects, momentum)
     wear.update_means()
   }
 
@@ -127,6 +138,7 @@ fn Model.settle(
   for at, edit effect in @week { effect *= week.effects[week_groups[at]] }
   for at, edit effect in @batch { effect *= group.effects[batch_groups[at]] }
   @in_service = InService { service, means: service.means(@age) }
+  @scale_boosts(boost)
 }
 
 // As `age_tally`, but for each number of weeks in service, with each cell's failures shared among
