@@ -110,3 +110,16 @@ test "a patch gets an effect of its own, and leaves the others as they were" {
   expect is_close(model.boosts[1], 20.0)
   expect report.cells.all(cell => is_close(model.expected(cell), F64(cell.failures)))
 }
+
+// With no limit to its momentum, this fit overflowed.
+test "a fit that's slow to settle stays finite" {
+  runs = [Bump { first: 4, last: 7, size: 60.0, oldest: 2 }]
+  world = World { batches: 16, weeks: 30, usual: 20.0, wear: :flat, runs, seed: 1 }
+  report = markets.report(world, :slow_run)
+  bands = [(0, 2), (3, 4), (5, 5), (6, 6), (7, 8), (9, 12)].map(((youngest, oldest)) => {
+    Patch { along: :batches, first: 4, last: 7, ages: Ages { youngest, oldest } }
+  })
+
+  model = grouped(report.cells, report.extent, batch => Int(4 <= batch <= 7), bands)
+  expect model.deviance(report.cells) < 2.0 * F64(report.cells.size)
+}
