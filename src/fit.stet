@@ -104,7 +104,7 @@ pub fn Model.ratio(self, cells: [Cell], other: Week) -> F64 {
   cells.sum(cell => @expected(cell)) / as_other
 }
 
-fn Model.tally(self, cell: Cell) -> Tally {
+pub fn Model.tally(self, cell: Cell) -> Tally {
   Tally { observed: F64(cell.failures), expected: @expected(cell) }
 }
 
