@@ -206,6 +206,11 @@ pub fn without_news(cells: [Cell], extent: Extent) -> Model {
   solve(cells, extent, has_news: false, batch => batch - extent.first)
 }
 
+// Takes all the batches to be alike, and all the calendar weeks.
+pub fn only_wear(cells: [Cell], extent: Extent) -> Model {
+  solve(cells, extent, has_news: false, _ => 0)
+}
+
 // As `without_news`, but one calendar week has an effect of its own.
 pub fn with_news_in(week: Week, cells: [Cell], extent: Extent) -> Model {
   service = extent.service else panic("it's only asked where units have been in stock")

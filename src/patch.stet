@@ -28,8 +28,15 @@ pub fn age_of(cell: Cell, service: Frozen<Service>?) -> Int {
 
 pub data Patch { along: Axis, first: Week, last: Week, ages: Ages }
 
+pub fn Patch.weeks(self) -> List<Week> {
+  List.filled_by(@last - @first + 1, at => Week(@first + at))
+}
+
+// Whether the cell is in one of the patch's batches or calendar weeks, at any age.
+pub fn Patch.spans(self, cell: Cell) -> Bool { @first <= @along.of(cell) <= @last }
+
 pub fn Patch.has(self, cell: Cell, service: Frozen<Service>?) -> Bool {
-  @first <= @along.of(cell) <= @last and @ages.has(age_of(cell, service))
+  @spans(cell) and @ages.has(age_of(cell, service))
 }
 
 // Numbers the patches from 1, and gives the first that has the cell, or 0 if none does.
@@ -41,7 +48,7 @@ pub fn level_of(cell: Cell, patches: [Patch], service: Frozen<Service>?) -> Int 
 const band_cuts: List<Int> = [-7, -3, -1, 0, 1, 3, 7]
 
 // Cuts the patch, and the ages just beside it, into bands that can each have an effect.
-pub fn Patch.bands(self) -> List<Patch> {
+pub fn Patch.bands(self, cells: [Cell], service: Frozen<Service>?) -> List<Patch> {
   var edges = List<Int>()
   if @ages.youngest > 0 { edges.push(@ages.youngest) }
   if @ages.oldest is some(oldest) { edges.push(oldest + 1) }
@@ -49,6 +56,11 @@ pub fn Patch.bands(self) -> List<Patch> {
   var cuts = [@ages.youngest] + edges.flat_map(edge => band_cuts.map(cut => max(edge + cut, 0)))
   cuts.sort()
   cuts.dedup()
+
+  // A band that no other cell is old enough for couldn't be told from wear.
+  reached = cells.filter(cell => not @spans(cell)).map(cell => age_of(cell, service)).max() else 0
+  if @ages.oldest is none { cuts.retain(cut => cut <= max(reached, @ages.youngest)) }
+
   count = if @ages.oldest is none { cuts.size } else { cuts.size - 1 }
   List.filled_by(count, at => {
     Patch {

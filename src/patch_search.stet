@@ -1,0 +1,157 @@
+// Finds the patches in which failures rose by more than the three effects can show. Each is a run
+// that fails at some ages, or news that reached the owners of some, whichever fits better.
+import parallel
+import ./fit { Model, Tally }
+import ./grid { Cell, Extent }
+import ./patch { Ages, Axis, Patch }
+import ./patch_scan
+import ./runs { min_ratio }
+
+// Each patch is found without the batches or the calendar weeks of those before it.
+pub fn find(cells: [Cell], extent: Extent) -> List<Patch> {
+  var found = List<Patch>()
+  while strongest(outside(found, cells), extent) is some(next) { found.push(next) }
+
+  // The later ones were still bending the fit, so a run's ends may have been a little off.
+  for at in 0..max(found.size - 1, 0) {
+    if found[at].along == :weeks { continue }
+    again = strongest(outside(found[..at] + found[at + 1..], cells), extent)
+    if again is some(run) and run.along == :batches { found[at] = run }
+  }
+
+  // News may be for new owners or for old ones. Anything else is left to the other checks.
+  found.filter(odd => odd.along == :batches or odd.ages.youngest == 0 or odd.ages.oldest is none)
+}
+
+// Leaves out the batches and the calendar weeks of some patches.
+pub fn outside(patches: [Patch], cells: [Cell]) -> List<Cell> {
+  cells.filter(cell => not patches.any(odd => odd.spans(cell)))
+}
+
+// Roughly the share of harmless logs in which some patch would be found by chance.
+const false_alarms = 0.001
+
+// A first guess at a patch is followed up if it's this near to enough, in deviance.
+const near_enough = 8.0
+
+fn strongest(cells: [Cell], extent: Extent) -> Patch? {
+  if cells.is_empty() { return none }
+
+  plain = fit.each_batch(cells, extent)
+  misfit = plain.deviance(cells)
+  needed = 2.0 * (F64(cells.size) / false_alarms).ln()
+  guesses = first_guesses(plain, cells, extent)
+  if not guesses.any(trial => gain(misfit, trial.deviance, cells) >= needed - near_enough) {
+    return none
+  }
+
+  // A large patch bends that fit to itself, so also start from one that has less to bend.
+  by_age = fit.only_wear(cells, extent)
+  var trials = follow_up(guesses + first_guesses(by_age, cells, extent), cells, extent)
+  trials.retain(trial => is_raised(trial.patch, by_age, cells, extent))
+  lead = copy try trials.min_by(trial => trial.cost())
+  if gain(misfit, lead.deviance, cells) < needed { return none }
+
+  // The lead's closest rival is best seen against the lead's own fit.
+  rivals = first_guesses(lead.model, cells, extent)
+  trials += follow_up(rivals.filter(guess => guess.patch.along != lead.patch.along), cells, extent)
+  run = best_along(:batches, trials) else return lead.patch
+  news = best_along(:weeks, trials) else return lead.patch
+  if is_run(run, news, cells, extent) { run } else { news }
+}
+
+// Where the cells scatter more than chance allows, a gain in deviance counts for less.
+fn gain(before: F64, after: F64, cells: [Cell]) -> F64 {
+  (before - after) / max(min(before, after) / F64(cells.size), 1.0)
+}
+
+// A fit with one patch, in which each batch has an effect of its own.
+type Trial { patch: Patch, model: Model, deviance: F64 }
+
+fn Trial.new(patch: Patch, cells: [Cell], extent: Extent) -> Trial {
+  model = fit.each_batch(cells, extent, [patch])
+  Trial { patch, model, deviance: model.deviance(cells) }
+}
+
+// A patch pays for each age at which it starts or stops, as for any other choice in a fit.
+fn Trial.cost(self) -> F64 {
+  @deviance + 2.0 * F64(Int(@patch.ages.youngest > 0) + Int(@patch.ages.oldest is not none))
+}
+
+// Tries the patch that stands out the most from a fit, along each axis.
+fn first_guesses(model: Model, cells: [Cell], extent: Extent) -> List<Trial> {
+  guesses = parallel.map(Axis.all, along => {
+    patch_scan.best(along, model, cells, extent).map(found => Trial(found, cells, extent))
+  })
+
+  guesses.filter_map(guess => guess)
+}
+
+fn follow_up(guesses: [Trial], cells: [Cell], extent: Extent) -> List<Trial> {
+  parallel.map(guesses, guess => guess.refinements(cells, extent)).flat_map(trials => trials)
+}
+
+// The other effects are measured better once the patch has its own, so look again.
+fn Trial.refinements(self, cells: [Cell], extent: Extent) -> List<Trial> {
+  var trials: List<Trial> = [self]
+  for at in 0..3 {
+    next = patch_scan.best(@patch.along, trials[at].model, cells, extent) else break
+    if trials.any(trial => trial.patch == next) { break }
+    trials.push(Trial(next, cells, extent))
+  }
+
+  // Wear hides a patch at the ages that few other cells have reached.
+  last = trials[trials.size - 1].patch
+  if last.ages.youngest > 0 and last.ages.oldest is not none {
+    trials.push(Trial(Patch { ..last, ages: Ages { ..last.ages, oldest: none } }, cells, extent))
+  }
+
+  trials
+}
+
+fn best_along(along: Axis, trials: [Trial]) -> Patch? {
+  trials.filter(trial => trial.patch.along == along).min_by(trial => trial.cost())?.patch
+}
+
+// If the first batches fail more when they're old, it fits just as well that the others are better
+// batches that fail more when they're new. A real patch is worse than the other cells of its ages,
+// from end to end.
+fn is_raised(found: Patch, by_age: Model, cells: [Cell], extent: Extent) -> Bool {
+  as_old = cells.filter(cell => found.ages.has(patch.age_of(cell, extent.service)))
+  rest = fit.total(as_old.filter(cell => not found.spans(cell)).map(cell => by_age.tally(cell)))
+  [found, Patch { ..found, last: found.first }, Patch { ..found, first: found.last }].all(part => {
+    inside = fit.total(as_old.filter(cell => part.spans(cell)).map(cell => by_age.tally(cell)))
+    inside.observed * rest.expected > min_ratio * rest.observed * inside.expected
+  })
+}
+
+// In deviance.
+const clearly_better = 10.0
+
+// A run has to fit clearly better than news does, and in more than one calendar week.
+fn is_run(run: Patch, news: Patch, cells: [Cell], extent: Extent) -> Bool {
+  misfits = parallel.map([news, run], found => {
+    fit.each_batch(cells, extent, found.bands(cells, extent.service)).deviance(cells)
+  })
+
+  // At a single age, a run and news have the same cells. Only the other batches can tell.
+  own = cells.filter(cell => run.has(cell, extent.service))
+  is_same = own == cells.filter(cell => news.has(cell, extent.service))
+  edge = gain(misfits[0], misfits[1], cells)
+  if is_same and edge.abs() < clearly_better {
+    return run.first < run.last and not rose_elsewhere(run, news, cells, extent)
+  }
+
+  edge >= clearly_better and own.any(cell => cell.week != own[0].week)
+}
+
+// News comes first, so it only takes this much of a rise, or two standard deviations.
+const least_rise = 1.1
+
+// Whether there's any sign that the batches outside the run had more calls in the weeks of `news`.
+fn rose_elsewhere(run: Patch, news: Patch, cells: [Cell], extent: Extent) -> Bool {
+  usual = fit.without_news(outside([news], cells), extent)
+  others = outside([run], cells).filter(cell => news.spans(cell) and usual.expected(cell) > 0.0)
+  Tally { observed, expected } = fit.total(others.map(cell => usual.tally(cell)))
+  observed > min(least_rise * expected, expected + 2.0 * expected.sqrt())
+}
