@@ -38,6 +38,7 @@ None.
 - The four busy weeks before a lone late failure are Monday-to-Sunday weeks too: that of the last failure before the silence, and the three before it. That refusal comes ahead of the two above, and gives the serial number in capitals.
 - Several separate runs may be outlined. Where there isn't room for them all, the first that's found is kept. The picture's heading names the worst run and the highest surge, and standard error lists them all.
 - A run's ratio is its failures over those that ordinary batches would have had. If its weeks clearly differ, each is measured by itself, so the ratio lies between theirs. Weeks at the mild end of such a run are left out if they're under about 1.5 times the others.
+- A run that fails only at some ages is outlined as far as its batches have reached those ages and failed. Surges are then looked for in the other batches alone, and the run's extra failures are in its own bars, not in those of wear or news. With `--sales`, those ages are a cell's mean time in service.
 - A run's ratio leaves out a calendar week that would alone more than double it.
 - One outline may span a shutdown, whose blank columns are then inside it. A shutdown doesn't break a run, and its weeks don't count as batches.
 - The ranges come from random draws with a fixed seed, so the same input and end date always give the same picture.

@@ -10,6 +10,7 @@
 // service.
 import ./fit { Factor, Model, Tally, Wear }
 import ./grid { Cell, Extent }
+import ./patch
 import ./runs { Run }
 
 // Where news makes up most of the calls, these fits settle slowly, and a run can look real only
@@ -36,7 +37,13 @@ pub fn leaves_standing(run: Run, cells: [Cell], extent: Extent, needed: F64) -> 
   entrants = spreads.map(spread => (spread, if mimics.has(spread) { handicap } else { 0.0 }))
   var alike = entrants.map(((spread, cost)) => Rival(cells, extent, spread, cost, _ => 0))
   var apart = entrants.map(((spread, cost)) => {
-    Rival(cells, extent, spread, cost, cell => Int(run.has(cell.batch)))
+    Rival(
+      cells,
+      extent,
+      spread,
+      cost,
+      cell => Int(run.has(cell.batch)) + patch.level_of(cell, run.bands, extent.service),
+    )
   })
 
   for stage in 1..=most_stages {
@@ -44,7 +51,7 @@ pub fn leaves_standing(run: Run, cells: [Cell], extent: Extent, needed: F64) -> 
     apart.parallel_each((_, edit rival) => rival.improve(failures, limit))
     if stage < least_stages { continue }
 
-    to_beat = least_deviance(apart, 0) + needed
+    to_beat = least_deviance(apart, 0) + needed + run.cost_of_bands()
     if least_deviance(alike, 0) < to_beat { return false }
     if least_deviance(alike, most_stages - stage) >= to_beat { break }
   }
@@ -88,6 +95,8 @@ const unlike = 1.25
 // week, and news by batch would always explain that. News by share sold does the same if the run is
 // small, or if it's the others that are in stock.
 fn Spread.mimics(self, run: Run, cells: [Cell]) -> Bool {
+  if not run.bands.is_empty() { return false }  // Its calls don't keep in step with theirs.
+
   ours = cells.filter(cell => run.has(cell.batch))
   theirs = cells.filter(cell => not run.has(cell.batch))
   is_small = mean_size(theirs) > unlike * mean_size(ours)
@@ -152,6 +161,7 @@ fn Rival.new(
   group_of: fn(Cell) -> Int,
 ) -> Rival {
   size = extent.oldest_age() + 1
+  groups = cells.map(cell => group_of(cell))
   failures = fit.smoothed_failures(cells)
   week = Factor(size, cells.map(cell => cell.week - extent.first), failures)
 
@@ -165,7 +175,7 @@ fn Rival.new(
       none => :by_age(Factor(size, cells.map(cell => cell.age()), failures))
     },
     week,
-    group: Factor(2, cells.map(cell => group_of(cell)), failures),
+    group: Factor((groups.max() else 0) + 1, groups, failures),
     extra: week,
     product,
     added: cells.map(cell => scale * spread.weight(cell)),

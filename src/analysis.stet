@@ -1,6 +1,8 @@
 // Tells bad batches, wear and news apart, and measures each.
 import ./fit { Model, Tally }
 import ./grid { Cell, Extent }
+import ./patch { Patch }
+import ./patch_search
 import ./ranges { Estimate, profile }
 import ./surges
 import ./suspects { Suspect }
@@ -23,18 +25,22 @@ pub fn Analysis.new(cells: [Cell], extent: Extent) -> Analysis {
   // The verdict is reached without the weeks that are marked as surges.
   claim identical(
     result.suspects,
-    suspects.find(surges.without(cells, surges.find(cells, extent)), extent),
+    suspects.find(
+      surges.without(cells, Survey(cells, extent).surges),
+      Survey(cells, extent).patches,
+      extent,
+    ),
   )
 
   claim every wave in result.waves {
-    every week in wave.first..=wave.last { surges.find(cells, extent).has(Week(week)) }
+    every week in wave.first..=wave.last { Survey(cells, extent).surges.has(Week(week)) }
   }
 
   // No outline rests on those weeks and one more.
   claim every suspect in result.suspects {
     suspects.is_worse_without_any_week(
       suspect.run,
-      surges.without(cells, surges.find(cells, extent)),
+      surges.without(cells, Survey(cells, extent).surges),
     )
   }
 
@@ -43,9 +49,9 @@ pub fn Analysis.new(cells: [Cell], extent: Extent) -> Analysis {
     if are_alike_outside(surge, cells) { result.suspects.is_empty() }
   }
 
-  surge_weeks = surges.find(cells, extent)
-  quiet = surges.without(cells, surge_weeks)
-  bad_runs = suspects.find(quiet, extent)
+  survey = Survey(cells, extent)
+  quiet = surges.without(cells, survey.surges)
+  bad_runs = suspects.find(quiet, survey.patches, extent)
   prove every surge: Week {
     if are_alike_outside(surge, cells) { bad_runs.is_empty() }
   } by {
@@ -67,8 +73,23 @@ pub fn Analysis.new(cells: [Cell], extent: Extent) -> Analysis {
     ages: by_age,
     weeks: by_week,
     suspects: bad_runs,
-    waves: join_into_waves(by_week.filter(week => surge_weeks.has(Week(week.at)))),
+    waves: join_into_waves(by_week.filter(week => survey.surges.has(Week(week.at)))),
   }
+}
+
+// What has to be known before the runs can be judged.
+data Survey { surges: List<Week>, patches: List<Patch> }
+
+fn Survey.new(cells: [Cell], extent: Extent) -> Survey {
+  raised = surges.find(cells, extent)
+
+  // Each surge could be a patch too, and finding those would only take time.
+  patches = patch_search.find(surges.without(cells, surges.broad(raised, cells, extent)), extent)
+
+  // A run that fails at some ages crosses a few weeks as a surge does, so look again without it.
+  aged = patches.filter(odd => odd.along == :batches)
+  if aged.is_empty() { return Survey { surges: raised, patches } }
+  Survey { surges: surges.find(patch_search.outside(aged, cells), extent), patches }
 }
 
 // Outside one calendar week, cells that have a time in service in common fail at the same rate.
@@ -84,8 +105,13 @@ spec fn are_alike_outside(week: Week, cells: [Cell]) -> Bool {
 
 // An ordinary batch and an average quiet week have effects of 1.
 fn fit_effects(quiet: [Cell], extent: Extent, bad_runs: [Suspect]) -> Model {
-  var model =
-    fit.around_ordinary(quiet, extent, batch => not bad_runs.any(suspect => suspect.run.has(batch)))
+  var model = fit.around_ordinary(
+    quiet,
+    extent,
+    batch => not bad_runs.any(suspect => suspect.run.has(batch)),
+    bad_runs.flat_map(suspect => suspect.run.bands),
+  )
+
   model.center_weeks(quiet)
   model
 }

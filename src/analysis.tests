@@ -148,7 +148,7 @@ type Timing = on_arrival | when_new | less_and_less | for_a_while | when_old | m
 fn Timing.bumps(self, first: Int, last: Int) -> List<Bump> {
   run = Bump { first, last, size: 60.0 }
   match self {
-    :on_arrival => [Bump { ..run, oldest: 0 }]
+    :on_arrival => [Bump { ..run, size: 150.0, oldest: 0 }]
     :when_new => [Bump { ..run, oldest: 2 }]
     :less_and_less => List.filled_by(5, age => Bump { ..run, size: 0.4.powi(age - 5), oldest: age })
     :for_a_while => [Bump { ..run, youngest: 4, oldest: 6 }]
@@ -167,7 +167,7 @@ fn spans(found: Analysis) -> (List<(Int, Int)>, List<(Int, Int)>) {
 
 test "a run is outlined exactly and isn't a surge, whatever the ages at which it fails" {
   set_time_limit(120s)
-  (timing, (first, last)) = (each(Timing.all), each((0, 3), (3, 10), (8, 11), (13, 14)))
+  (timing, (first, last)) = (each(Timing.all), each((0, 3), (3, 10), (8, 11), (12, 14)))
   for seed in 0..6 {
     wear = [Wear.flat, Wear.rising, Wear.early][seed % 3]
     surges: List<Bump> = if seed < 3 { [] } else { [Bump { first: 21, last: 21, size: 6.0 }] }

@@ -93,15 +93,11 @@ pub fn Model.deviance(self, cells: [Cell]) -> F64 {
   deviance
 }
 
-pub fn Model.batch_ratio(self, batch: Week, other: Week) -> F64 {
-  @batch[batch - @first] / @batch[other - @first]
-}
-
 // The failures that are expected in some cells, over those that would be if they were as good as
 // the batch `other`.
-pub fn Model.ratio(self, cells: [Cell], other: Week) -> F64 {
+pub fn Model.ratio(self, cells: [Cell], other: Week) -> F64? {
   as_other = cells.sum(cell => @batch_tally(cell).expected) * @batch[other - @first]
-  cells.sum(cell => @expected(cell)) / as_other
+  Tally { observed: cells.sum(cell => @expected(cell)), expected: as_other }.ratio()
 }
 
 pub fn Model.tally(self, cell: Cell) -> Tally {

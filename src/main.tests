@@ -216,7 +216,7 @@ fn fails_when_new(batch: Int, age: Int) -> Int {
 test "a run that fails when it's new is outlined, and isn't a surge" with scenarios {
   with_tool(() => {
     write_log(16, 20, _ => 10_000, fails_when_new)
-    run = "Suspect run: units made in 2026-W09 to 2026-W12 fail at 30.9× the rate of the others."
+    run = "Suspect run: units made in 2026-W09 to 2026-W12 fail at 30.8× the rate of the others."
     expect findings("made calls -o map.svg --table 4") == [run]
 
     rows_of_table = run_command("made calls --table 4").stdout.lines()

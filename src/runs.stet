@@ -2,15 +2,20 @@
 import parallel
 import ./fit { Model, Tally }
 import ./grid { Cell, Extent }
+import ./patch { Patch }
 import ./weeks { Week }
 
-pub data Run { first: Week, last: Week }
+// If a run fails more at some ages than at others, `bands` has those.
+pub data Run { first: Week, last: Week, bands: List<Patch> = [] }
 
 pub fn Run.has(self, batch: Week) -> Bool { @first <= batch <= @last }
 
-// Fits one effect for the run and one for all the other batches.
+// More deviance than the run's bands are likely to gain by chance.
+pub fn Run.cost_of_bands(self) -> F64 { 2.0 * F64(@bands.size) }
+
+// Fits one effect for the run and one for all the other batches, and one for each of its bands.
 pub fn Run.fit(self, cells: [Cell], extent: Extent) -> Model {
-  fit.grouped(cells, extent, batch => if @has(batch) { 1 } else { 0 })
+  fit.grouped(cells, extent, batch => if @has(batch) { 1 } else { 0 }, @bands)
 }
 
 // With enough calls any difference is significant, so a run also has to be this much worse.

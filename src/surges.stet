@@ -67,6 +67,22 @@ fn find_without_news(raised: [Week], cells: [Cell], extent: Extent) -> List<Week
   )
 }
 
+// Fewer batches than this may well all be in one run, unless they're all there are.
+const least_broad = 12
+
+// Those of the `raised` weeks in which most of many batches had half as many calls again as usual.
+pub fn broad(raised: [Week], cells: [Cell], extent: Extent) -> List<Week> {
+  if raised.is_empty() { return [] }
+
+  batches = cells.chunks_by(cell => cell.batch).size
+  usual = fit.only_wear(without(cells, raised), extent)
+  raised.filter(week => {
+    diagonal = cells.filter(cell => cell.week == week)
+    up = diagonal.count(cell => F64(cell.failures) > 1.5 * usual.expected(cell))
+    diagonal.size >= min(least_broad, batches) and 2 * up > diagonal.size
+  })
+}
+
 // Leaves out the cells of some calendar weeks.
 pub fn without(cells: [Cell], set_aside: [Week]) -> List<Cell> {
   claim every cell in result { not set_aside.has(cell.week) and cells.has(cell) }

@@ -3,6 +3,7 @@ import parallel
 import ./added_news
 import ./fit { Tally }
 import ./grid { Cell, Extent }
+import ./patch { Patch }
 import ./runs { Run, min_ratio }
 import ./surges
 import ./uneven
@@ -25,8 +26,9 @@ const short_log_weeks = 104
 // Fewer weeks than this are tried one by one.
 const shortest_span = 8
 
-// Returns the runs in order. `quiet` has the cells of the weeks that had no surge.
-pub fn find(quiet: [Cell], extent: Extent) -> List<Suspect> {
+// Returns the runs in order. `quiet` has the cells of the weeks that had no surge, and `patches`
+// has the runs and the news that only showed at some ages.
+pub fn find(quiet: [Cell], patches: [Patch], extent: Extent) -> List<Suspect> {
   claim every suspect in result { is_worse_without_any_week(suspect.run, quiet) }
 
   batches = batches_in(quiet).size
@@ -34,13 +36,27 @@ pub fn find(quiet: [Cell], extent: Extent) -> List<Suspect> {
   needed = score_needed(batches, false_alarms)
 
   var found = List<Run>(), set_aside = List<Week>(), cells = copy quiet
+
+  // These are judged first, since they would tilt the search for the others.
+  var aged = patches.filter(odd => odd.along == :batches).map(odd => {
+    Run { first: odd.first, last: odd.last, bands: odd.bands(cells, extent.service) }
+  })
+
   loop {
     others = batches_in(cells)
-    lead = runs.propose(cells, extent, run => has_room(run, found, others, quarter)) else break
-    candidates =
+    candidates = if aged.is_empty() {
+      lead = runs.propose(cells, extent, run => has_room(run, found, others, quarter)) else break
       runs.candidates(lead, cells, extent, run => has_room(run, found, others, quarter), needed)
+    } else {
+      aged.filter(run => has_room(run, found, others, quarter))
+    }
+
     match judge_all(candidates, cells, extent, batches) {
-      :cleared => break
+      :cleared if aged.is_empty() => break
+      :cleared => {
+        aged.clear()
+        cells.retain(cell => not patches.any(odd => odd.has(cell, extent.service)))
+      }
 
       // Search again without that week, since it may be hiding a real run.
       :rests_on(week) => {
@@ -49,6 +65,7 @@ pub fn find(quiet: [Cell], extent: Extent) -> List<Suspect> {
       }
       :bad(run) => {
         found.push(run)
+        aged.retain(other => other != run)
         cells.retain(cell => not run.has(cell.batch))
       }
     }
@@ -85,6 +102,7 @@ fn spanning(pieces: [Run]) -> Run {
   Run {
     first: pieces.map(piece => piece.first).min() else panic("there's a piece"),
     last: pieces.map(piece => piece.last).max() else panic("there's a piece"),
+    bands: pieces.flat_map(piece => piece.bands),
   }
 }
 
@@ -189,16 +207,17 @@ fn measure(bad_runs: [Run], cells: [Cell], extent: Extent) -> List<Suspect> {
   model = fit.grouped(cells, extent, batch => {
     run = bad_runs.first_where(run => run.has(batch)) else return 0
     1 + (if uneven_runs.has(run) { batch } else { run.first }) - extent.first
-  })
+  }, bad_runs.flat_map(run => run.bands))
 
-  measured = bad_runs.map(run => {
-    Suspect { run, ratio: model.ratio(cells.filter(cell => run.has(cell.batch)), ordinary.batch) }
+  measured = bad_runs.filter_map(run => {
+    own = cells.filter(cell => run.has(cell.batch))
+    Suspect { run, ratio: try model.ratio(own, ordinary.batch) }
   })
 
   still_bad =
     measured.filter(suspect => suspect.ratio >= min_ratio and outlasts_any_week(suspect.run, cells))
   if still_bad.size == bad_runs.size { return still_bad }
-  measure(still_bad.map(suspect => suspect.run), cells, extent)
+  measure(still_bad.map(suspect => copy suspect.run), cells, extent)
 }
 
 // A long run may be found in pieces, its worst part first.
@@ -207,6 +226,7 @@ fn join_neighbors(pieces: [Run]) -> List<Run> {
   for piece in pieces.sorted_by(piece => piece.first) {
     if edit joined.last() is some(run) and piece.first <= run.last + 1 {
       run.last = max(run.last, piece.last)
+      run.bands += piece.bands
     } else {
       joined.push(piece)
     }
@@ -311,7 +331,7 @@ type Evidence {
 fn weigh(run: Run, cells: [Cell], extent: Extent) -> Evidence? {
   other = try cells.first_where(cell => not run.has(cell.batch))
   apart = run.fit(cells, extent)
-  ratio = apart.batch_ratio(run.first, other.batch)
+  ratio = try apart.ratio(cells.filter(cell => run.has(cell.batch)), other.batch)
   if ratio < min_ratio { return none }
 
   alike = fit.grouped(cells, extent, _ => 0)
@@ -327,5 +347,6 @@ fn weigh(run: Run, cells: [Cell], extent: Extent) -> Evidence? {
   // Where the other batches scatter more than chance allows, the evidence counts for less.
   scatter = max(misfits.sum() / F64(misfits.size), 1.0)
   strongest = gains.entry_list().max_by(entry => entry.value) else panic("there are cells")
-  Evidence { ratio, score: gains.values().sum() / scatter, strongest_week: strongest.key }
+  score = gains.values().sum() / scatter - run.cost_of_bands()
+  Evidence { ratio, score, strongest_week: strongest.key }
 }

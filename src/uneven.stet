@@ -15,7 +15,7 @@ const part_count = 4
 const least_gain = 12.0
 
 pub fn is_uneven(run: Run, cells: [Cell], extent: Extent) -> Bool {
-  run.first < run.last and is_better_in_parts(run, run, cells, extent)
+  run.bands.is_empty() and run.first < run.last and is_better_in_parts(run, run, cells, extent)
 }
 
 // Whether an effect for each part of `parted` fits clearly better than one for all of `whole`.
@@ -65,7 +65,7 @@ const mild_size = 1.25
 
 // Takes off the ends of a run that only looked bad for its slope.
 pub fn trimmed(run: Run, cells: [Cell], extent: Extent) -> Run {
-  if run.first == run.last { return run }
+  if not run.bands.is_empty() or run.first == run.last { return run }
 
   // The slope tilts neither of these. The second allows for news, but rests on the other batches.
   for model in [fit.without_news(cells, extent), fit_each(run, cells, extent)] {
