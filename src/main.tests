@@ -247,6 +247,21 @@ test "a run that wears out early is outlined without the later weeks, or a surge
   })
 }
 
+test "two weeks of news that mostly reach new owners aren't outlined" with scenarios {
+  with_tool(() => {
+    write_log(
+      16,
+      24,
+      _ => 10_000,
+      (batch, age) => {
+        if not (13 <= batch + age <= 14) { 5 } else if age <= 2 { 100 } else { 7 }
+      },
+    )
+
+    expect findings() == ["No run of production weeks stands out."]
+  })
+}
+
 // Forty failures in the four weeks from Monday 2026-01-05, and then the calls in `later`.
 fn write_busy_month(later: Str) {
   var log = copy header
