@@ -203,3 +203,32 @@ test "such a run's ratio and bars cover its whole life, and it's in no other pro
   for bar in found.weeks { expect is_close(bar.value, 1.0) }
   for bar in found.ages { expect is_close(1000.0 * bar.value, world.wear.at(bar.at)) }
 }
+
+// Whose owners a wave of news mostly reaches. It raises all the others' calls a little.
+type Audience = newest | new | less_and_less | old
+
+fn Audience.bumps(self, first: Int, last: Int) -> List<Bump> {
+  news = Bump { first, last, size: 15.0 }
+  most: List<Bump> = match self {
+    :newest => [Bump { ..news, oldest: 0 }]
+    :new => [Bump { ..news, oldest: 2 }]
+    :less_and_less =>
+      List.filled_by(5, age => Bump { ..news, size: 0.5.powi(age - 5), oldest: age })
+    :old => [Bump { ..news, youngest: first - 2 }]
+  }
+
+  most + [Bump { ..news, size: 1.4 }]
+}
+
+// The last of these waves is still going on when the log ends.
+test "news is never outlined, whatever the ages that it reaches, and doesn't hide a run" {
+  set_time_limit(120s)
+  (audience, length, first) = (each(Audience.all), each(2, 3, 6), each(8, 14, 18))
+  surges = audience.bumps(first, first + length - 1)
+  for seed in 0..6 {
+    runs: List<Bump> = if seed < 4 { [] } else { [Bump { first: 4, last: 6, size: 3.0 }] }
+    wear = [Wear.flat, Wear.rising, Wear.early][seed % 3]
+    world = World { batches: 20, weeks: 20, usual: 8.0, wear, runs, surges, seed }
+    expect spans(analyze(world)).0 == runs.map(run => (run.first, run.last))
+  }
+}
