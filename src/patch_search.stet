@@ -5,7 +5,7 @@ import ./fit { Model, Tally }
 import ./grid { Cell, Extent }
 import ./patch { Ages, Axis, Patch }
 import ./patch_scan
-import ./runs { min_ratio }
+import ./runs { Run, min_ratio }
 
 // Each patch is found without the batches or the calendar weeks of those before it.
 pub fn find(cells: [Cell], extent: Extent) -> List<Patch> {
@@ -47,17 +47,24 @@ fn strongest(cells: [Cell], extent: Extent) -> Patch? {
 
   // A large patch bends that fit to itself, so also start from one that has less to bend.
   by_age = fit.only_wear(cells, extent)
-  var trials = follow_up(guesses + first_guesses(by_age, cells, extent), cells, extent)
-  trials.retain(trial => is_raised(trial.patch, by_age, cells, extent))
-  lead = copy try trials.min_by(trial => trial.cost())
-  if gain(misfit, lead.deviance, cells) < needed { return none }
+  trials = follow_up(guesses + first_guesses(by_age, cells, extent), cells, extent)
+  raised = trials.filter(trial => is_raised(trial.patch, by_age, cells, extent))
+  lead = try best_of(raised, cells, extent)
+  if gain(misfit, lead.misfit, cells) < needed - effect_cost { return none }
 
   // The lead's closest rival is best seen against the lead's own fit.
-  rivals = first_guesses(lead.model, cells, extent)
-  trials += follow_up(rivals.filter(guess => guess.patch.along != lead.patch.along), cells, extent)
-  run = best_along(:batches, trials) else return lead.patch
-  news = best_along(:weeks, trials) else return lead.patch
-  if is_run(run, news, cells, extent) { run } else { news }
+  along = lead.trial.patch.along
+  closest =
+    first_guesses(lead.trial.model, cells, extent).filter(guess => guess.patch.along != along)
+  rivals = raised.filter(trial => trial.patch.along != along) + follow_up(closest, cells, extent)
+  rival = best_of(rivals, cells, extent) else return lead.trial.patch
+  (run, news) = if along == :batches { (lead, rival) } else { (rival, lead) }
+  edge = gain(news.misfit, run.misfit, cells)
+  if is_run(run.trial.patch, news.trial.patch, edge, cells, extent) {
+    run.trial.patch
+  } else {
+    news.trial.patch
+  }
 }
 
 // Where the cells scatter more than chance allows, a gain in deviance counts for less.
@@ -71,11 +78,6 @@ type Trial { patch: Patch, model: Model, deviance: F64 }
 fn Trial.new(patch: Patch, cells: [Cell], extent: Extent) -> Trial {
   model = fit.each_batch(cells, extent, [patch])
   Trial { patch, model, deviance: model.deviance(cells) }
-}
-
-// A patch pays for each age at which it starts or stops, as for any other choice in a fit.
-fn Trial.cost(self) -> F64 {
-  @deviance + 2.0 * F64(Int(@patch.ages.youngest > 0) + Int(@patch.ages.oldest is not none))
 }
 
 // Tries the patch that stands out the most from a fit, along each axis.
@@ -109,8 +111,25 @@ fn Trial.refinements(self, cells: [Cell], extent: Extent) -> List<Trial> {
   trials
 }
 
-fn best_along(along: Axis, trials: [Trial]) -> Patch? {
-  trials.filter(trial => trial.patch.along == along).min_by(trial => trial.cost())?.patch
+// In deviance, for each effect that a patch is given.
+const effect_cost = 2.0
+
+// `misfit` is the least deviance and cost, with one effect for the patch or one for each band.
+type Graded { trial: Trial, misfit: F64 }
+
+fn best_of(trials: [Trial], cells: [Cell], extent: Extent) -> Graded? {
+  var distinct = List<Trial>()
+  for trial in trials {
+    if not distinct.any(other => other.patch == trial.patch) { distinct.push(trial) }
+  }
+
+  graded = parallel.map(distinct, trial => {
+    bands = trial.patch.bands(cells, extent.service)
+    in_bands = fit.each_batch(cells, extent, bands).deviance(cells) + effect_cost * F64(bands.size)
+    Graded { trial, misfit: min(trial.deviance + effect_cost, in_bands) }
+  })
+
+  graded.min_by(one => one.misfit)
 }
 
 // If the first batches fail more when they're old, it fits just as well that the others are better
@@ -128,16 +147,12 @@ fn is_raised(found: Patch, by_age: Model, cells: [Cell], extent: Extent) -> Bool
 // In deviance.
 const clearly_better = 10.0
 
-// A run has to fit clearly better than news does, and in more than one calendar week.
-fn is_run(run: Patch, news: Patch, cells: [Cell], extent: Extent) -> Bool {
-  misfits = parallel.map([news, run], found => {
-    fit.each_batch(cells, extent, found.bands(cells, extent.service)).deviance(cells)
-  })
-
+// A run has to fit clearly better than news does, and in more than one calendar week. `edge` is
+// how much better it fits.
+fn is_run(run: Patch, news: Patch, edge: F64, cells: [Cell], extent: Extent) -> Bool {
   // At a single age, a run and news have the same cells. Only the other batches can tell.
   own = cells.filter(cell => run.has(cell, extent.service))
   is_same = own == cells.filter(cell => news.has(cell, extent.service))
-  edge = gain(misfits[0], misfits[1], cells)
   if is_same and edge.abs() < clearly_better {
     return run.first < run.last and not rose_elsewhere(run, news, cells, extent)
   }
@@ -154,4 +169,27 @@ fn rose_elsewhere(run: Patch, news: Patch, cells: [Cell], extent: Extent) -> Boo
   others = outside([run], cells).filter(cell => news.spans(cell) and usual.expected(cell) > 0.0)
   Tally { observed, expected } = fit.total(others.map(cell => usual.tally(cell)))
   observed > min(least_rise * expected, expected + 2.0 * expected.sqrt())
+}
+
+// In deviance, for the ages that the news was free to choose.
+const cost_of_news = 2.0
+
+// Returns a patch of news that fits better than an even run does. Batches that have hardly been
+// seen outside the news can each be fitted by an effect of their own, so `find` may miss it.
+pub fn rival_news(run: Run, cells: [Cell], extent: Extent) -> Patch? {
+  apart = run.fit(cells, extent)
+  other = try cells.first_where(cell => not run.has(cell.batch))
+  ordinary = apart.batch[other.batch - apart.first]
+  alike = Model { ..apart, batch: List.filled(apart.batch.size, ordinary) }
+  news = try patch_scan.best(:weeks, alike, cells, extent)
+  rival = fit.grouped(cells, extent, _ => 0, [news])
+  if gain(apart.deviance(cells), rival.deviance(cells), cells) < cost_of_news { return none }
+
+  // It may only fit better because it takes in some other bad batches as well.
+  plain = fit.each_batch(cells, extent).deviance(cells)
+  if gain(plain, Trial(news, cells, extent).deviance, cells) < 2.0 * cost_of_news {
+    none
+  } else {
+    news
+  }
 }

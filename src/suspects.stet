@@ -4,6 +4,7 @@ import ./added_news
 import ./fit { Tally }
 import ./grid { Cell, Extent }
 import ./patch { Patch }
+import ./patch_search
 import ./runs { Run, min_ratio }
 import ./surges
 import ./uneven
@@ -35,7 +36,9 @@ pub fn find(quiet: [Cell], patches: [Patch], extent: Extent) -> List<Suspect> {
   quarter = batches.ceil_div(4)
   needed = score_needed(batches, false_alarms)
 
-  var found = List<Run>(), set_aside = List<Week>(), cells = copy quiet
+  var found = List<Run>()
+  var set_aside = patches.filter(odd => odd.along == :weeks).flat_map(news => news.weeks())
+  var cells = surges.without(quiet, set_aside)
 
   // These are judged first, since they would tilt the search for the others.
   var aged = patches.filter(odd => odd.along == :batches).map(odd => {
@@ -58,10 +61,10 @@ pub fn find(quiet: [Cell], patches: [Patch], extent: Extent) -> List<Suspect> {
         cells.retain(cell => not patches.any(odd => odd.has(cell, extent.service)))
       }
 
-      // Search again without that week, since it may be hiding a real run.
-      :rests_on(week) => {
-        set_aside.push(week)
-        cells = surges.without(cells, [week])
+      // Search again without those weeks, since they may be hiding a real run.
+      :rests_on(weeks) => {
+        set_aside.extend(weeks)
+        cells = surges.without(cells, weeks)
       }
       :bad(run) => {
         found.push(run)
@@ -106,7 +109,7 @@ fn spanning(pieces: [Run]) -> Run {
   }
 }
 
-type Verdict = cleared | rests_on(Week) | bad(Run)
+type Verdict = cleared | rests_on(List<Week>) | bad(Run)
 
 // Judges each candidate by the batches that aren't in any, and stops at one that isn't cleared.
 fn judge_all(candidates: [Run], cells: [Cell], extent: Extent, batches: Int) -> Verdict {
@@ -133,11 +136,16 @@ fn judge(run: Run, cells: [Cell], extent: Extent, batches: Int) -> Verdict {
   strongest = evidence.strongest_week
   other_weeks = surges.without(cells, [strongest])
   if weigh(run, other_weeks, extent) is some(rest) and evidence.ratio > spike_ratio * rest.ratio {
-    return :rests_on(strongest)
+    return :rests_on([strongest])
   }
 
   // No one calendar week may decide it, in case that was a surge that went unnoticed.
-  if deciding_week(run, cells, extent, strongest, needed) is some(week) { return :rests_on(week) }
+  if deciding_week(run, cells, extent, strongest, needed) is some(week) { return :rests_on([week]) }
+
+  // Nor may news that mostly reached the owners of some ages fit better.
+  if run.bands.is_empty() and patch_search.rival_news(run, cells, extent) is some(news) {
+    return :rests_on(news.weeks())
+  }
 
   if added_news.leaves_standing(run, other_weeks, extent, needed) { :bad(run) } else { :cleared }
 }
