@@ -177,6 +177,17 @@ test "a run is outlined exactly and isn't a surge, whatever the ages at which it
   }
 }
 
+test "so is a long one whose weeks aren't equally bad" {
+  set_time_limit(120s)
+  (size, youngest, oldest) = each((5.0, 4, 99), (50.0, 0, 1))
+  runs = List.filled_by(15, at => {
+    Bump { first: 4 + at, last: 4 + at, size: size * F64(1 + at * 7 % 3), youngest, oldest }
+  })
+
+  world = World { batches: 33, weeks: 37, usual: 8.0, wear: :flat, runs, seed: each(0..4) }
+  expect spans(analyze(world)) == ([(4, 18)], [])
+}
+
 test "so it is where units wait in stock" {
   set_time_limit(120s)
   runs = each(Timing.when_new, Timing.when_old).bumps(4, 7)

@@ -203,8 +203,8 @@ pub fn without_news(cells: [Cell], extent: Extent) -> Model {
 }
 
 // Takes all the batches to be alike, and all the calendar weeks.
-pub fn only_wear(cells: [Cell], extent: Extent) -> Model {
-  solve(cells, extent, has_news: false, _ => 0)
+pub fn only_wear(cells: [Cell], extent: Extent, patches: [Patch] = []) -> Model {
+  solve(cells, extent, has_news: false, _ => 0, patches)
 }
 
 // As `without_news`, but one calendar week has an effect of its own.

@@ -47,7 +47,8 @@ fn strongest(cells: [Cell], extent: Extent) -> Patch? {
 
   // A large patch bends that fit to itself, so also start from one that has less to bend.
   by_age = fit.only_wear(cells, extent)
-  trials = follow_up(guesses + first_guesses(by_age, cells, extent), cells, extent)
+  by_wear = parallel.map(Axis.all, along => guess_by_wear(along, by_age, cells, extent))
+  trials = follow_up(guesses + by_wear.filter_map(guess => guess), cells, extent)
   raised = trials.filter(trial => is_raised(trial.patch, by_age, cells, extent))
   lead = try best_of(raised, cells, extent)
   if gain(misfit, lead.misfit, cells) < needed - effect_cost { return none }
@@ -87,6 +88,27 @@ fn first_guesses(model: Model, cells: [Cell], extent: Extent) -> List<Trial> {
   })
 
   guesses.filter_map(guess => guess)
+}
+
+// A patch raises the wear at its own ages, which hides its milder parts. So this starts from the
+// wear of the better half of the batches or the weeks, and then grows the patch in steps.
+fn guess_by_wear(along: Axis, by_age: Model, cells: [Cell], extent: Extent) -> Trial? {
+  levels = cells.group_by(cell => along.of(cell)).map((place, own) => {
+    (place, fit.total(own.map(cell => by_age.tally(cell))).ratio() else 0.0)
+  })
+
+  ranked = levels.sorted_by(level => level.1).map(level => level.0)
+  better_half = Set.of(ranked.first_items(ranked.size.ceil_div(2)))
+  usual = fit.only_wear(cells.filter(cell => better_half.has(along.of(cell))), extent)
+  comparable = cells.filter(cell => usual.expected(cell) > 0.0)
+  var found = try patch_scan.best(along, usual, comparable, extent)
+  for _ in 0..4 {
+    next = patch_scan.best(along, fit.only_wear(cells, extent, [found]), cells, extent) else break
+    if next == found { break }
+    found = next
+  }
+
+  Trial(found, cells, extent)
 }
 
 fn follow_up(guesses: [Trial], cells: [Cell], extent: Extent) -> List<Trial> {
