@@ -66,9 +66,11 @@ fn Wear.adjust_rates(edit self, failures: [F64], fitted: [F64]) -> (List<F64>, F
 // Past this gain in a round, for each week of the log, a fit is only following the noise.
 const tolerance_per_week = 0.00001
 
-// With more momentum than this many rounds give, the effects can swing ever wider against each
-// other, until they overflow.
-const longest_streak = 50
+// Momentum can set the effects swinging ever wider against each other, until they overflow. So it's
+// restarted after this many rounds, and sooner in a fit that should have settled by now.
+fn longest_streak(round: Int) -> Int {
+  if round <= 300 { 100 } else { 25 }
+}
 
 // The model to start from, in which every unit has the same rate.
 fn flat_model(cells: [Cell], extent: Extent, patches: [Patch] = []) -> Model {
@@ -129,7 +131,7 @@ fn Model.settle(
       + paces[1].progress(week.effects, week.observed)
       + paces[2].progress(group.effects, group.observed)
       + paces[3].progress(boost.effects, boost.observed)
-    streak = if progress > 0.0 and streak < longest_streak { streak + 1 } else { 0 }
+    streak = if progress > 0.0 and streak < longest_streak(round) { streak + 1 } else { 0 }
     momentum = F64(streak) / F64(streak + 3)
     paces[0].carry_on(edit wear.rates, momentum)
     paces[1].carry_on(edit week.effects, momentum)
