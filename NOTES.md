@@ -23,7 +23,7 @@ None.
 - `--as-of` stays optional, as the owner has settled. So without it, a log that was cut off on a Monday, and is read a week later, shows a seventh of its last week's rates.
 - If two calls about one serial number disagree, the earliest failure date wins, and then the earliest production week.
 - A spike in one calendar week is shaded but not outlined, even if it's in only a few batches.
-- Weeks of news that mostly reached new owners, or old ones, are left out of the verdict. They're only marked as a surge if the other batches' calls clearly rose too.
+- Weeks of news that mostly reached new owners, or old ones, are left out of the verdict, and a wave of up to eight is also left out of the batch and wear profiles. They're only marked as a surge if the other batches' calls clearly rose too.
 - Rule 4 comes ahead of rule 5, so a run that news could explain as well is shaded but not outlined. The owner accepts the limits that README.md gives for months of news.
 - Where a run's batches are smaller than the others, or differ from them in the share that's sold, news that brings as many calls from every batch clears the run only if it fits clearly better. It does so if the run only stands out in weeks when all the batches' calls were up. The owner accepts the limits that README.md gives for a slow seller.
 - The map's rates are per working unit, and only the table's are per unit made. With `--sales`, a cell's working units are those sold up to and including its week, less the failures in earlier weeks.

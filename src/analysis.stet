@@ -59,12 +59,15 @@ pub fn Analysis.new(cells: [Cell], extent: Extent) -> Analysis {
     prove bad_runs.is_empty() or suspects.is_worse_without(surge, bad_runs[0].run, quiet)
   }
 
-  model = fit_effects(quiet, extent, bad_runs)
-  refitted = ranges.refits(model, quiet, redrawn => fit_effects(redrawn, extent, bad_runs))
-  by_batch = profile(quiet, model, refitted, cell => cell.batch, Model.batch_tally)
+  // A wave for the owners of some ages may not be marked, but it would bend the profiles as much.
+  waves = survey.patches.filter(odd => odd.along == :weeks and odd.weeks().size <= surges.longest)
+  calm = patch_search.outside(waves, quiet)
+  model = fit_effects(calm, extent, bad_runs)
+  refitted = ranges.refits(model, calm, redrawn => fit_effects(redrawn, extent, bad_runs))
+  by_batch = profile(calm, model, refitted, cell => cell.batch, Model.batch_tally)
   by_age = match extent.service {
-    some(service) => ranges.wear_profile(quiet, model, refitted, service)
-    none => profile(quiet, model, refitted, Cell.age, age_tally_per_1000)
+    some(service) => ranges.wear_profile(calm, model, refitted, service)
+    none => profile(calm, model, refitted, Cell.age, age_tally_per_1000)
   }
 
   by_week = profile(cells, model, refitted, cell => cell.week, Model.week_tally)

@@ -243,3 +243,18 @@ test "news is never outlined, whatever the ages that it reaches, and doesn't hid
     expect spans(analyze(world)).0 == runs.map(run => (run.first, run.last))
   }
 }
+
+test "a wave of such news shows in its own profile, and in no other" {
+  quiet = World { batches: 16, weeks: 24, usual: 1000.0, wear: :flat }
+  world = World { ..quiet, surges: each(Audience.all).bumps(12, 13) }
+  found = analyze(world)
+  expect found.batches.all(bar => is_close(bar.value, 1.0))
+  expect found.ages.all(bar => is_close(bar.value, 1.0))
+  for bar in found.weeks {
+    own = world.cells().filter(cell => cell.week == bar.at)
+    expect is_close(
+      bar.value,
+      own.sum(cell => world.mean(cell)) / own.sum(cell => quiet.mean(cell)),
+    )
+  }
+}

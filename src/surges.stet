@@ -6,6 +6,7 @@ import ./weeks { Week }
 // A week's usual level is the median of this many weeks around it. So a wave of up to half as many
 // is a surge, and a rise that lasts longer is the new normal.
 const window = 17
+pub const longest = window / 2
 
 // A diagonal is cut into this many stretches of batches. A bad run crosses only one or two of them.
 const stretch_count = 4
