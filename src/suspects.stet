@@ -22,6 +22,9 @@ const spike_ratio = 2.0
 // One unbroken run may leave just this many batches, where separate runs have to leave a quarter.
 const least_sound = 3
 
+// Any two batches are a steady trend, which may as well come from the calendar and wear.
+const least_batches = 3
+
 const short_log_weeks = 104
 
 // Fewer weeks than this are tried one by one.
@@ -33,6 +36,8 @@ pub fn find(quiet: [Cell], patches: [Patch], extent: Extent) -> List<Suspect> {
   claim every suspect in result { is_worse_without_any_week(suspect.run, quiet) }
 
   batches = batches_in(quiet).size
+  if batches < least_batches { return [] }
+
   quarter = batches.ceil_div(4)
   needed = score_needed(batches, false_alarms)
 

@@ -642,3 +642,9 @@ test "a run whose weeks differ is outlined exactly, at a ratio between its milde
     expect 3.0 < found[0].ratio < 9.0
   }
 }
+
+test "two batches are too few to judge, whatever their sizes and sales" {
+  runs = [Bump { first: 1, last: 1, size: 20.0 }]
+  world = World { batches: 2, weeks: 20, usual: 50.0, volumes: [1.0, each(1.0, 0.05)], runs }
+  expect outlined_with(each(Selling.all), world) == []
+}
