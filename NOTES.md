@@ -1,17 +1,17 @@
 # Notes
 
 ## Open questions
-None.
+- **Is a rise at age 0 alone a run, or news for the newest owners?** The two have the very same cells, as they do at any single age. It's taken as a run if the other batches' calls rose by under a tenth in those weeks, and by no more than chance explains. Otherwise nothing is outlined.
 
 ## Rules that must always hold
 1. However often people call about one serial number, it counts as one failure.
 2. Every failure up to the end of the log is counted in the cell of its own production week and age, or the input is refused.
 3. An age that a batch hasn't reached is blank, and stays out of every rate.
 4. A surge that hits all batches in the same calendar week is never outlined as a bad batch.
-5. A run of weeks that plainly fails more than the others is outlined, even if it's most of production, and with wear and news on top of it.
+5. A run of weeks that plainly fails more than the others is outlined, even if it's most of production, and with wear and news on top of it. It's outlined without the plainly sound weeks beside it, and isn't called a surge.
 6. The picture never replaces an input file, and the sales are one.
 7. No call is lost or merged with another because of what's typed in a note: it's counted, or the log is refused. Nor is a row of sales lost that way. The owner accepts one gap: stray quotes can hide a call if one of the two rows has another mistake.
-8. A log that an earlier version drew keeps the same cells, unless it's refused for a lone late date, or for rule 7.
+8. A log that an earlier version drew keeps the same cells and table, unless it's refused for a lone late date, or for rule 7.
 9. Waiting in stock never gets a batch outlined or a week marked as a surge, and doesn't hide a run whose sold units plainly fail more.
 10. An unsold unit is in no rate. In a run's numbers, each unit made is exactly one of failed, in service and in stock.
 11. If every unit is sold in the week it's made, the cells, runs and surges are the same as without `--sales`.
@@ -19,7 +19,7 @@ None.
 13. Asking for the table changes neither the saved picture nor the findings.
 
 ## Other rules
-- The owner has settled these as built, and README.md gives each limit: a week that isn't N weeks old has no figure in the table, and stays out of `all`; stray quotes can hide a production row; the log has no start; a run's ratio covers its whole life; serial numbers are taken as typed; two batches are too few to judge; and a ten-year log with dozens of runs takes minutes.
+- The owner has settled these as built, and README.md gives each limit: a week that isn't N weeks old has no figure in the table, and stays out of `all`; stray quotes can hide a production row; the log has no start; a run's ratio covers its whole life; serial numbers are taken as typed; two batches are too few to judge, with or without `--sales`; and a ten-year log with dozens of runs takes minutes.
 - `--as-of` stays optional, as the owner has settled. So without it, a log that was cut off on a Monday, and is read a week later, shows a seventh of its last week's rates.
 - If two calls about one serial number disagree, the earliest failure date wins, and then the earliest production week.
 - A spike in one calendar week is shaded but not outlined, even if it's in only a few batches.
@@ -44,7 +44,7 @@ None.
 - One outline may span a shutdown, whose blank columns are then inside it. A shutdown doesn't break a run, and its weeks don't count as batches.
 - The ranges come from random draws with a fixed seed, so the same input and end date always give the same picture.
 - A surge lasts up to about eight weeks. A longer rise shows in the news profile, but isn't marked.
-- A batch or an age that has only been seen during a surge has no bar in its profile, and such a batch isn't judged.
+- A batch or an age that has only been seen during a surge, or during such a wave for some ages, has no bar in its profile, and such a batch isn't judged.
 - The darkest shade covers about the top 1% of the cells that have failures. A bar that's too long for its chart is cut off with a white slash.
 - A unit is in service from the Monday of the week it's sold, so a sale in the log's last week counts even if its date is after `--as-of`. Later sales are stock, and sales never move the log's end.
 - With `--sales`, wear follows time in service in the runs, the surges and all three profiles. A row of the map is still weeks since production.

@@ -1,4 +1,6 @@
 # Reviews
+Bugs 1, 2, 4 and 5 below have since been fixed, and so has question 6. The owner settled bug 3 and
+the other questions as built, and README.md gives those limits.
 
 ## 2027-01-09, at 51cfd56
 Three bugs were found, none of them in `--table`. In the first two, the verdict is wrong when a
