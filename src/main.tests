@@ -12,8 +12,42 @@ fn with_tool(scene: fn()) {
 // The first line that a run prints on standard error.
 fn caption(arguments: Str) -> Text { run_command(arguments).stderr.cut('\n').0 }
 
+// The lines that follow the caption.
+fn findings(arguments: Str = "made calls -o map.svg") -> List<Text> {
+  run_command(arguments).stderr.lines()[1..].map(line => Text(line))
+}
+
 fn refusal(exit_code: Int, message: Str) -> CommandResult {
   CommandResult { exit_code, stderr: "complaints: {message}\n" }
+}
+
+// In a made-up log, every week goes by its number in 2026.
+fn week_of(number: Int) -> weeks.Week {
+  (weeks.parse("2026-W01") else panic("that's a week")) + number - 1
+}
+
+fn week_name(number: Int) -> Text { weeks.name(week_of(number)) }
+
+// Writes the files made and calls, for the batches from the first of `batches` to the second.
+// `count` gives the failures of a batch in a calendar week.
+fn write_log(
+  batches: (Int, Int),
+  last_week: Int,
+  made_in: fn(Int) -> Int,
+  count: fn(Int, Int) -> Int,
+) {
+  var production = "week,made\n", log = copy header
+  for batch in batches.0..=batches.1 {
+    name = week_name(batch)
+    production += "{name},{made_in(batch)}\n"
+    for week in batch..=last_week {
+      failed_on = weeks.sunday(week_of(week))
+      for unit in 0..count(batch, week) { log += "S{batch}-{week}-{unit},{name},{failed_on}\n" }
+    }
+  }
+
+  write_file("made", production)
+  write_file("calls", log)
 }
 
 test "the picture is printed or saved, and repeat calls count once" with scenarios {
@@ -107,73 +141,60 @@ test "a file that can't be read or written is reported" with scenarios {
   })
 }
 
-// Twenty batches of 10,000 from 2026-W02, with the failures that `count` gives for each batch and
-// calendar week up to 2026-W23. Both are numbered from 0.
-fn findings_of_twenty(count: fn(Int, Int) -> Int) -> List<Text> {
-  first = weeks.parse("2026-W02") else panic("that's a week")
-  var production = "week,made\n", log = copy header
-  for batch in 0..20 {
-    made_in = weeks.name(first + batch)
-    production += "{made_in},10000\n"
-    for week in batch..22 {
-      for unit in 0..count(batch, week) {
-        log += "K{batch}-{week}-{unit},{made_in},{weeks.sunday(first + week)}\n"
-      }
-    }
-  }
-
-  write_file("made", production)
-  write_file("calls", log)
-  findings("made calls")
-}
-
 test "a defect that went unnoticed for most of production is outlined" with scenarios {
   with_tool(() => {
-    expect findings_of_twenty((batch, _) => if batch >= 3 { 8 } else { 2 })
+    write_log(
+      batches: (2, 21),
+      last_week: 23,
+      _ => 10_000,
+      (batch, _) => {
+        if batch >= 5 { 8 } else { 2 }
+      },
+    )
+
+    expect findings()
       == ["Suspect run: units made in 2026-W05 to 2026-W21 fail at 4.0× the rate of the others."]
-    expect findings_of_twenty((batch, _) => if 2 <= batch < 18 { 8 } else { 2 })
+
+    write_log(
+      batches: (2, 21),
+      last_week: 23,
+      _ => 10_000,
+      (batch, _) => {
+        if 4 <= batch <= 19 { 8 } else { 2 }
+      },
+    )
+
+    expect findings()
       == ["Suspect run: units made in 2026-W04 to 2026-W19 fail at 4.0× the rate of the others."]
   })
 }
 
 test "three good weeks in the middle don't get the rest outlined, nor does a surge" with scenarios {
   with_tool(() => {
-    expect findings_of_twenty((batch, week) => {
-      (if 8 <= batch <= 10 { 1 } else { 3 }) * (if week == 15 { 6 } else { 1 })
-    })
-      == [
-        "No run of production weeks stands out.",
-        "Surge: failures across the batches rose to 6.0× a quiet week's in 2026-W17.",
-      ]
+    write_log(
+      batches: (2, 21),
+      last_week: 23,
+      _ => 10_000,
+      (batch, week) => {
+        (if 10 <= batch <= 12 { 1 } else { 3 }) * (if week == 17 { 6 } else { 1 })
+      },
+    )
+
+    expect findings() == [
+      "No run of production weeks stands out.",
+      "Surge: failures across the batches rose to 6.0× a quiet week's in 2026-W17.",
+    ]
   })
-}
-
-// Some batches from 2026-W01, followed up to the week `last`. `count` gives the failures for each
-// batch and age. Weeks have their numbers in 2026.
-fn write_log(batches: Int, last: Int, made_in: fn(Int) -> Int, count: fn(Int, Int) -> Int) {
-  zero = (weeks.parse("2026-W01") else panic("that's a week")) - 1
-  var production = "week,made\n", log = copy header
-  for batch in 1..=batches {
-    name = weeks.name(zero + batch)
-    production += "{name},{made_in(batch)}\n"
-    for age in 0..=last - batch {
-      for unit in 0..count(batch, age) {
-        log += "S{batch}-{age}-{unit},{name},{weeks.sunday(zero + batch + age)}\n"
-      }
-    }
-  }
-
-  write_file("made", production)
-  write_file("calls", log)
-}
-
-fn findings(arguments: Str = "made calls -o map.svg") -> List<Text> {
-  run_command(arguments).stderr.lines()[1..].map(line => Text(line))
 }
 
 test "a run of small batches is outlined, though it brings no more calls" with scenarios {
   with_tool(() => {
-    write_log(16, 24, batch => if 9 <= batch <= 12 { 1000 } else { 10_000 }, (_, _) => 5)
+    write_log(
+      batches: (1, 16),
+      last_week: 24,
+      batch => if 9 <= batch <= 12 { 1000 } else { 10_000 },
+      (_, _) => 5,
+    )
     expect findings()
       == ["Suspect run: units made in 2026-W09 to 2026-W12 fail at 10.3× the rate of the others."]
   })
@@ -182,11 +203,11 @@ test "a run of small batches is outlined, though it brings no more calls" with s
 test "but not for news that brings as many calls from every batch" with scenarios {
   with_tool(() => {
     write_log(
-      16,
-      24,
+      batches: (1, 16),
+      last_week: 24,
       batch => if 9 <= batch <= 12 { 2000 } else { 10_000 },
-      (batch, age) => {
-        (if 9 <= batch <= 12 { 1 } else { 5 }) + (if 17 <= batch + age <= 18 { 20 } else { 0 })
+      (batch, week) => {
+        (if 9 <= batch <= 12 { 1 } else { 5 }) + (if 17 <= week <= 18 { 20 } else { 0 })
       },
     )
 
@@ -199,23 +220,33 @@ test "but not for news that brings as many calls from every batch" with scenario
 
 test "a defect that grows or fades is outlined without the weeks beside it" with scenarios {
   with_tool(() => {
-    write_log(20, 26, _ => 10_000, (batch, _) => if 6 <= batch <= 15 { batch } else { 2 })
+    write_log(
+      batches: (1, 20),
+      last_week: 26,
+      _ => 10_000,
+      (batch, _) => if 6 <= batch <= 15 { batch } else { 2 },
+    )
     expect findings()
       == ["Suspect run: units made in 2026-W06 to 2026-W15 fail at 5.0× the rate of the others."]
 
-    write_log(20, 26, _ => 10_000, (batch, _) => if 6 <= batch <= 15 { 21 - batch } else { 2 })
+    write_log(
+      batches: (1, 20),
+      last_week: 26,
+      _ => 10_000,
+      (batch, _) => if 6 <= batch <= 15 { 21 - batch } else { 2 },
+    )
     expect findings()
       == ["Suspect run: units made in 2026-W06 to 2026-W15 fail at 5.5× the rate of the others."]
   })
 }
 
-fn fails_when_new(batch: Int, age: Int) -> Int {
-  if 9 <= batch <= 12 and age < 2 { 300 } else { 2 }
+fn fails_when_new(batch: Int, week: Int) -> Int {
+  if 9 <= batch <= 12 and week - batch < 2 { 300 } else { 2 }
 }
 
 test "a run that fails when it's new is outlined, and isn't a surge" with scenarios {
   with_tool(() => {
-    write_log(16, 20, _ => 10_000, fails_when_new)
+    write_log(batches: (1, 16), last_week: 20, _ => 10_000, fails_when_new)
     run = "Suspect run: units made in 2026-W09 to 2026-W12 fail at 30.8× the rate of the others."
     expect findings("made calls -o map.svg --table 4") == [run]
 
@@ -224,9 +255,9 @@ test "a run that fails when it's new is outlined, and isn't a surge" with scenar
     expect rows_of_table[17..] == ["all,160000,2512,15.70"]
 
     write_file("made", ((read_file("made") else "").bytes) + "2026-W17,10000\n")
-    names = List.filled_by(16, at => "2026-W{(at + 1).zero_pad(2)}")
+    names = List.filled_by(16, at => week_name(at + 1))
     write_file("sales", "week,sold,units\n" + names.map(name => "{name},{name},10000\n").join(""))
-    expect findings("made calls -o map.svg --sales sales") == [
+    expect findings(with_sales) == [
       run,
       "In that run: 40,000 made, 2,468 failed, 37,532 in service, 0 in stock.",
       "Not sold yet: 2026-W17 (10,000 in stock).",
@@ -237,10 +268,10 @@ test "a run that fails when it's new is outlined, and isn't a surge" with scenar
 test "a run that wears out early is outlined without the later weeks, or a surge" with scenarios {
   with_tool(() => {
     write_log(
-      16,
-      24,
+      batches: (1, 16),
+      last_week: 24,
       _ => 10_000,
-      (batch, age) => if 4 <= batch <= 11 and age >= 10 { 40 } else { 4 },
+      (batch, week) => if 4 <= batch <= 11 and week - batch >= 10 { 40 } else { 4 },
     )
     expect findings()
       == ["Suspect run: units made in 2026-W04 to 2026-W11 fail at 4.9× the rate of the others."]
@@ -250,11 +281,11 @@ test "a run that wears out early is outlined without the later weeks, or a surge
 test "two weeks of news that mostly reach new owners aren't outlined" with scenarios {
   with_tool(() => {
     write_log(
-      16,
-      24,
+      batches: (1, 16),
+      last_week: 24,
       _ => 10_000,
-      (batch, age) => {
-        if not (13 <= batch + age <= 14) { 5 } else if age <= 2 { 100 } else { 7 }
+      (batch, week) => {
+        if not (13 <= week <= 14) { 5 } else if week - batch <= 2 { 100 } else { 7 }
       },
     )
 
@@ -407,69 +438,72 @@ test "the sales have to be there, and the picture never replaces them" with scen
   })
 }
 
-// Twelve batches of `made` units from 2026-W02, followed up to the week `last`. `sales_of` gives a
-// batch's sales as (week, units). `count` gives its failures in a week, from its number, the week
-// and the time in service of each sale so far. Weeks have their numbers in 2026.
-fn findings_of_twelve(
+// Writes a log of the batches 2026-W02 to 2026-W13, and their sales. `sales_of` gives a batch's
+// sales as (week, units). `count` is also told the time in service of each of those so far.
+fn write_log_with_sales(
+  last_week: Int,
   made_each: Int,
-  last: Int,
   sales_of: fn(Int) -> List<(Int, Int)>,
   count: fn(Int, Int, [Int]) -> Int,
-) -> List<Text> {
-  zero = (weeks.parse("2026-W01") else panic("that's a week")) - 1
-  var production = "week,made\n", log = copy header, sold = "week,sold,units\n"
+) {
+  write_log(
+    batches: (2, 13),
+    last_week,
+    _ => made_each,
+    (batch, week) => {
+      count(batch, week, sales_of(batch).map(row => week - row.0).filter(time => time >= 0))
+    },
+  )
+
+  var sold = "week,sold,units\n"
   for batch in 2..=13 {
-    made_in = weeks.name(zero + batch)
-    production += "{made_in},{made_each}\n"
-    own = sales_of(batch)
-    for (week, units) in own { sold += "{made_in},{weeks.name(zero + week)},{units}\n" }
-    for week in batch..=last {
-      served = own.map(row => week - row.0).filter(time => time >= 0)
-      for unit in 0..count(batch, week, served) {
-        log += "K{batch}-{week}-{unit},{made_in},{weeks.sunday(zero + week)}\n"
-      }
+    for (week, units) in sales_of(batch) {
+      sold += "{week_name(batch)},{week_name(week)},{units}\n"
     }
   }
 
-  write_file("made", production)
-  write_file("calls", log)
   write_file("sales", sold)
-  findings("made calls --sales sales -o map.svg")
 }
+
+const with_sales = "made calls --sales sales -o map.svg"
 
 fn in_halves(first: Int, second: Int) -> List<(Int, Int)> { [(first, 25_000), (second, 25_000)] }
 
 test "batches that are sold together, and fail when new, are no run and no surge" with scenarios {
   with_tool(() => {
-    expect findings_of_twelve(
-      50_000,
-      22,
+    write_log_with_sales(
+      last_week: 22,
+      made_each: 50_000,
       batch => if batch < 9 { in_halves(batch, batch + 1) } else { in_halves(17, 18) },
       (_, _, served) => served.sum(time => if time < 2 { 12 } else { 2 }),
-    ) == ["No run of production weeks stands out."]
+    )
+
+    expect findings(with_sales) == ["No run of production weeks stands out."]
   })
 }
 
 test "nor are batches that were sold sooner, and have worn more" with scenarios {
   with_tool(() => {
-    expect findings_of_twelve(
-      50_000,
-      24,
+    write_log_with_sales(
+      last_week: 24,
+      made_each: 50_000,
       batch => if 6 <= batch <= 9 {
         in_halves(batch, batch + 1)
       } else {
         in_halves(batch + 6, batch + 9)
       },
       (_, _, served) => served.sum(time => time + 1).ceil_div(2),
-    ) == ["No run of production weeks stands out."]
+    )
+
+    expect findings(with_sales) == ["No run of production weeks stands out."]
   })
 }
 
 test "a run that's mostly in stock is outlined, though it brings no more calls" with scenarios {
   with_tool(() => {
-    expect findings_of_twelve(
-      100_000,
-      20,
+    write_log_with_sales(
+      last_week: 20,
+      made_each: 100_000,
       batch => match batch {
         6 | 9 => [(batch + 1, 25_000)]
         7 => [(8, 25_000), (21, 50_000)]
@@ -478,26 +512,28 @@ test "a run that's mostly in stock is outlined, though it brings no more calls" 
       },
       (_, _, served) => 4 * served.size,
     )
-      == [
-        "Suspect run: units made in 2026-W06 to 2026-W09 fail at 4.0× the rate of the others.",
-        "In that run: 400,000 made, 152 failed, 74,848 in service, 325,000 in stock.",
-        "Not sold yet: 2026-W08 (100,000 in stock).",
-      ]
+
+    expect findings(with_sales) == [
+      "Suspect run: units made in 2026-W06 to 2026-W09 fail at 4.0× the rate of the others.",
+      "In that run: 400,000 made, 152 failed, 74,848 in service, 325,000 in stock.",
+      "Not sold yet: 2026-W08 (100,000 in stock).",
+    ]
   })
 }
 
 test "a surge is measured by the units that are in service" with scenarios {
   with_tool(() => {
-    expect findings_of_twelve(
-      50_000,
-      22,
+    write_log_with_sales(
+      last_week: 22,
+      made_each: 50_000,
       batch => if batch < 9 { in_halves(batch, batch + 1) } else { in_halves(15, 16) },
       (_, week, served) => served.size * if week == 19 { 12 } else { 2 },
     )
-      == [
-        "No run of production weeks stands out.",
-        "Surge: failures across the batches rose to 6.0× a quiet week's in 2026-W19.",
-      ]
+
+    expect findings(with_sales) == [
+      "No run of production weeks stands out.",
+      "Surge: failures across the batches rose to 6.0× a quiet week's in 2026-W19.",
+    ]
   })
 }
 
@@ -535,15 +571,18 @@ test "stretches with nothing sold are listed, if they were made by the log's end
 
 test "each run is followed by its numbers, and the picture has the worst one's" with scenarios {
   with_tool(() => {
-    expect findings_of_twelve(
-      10_000,
-      20,
+    write_log_with_sales(
+      last_week: 20,
+      made_each: 10_000,
       batch => if batch == 13 { [] } else { [(batch + 1, 8000)] },
       (batch, week, served) => {
         usual = if batch == 4 { 30 } else if batch == 9 { 60 } else { 10 }
         served.size * usual * if week == 17 { 4 } else { 1 }
       },
-    ).map(line => Text(line.cut_text(" fail at ").0.cut_text(" rose to ").0))
+    )
+
+    expect findings(with_sales)
+        .map(line => Text(line.cut_text(" fail at ").0.cut_text(" rose to ").0))
       == [
         "Suspect run: units made in 2026-W04",
         "In that run: 10,000 made, 570 failed, 7,430 in service, 2,000 in stock.",
@@ -660,19 +699,15 @@ test "its rows are the listed weeks, oldest first and by their ISO names" with s
 
 test "a suspect run is still found and drawn with the table" with scenarios {
   with_tool(() => {
-    zero = (weeks.parse("2026-W01") else panic("that's a week")) - 1
-    var production = "week,made\n", log = copy header
-    for batch in 2..=9 {
-      production += "2026-W0{batch},10000\n"
-      for week in batch..=23 {
-        for unit in 0..if batch is 5 | 6 { 4 } else { 1 } {
-          log += "S{batch}-{week}-{unit},2026-W0{batch},{weeks.sunday(zero + week)}\n"
-        }
-      }
-    }
+    write_log(
+      batches: (2, 9),
+      last_week: 23,
+      _ => 10_000,
+      (batch, _) => {
+        if batch is 5 | 6 { 4 } else { 1 }
+      },
+    )
 
-    write_file("made", production)
-    write_file("calls", log)
     expect check_table(13, "", [
       "2026-W02,10000,13,1.30",
       "2026-W03,10000,13,1.30",
