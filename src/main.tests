@@ -771,3 +771,103 @@ test "there's no table if the log is refused, or the picture can't be saved" wit
       == refusal(1, "serial Z9 was made in 2026-W05, which the production figures don't list")
   })
 }
+
+test "two runs and a surge are each reported, in order" with scenarios {
+  with_tool(() => {
+    write_log(
+      batches: (1, 16),
+      last_week: 20,
+      _ => 1_000_000,
+      (batch, week) => {
+        usual = if batch is 3 | 4 { 6 } else if batch is 10 | 11 { 10 } else { 2 }
+        if week == 18 { 4 * usual } else { usual }
+      },
+    )
+
+    expect findings() == [
+      "Suspect run: units made in 2026-W03 to 2026-W04 fail at 3.0× the rate of the others.",
+      "Suspect run: units made in 2026-W10 to 2026-W11 fail at 5.0× the rate of the others.",
+      "Surge: failures across the batches rose to 4.0× a quiet week's in 2026-W18.",
+    ]
+  })
+}
+
+test "a rise at age 0 alone is a run, unless the other batches' calls rose too" with scenarios {
+  (elsewhere, finding) = each(
+    (5, "Suspect run: units made in 2026-W09 to 2026-W12 fail at"),
+    (7, "No run of production weeks stands out."),
+  )
+
+  with_tool(() => {
+    write_log(
+      batches: (1, 16),
+      last_week: 20,
+      _ => 10_000,
+      (batch, week) => {
+        if not (9 <= week <= 12) { 5 } else if week == batch { 100 } else { elsewhere }
+      },
+    )
+
+    expect findings()[0].starts_with(finding)
+  })
+}
+
+test "neither of two batches is outlined, though one is far worse and half sold" with scenarios {
+  with_tool(() => {
+    write_log(
+      batches: (1, 2),
+      last_week: 10,
+      _ => 1000,
+      (batch, week) => {
+        if batch == 2 { 30 } else { Int(week == 1) }
+      },
+    )
+
+    write_file("sales", "week,sold,units\n2026-W01,2026-W01,1000\n2026-W02,2026-W02,500\n")
+    expect findings(with_sales) == ["No run of production weeks stands out."]
+  })
+}
+
+test "the table ends with --as-of, whatever separator each file has" with scenarios {
+  with_tool(() => {
+    write_file("made", "Week;Made\n2026-W02;800\n2026-W03;2000\n2026-W06;500\n")
+    write_file(
+      "calls",
+      [
+        "serial|week|failed\nA1|2026-W02|2026-01-05\nA2|2026-W02|2026-01-25",
+        "A3|2026-W02|2026-01-26\nB1|2026-W03|2026-01-31\nB2|2026-W03|2026-02-01\n",
+      ].join("\n"),
+    )
+    expect check_table(3, "--as-of 2026-01-31", [
+      "2026-W02,800,2,2.50", "2026-W03,2000,1,", "2026-W06,500,0,", "all,800,2,2.50",
+    ]).starts_with("4 failures up to 2026-01-31, from 5 calls (0 repeats, 1 failed later).")
+  })
+}
+
+// Two batches, and a log with the `lines` that are given.
+fn write_two_batches(lines: Str) {
+  write_file("made", "week,made\n2026-W02,1000\n2026-W03,2000\n")
+  write_file("calls", lines)
+}
+
+test "a quote that runs on into another call is refused" with scenarios {
+  with_tool(() => {
+    write_two_batches(
+      "serial,week,failed,note\nA1,2026-W02,2026-01-07,\"smoke\nB1,2026-W03,2026-01-21,crack of 2\"\n"
+    )
+    expect run_command("made calls --out map.svg") == refusal(
+      1,
+      "calls: line 2: a quote runs on into another call: close it, or put the note on one line",
+    )
+  })
+}
+
+test "a picture that can't be saved where --out says is reported as such" with scenarios {
+  with_tool(() => {
+    write_two_batches(header + "A1,2026-W02,2026-01-07\nB1,2026-W03,2026-01-21\n")
+    expect run_command("made calls --out ./calls") == refusal(2, "--out is one of the inputs")
+    unsaved = run_command("made calls --table 1 --out nowhere/map.svg")
+    expect unsaved.exit_code == 3 and unsaved.stdout == ""
+    expect unsaved.stderr.starts_with("complaints: couldn't write the picture: ")
+  })
+}
