@@ -50,6 +50,37 @@ fn write_log(
   write_file("calls", log)
 }
 
+// Writes a log of the batches 2026-W02 to 2026-W13, and their sales. `sales_of` gives a batch's
+// sales as (week, units). `count` is also told the time in service of each of those so far.
+fn write_log_with_sales(
+  last_week: Int,
+  made_each: Int,
+  sales_of: fn(Int) -> List<(Int, Int)>,
+  count: fn(Int, Int, [Int]) -> Int,
+) {
+  write_log(
+    batches: (2, 13),
+    last_week,
+    _ => made_each,
+    (batch, week) => {
+      count(batch, week, sales_of(batch).map(row => week - row.0).filter(time => time >= 0))
+    },
+  )
+
+  var sold = "week,sold,units\n"
+  for batch in 2..=13 {
+    for (week, units) in sales_of(batch) {
+      sold += "{week_name(batch)},{week_name(week)},{units}\n"
+    }
+  }
+
+  write_file("sales", sold)
+}
+
+const with_sales = "made calls --sales sales -o map.svg"
+
+// ---- The files that are read and written ----
+
 test "the picture is printed or saved, and repeat calls count once" with scenarios {
   with_tool(() => {
     drawn = run_command("made calls").stdout
@@ -61,6 +92,173 @@ test "the picture is printed or saved, and repeat calls count once" with scenari
     expect read_file("map.svg") == drawn
   })
 }
+
+test "the picture never replaces an input" with scenarios {
+  with_tool(() => {
+    expect run_command("made calls -o ./made") == refusal(2, "--out is one of the inputs")
+    expect run_command("made calls -o calls") == refusal(2, "--out is one of the inputs")
+    expect read_file("made") == made
+    expect read_file("calls") == header + rows
+  })
+}
+
+test "the sales have to be there, and the picture never replaces them" with scenarios {
+  with_tool(() => {
+    expect run_command("made calls --sales x") == refusal(2, "\"x\": no such file or folder")
+    write_small_sales("2026-W02,2026-W02,100\n2026-W03,2026-W03,100\n")
+    before = read_file("sales")
+    expect run_command("made calls --sales sales -o ./sales")
+      == refusal(2, "--out is one of the inputs")
+    expect read_file("sales") == before
+  })
+}
+
+test "a file that can't be read or written is reported" with scenarios {
+  with_tool(() => {
+    expect run_command("made x") == refusal(2, "\"x\": no such file or folder")
+    expect run_command("made calls -o nowhere/map.svg").exit_code == 3
+  })
+}
+
+// Two batches, and a log with the `lines` that are given.
+fn write_two_batches(lines: Str) {
+  write_file("made", "week,made\n2026-W02,1000\n2026-W03,2000\n")
+  write_file("calls", lines)
+}
+
+test "a picture that can't be saved where --out says is reported as such" with scenarios {
+  with_tool(() => {
+    write_two_batches(header + "A1,2026-W02,2026-01-07\nB1,2026-W03,2026-01-21\n")
+    expect run_command("made calls --out ./calls") == refusal(2, "--out is one of the inputs")
+    unsaved = run_command("made calls --table 1 --out nowhere/map.svg")
+    expect unsaved.exit_code == 3 and unsaved.stdout == ""
+    expect unsaved.stderr.starts_with("complaints: couldn't write the picture: ")
+  })
+}
+
+test "a quote mark in a note, or two columns of notes, doesn't stop the run" with scenarios {
+  with_tool(() => {
+    write_file("made", "week,made,line,line\n2026-W02,1000,the 2\" press,\n")
+    write_file(
+      "calls",
+      [
+        "serial,week,failed,note,Note",
+        `K1,2026-W02,2026-01-06,a 2" crack,`,
+        `K2,2026-W02,2026-01-21,"smoke, then ""pop""",called back`,
+        `K3,2026-W02,2026-01-07,a 3" crack,`,
+      ].join("\n"),
+    )
+    expect caption("made calls") == "3 failures up to 2026-01-25, from 3 calls (0 repeats)."
+  })
+}
+
+test "a quote that isn't closed is refused" with scenarios {
+  with_tool(() => {
+    write_file(
+      "calls",
+      "serial,week,failed,note\nK1,2026-W02,2026-01-06,\"smoke\nK2,2026-W02,2026-01-21,no power\n",
+    )
+    expect run_command("made calls") == refusal(1, "calls: line 2: a quote isn't closed")
+  })
+}
+
+test "a quote that runs on into another call is refused" with scenarios {
+  with_tool(() => {
+    write_two_batches(
+      "serial,week,failed,note\nA1,2026-W02,2026-01-07,\"smoke\nB1,2026-W03,2026-01-21,crack of 2\"\n"
+    )
+    expect run_command("made calls --out map.svg") == refusal(
+      1,
+      "calls: line 2: a quote runs on into another call: close it, or put the note on one line",
+    )
+  })
+}
+
+test "a file that isn't UTF-8 is read as Latin-1, even after a byte-order mark" with scenarios {
+  with_tool(() => {
+    for start in ["", "\u{feff}"] {
+      write_file("made", concat([start, "week,made,plant\n2026-W02,1000,Orl", [0xE9], "ans\n"]))
+      write_file("calls", concat([
+        "{start}serial,week,failed,note\nK1,2026-W02,2026-01-06,caf",
+        [0xE9],
+        "\n",
+        [0xA0],
+        "K1",
+        [0xA0],
+        ",2026-W02,2026-01-07,\n",
+      ]))
+      expect caption("made calls") == "1 failure up to 2026-01-11, from 2 calls (1 repeat)."
+    }
+  })
+}
+
+// ---- Files that contradict each other ----
+
+table Mistake | row: Str                | message: Str {
+  unlisted    | "C,2026-W10,2027-01-05" | "serial C was made in 2026-W10, which the production figures don't list"
+  early       | "C,2027-W01,2027-01-03" | "serial C was made in 2027-W01, but failed on 2027-01-03"
+  far_off     | "C,2027-W01,2072-01-05" | "nothing happens from 2027-W01 to 2072-W01: correct the year, or give --as-of"
+  blank       | ",2027-W01,2027-01-05"  | "calls: line 5: the serial number is blank"
+}
+
+test "a call that can't be placed is refused" (mistake: Mistake) with scenarios {
+  with_tool(() => {
+    write_file("calls", header + rows + mistake.row)
+    expect run_command("made calls") == refusal(1, mistake.message)
+  })
+}
+
+test "a batch can't have more failures than units" with scenarios {
+  with_tool(() => {
+    write_file("made", "week,made\n2026-W52,1\n")
+    expect run_command("made calls") == refusal(1, "more units from 2026-W52 failed than were made")
+  })
+}
+
+// Two batches of 100, with three failures up to 2026-W07.
+fn write_small_sales(sold: Str) {
+  write_file("made", "week,made\n2026-W02,100\n2026-W03,100\n")
+  write_file(
+    "calls",
+    header + "A1,2026-W02,2026-01-14\nA2,2026-W02,2026-01-28\nB1,2026-W03,2026-02-11\n",
+  )
+  write_file("sales", "week,sold,units\n{sold}")
+}
+
+test "sales that contradict the other files are refused" with scenarios {
+  (sold, message) = each(
+    (
+      "2026-W02,2026-W03,1\n2026-W02,2026-W06,99\n2026-W03,2026-W03,100\n",
+      "by 2026-W05, more units from 2026-W02 had failed than were sold",
+    ),
+    (
+      "2026-W02,2026-W02,100\n2026-W03,2026-W03,60\n2026-W03,2026-W20,41\n",
+      "more units from 2026-W03 were sold than were made",
+    ),
+    (
+      "2026-W02,2026-W02,100\n2026-W03,2026-W02,60\n",
+      "sales: line 3: units made in 2026-W03 were sold in 2026-W02",
+    ),
+  )
+
+  with_tool(() => {
+    write_small_sales(sold)
+    expect run_command("made calls --sales sales -o map.svg") == refusal(1, message)
+    expect read_file("map.svg") is none
+  })
+}
+
+test "a log is refused if nothing was sold by its last week" with scenarios {
+  sold = each("", "2026-W02,2026-W02,0\n2026-W02,2026-W04,100\n")
+  with_tool(() => {
+    write_small_sales(sold)
+    write_file("calls", header)
+    expect run_command("made calls --sales sales")
+      == refusal(1, "no units had been sold by 2026-01-18")
+  })
+}
+
+// ---- The log's end, and mistyped dates ----
 
 test "--as-of leaves out later failures, ages and batches" with scenarios {
   with_tool(() => {
@@ -80,31 +278,7 @@ test "a log with no calls ends with the last batch" with scenarios {
   })
 }
 
-table Mistake | row: Str                | message: Str {
-  unlisted    | "C,2026-W10,2027-01-05" | "serial C was made in 2026-W10, which the production figures don't list"
-  early       | "C,2027-W01,2027-01-03" | "serial C was made in 2027-W01, but failed on 2027-01-03"
-  far_off     | "C,2027-W01,2072-01-05" | "nothing happens from 2027-W01 to 2072-W01: correct the year, or give --as-of"
-  blank       | ",2027-W01,2027-01-05"  | "calls: line 5: the serial number is blank"
-}
-
-test "a call that can't be placed is refused" (mistake: Mistake) with scenarios {
-  with_tool(() => {
-    write_file("calls", header + rows + mistake.row)
-    expect run_command("made calls") == refusal(1, mistake.message)
-  })
-}
-
 // On the simulated machine, today is Monday 2027-03-01.
-test "a mistyped year doesn't add ages that no batch has reached" with scenarios {
-  with_tool(() => {
-    write_file("calls", header + rows + "C,2027-W01,2029-01-05")
-    expect caption("made calls")
-      == "complaints: a failure on 2029-01-05 is in the future: correct the date, or give --as-of"
-    expect caption("made calls --as-of 2027-01-10")
-      == "2 failures up to 2027-01-10, from 4 calls (1 repeat, 1 failed later)."
-  })
-}
-
 test "the rest of this week isn't in the log" with scenarios {
   with_tool(() => {
     // It may already be Tuesday at the hotline.
@@ -118,26 +292,71 @@ test "the rest of this week isn't in the log" with scenarios {
   })
 }
 
-test "a batch can't have more failures than units" with scenarios {
+test "a mistyped year doesn't add ages that no batch has reached" with scenarios {
   with_tool(() => {
-    write_file("made", "week,made\n2026-W52,1\n")
-    expect run_command("made calls") == refusal(1, "more units from 2026-W52 failed than were made")
+    write_file("calls", header + rows + "C,2027-W01,2029-01-05")
+    expect caption("made calls")
+      == "complaints: a failure on 2029-01-05 is in the future: correct the date, or give --as-of"
+    expect caption("made calls --as-of 2027-01-10")
+      == "2 failures up to 2027-01-10, from 4 calls (1 repeat, 1 failed later)."
   })
 }
 
-test "the picture never replaces an input" with scenarios {
+// Forty failures in the four weeks from Monday 2026-01-05, and then the calls in `later`.
+fn write_busy_month(later: Str) {
+  var log = copy header
+  for unit in 0..40 {
+    log += "K{unit},2026-W02,2026-01-{(5 + unit % 26).zero_pad(2)}\n"
+  }
+
+  write_file("made", "week,made\n2026-W02,1000\n")
+  write_file("calls", log + later)
+}
+
+test "a lone failure after four silent weeks is refused, unless --as-of is given" with scenarios {
   with_tool(() => {
-    expect run_command("made calls -o ./made") == refusal(2, "--out is one of the inputs")
-    expect run_command("made calls -o calls") == refusal(2, "--out is one of the inputs")
-    expect read_file("made") == made
-    expect read_file("calls") == header + rows
+    write_busy_month("TYPO1,2026-W02,2026-03-02")
+    expect run_command("made calls -o map.svg") == refusal(
+      1,
+      "serial TYPO1 failed on 2026-03-02, after four or more weeks with no failure: correct the date, or give --as-of",
+    )
+    expect read_file("map.svg") is none
+    expect caption("made calls --as-of 2026-03-08")
+      == "41 failures up to 2026-03-08, from 41 calls (0 repeats)."
+
+    write_busy_month("LATE1,2026-W02,2026-03-01")
+    expect caption("made calls") == "41 failures up to 2026-03-01, from 41 calls (0 repeats)."
   })
 }
 
-test "a file that can't be read or written is reported" with scenarios {
+test "a lone late failure is named even if it's in the future, or decades off" with scenarios {
   with_tool(() => {
-    expect run_command("made x") == refusal(2, "\"x\": no such file or folder")
-    expect run_command("made calls -o nowhere/map.svg").exit_code == 3
+    for date in ["2029-01-05", "2062-01-05"] {
+      write_busy_month("TYPO1,2026-W02,{date}")
+      expect caption("made calls").starts_with("complaints: serial TYPO1 failed on {date}, ")
+    }
+  })
+}
+
+// ---- Runs and surges ----
+
+test "two runs and a surge are each reported, in order" with scenarios {
+  with_tool(() => {
+    write_log(
+      batches: (1, 16),
+      last_week: 20,
+      _ => 1_000_000,
+      (batch, week) => {
+        usual = if batch is 3 | 4 { 6 } else if batch is 10 | 11 { 10 } else { 2 }
+        if week == 18 { 4 * usual } else { usual }
+      },
+    )
+
+    expect findings() == [
+      "Suspect run: units made in 2026-W03 to 2026-W04 fail at 3.0× the rate of the others.",
+      "Suspect run: units made in 2026-W10 to 2026-W11 fail at 5.0× the rate of the others.",
+      "Surge: failures across the batches rose to 4.0× a quiet week's in 2026-W18.",
+    ]
   })
 }
 
@@ -187,37 +406,6 @@ test "three good weeks in the middle don't get the rest outlined, nor does a sur
   })
 }
 
-test "a run of small batches is outlined, though it brings no more calls" with scenarios {
-  with_tool(() => {
-    write_log(
-      batches: (1, 16),
-      last_week: 24,
-      batch => if 9 <= batch <= 12 { 1000 } else { 10_000 },
-      (_, _) => 5,
-    )
-    expect findings()
-      == ["Suspect run: units made in 2026-W09 to 2026-W12 fail at 10.3× the rate of the others."]
-  })
-}
-
-test "but not for news that brings as many calls from every batch" with scenarios {
-  with_tool(() => {
-    write_log(
-      batches: (1, 16),
-      last_week: 24,
-      batch => if 9 <= batch <= 12 { 2000 } else { 10_000 },
-      (batch, week) => {
-        (if 9 <= batch <= 12 { 1 } else { 5 }) + (if 17 <= week <= 18 { 20 } else { 0 })
-      },
-    )
-
-    expect findings() == [
-      "No run of production weeks stands out.",
-      "Surge: failures across the batches rose to 6.0× a quiet week's in 2026-W17 to 2026-W18.",
-    ]
-  })
-}
-
 test "a defect that grows or fades is outlined without the weeks beside it" with scenarios {
   with_tool(() => {
     write_log(
@@ -237,6 +425,37 @@ test "a defect that grows or fades is outlined without the weeks beside it" with
     )
     expect findings()
       == ["Suspect run: units made in 2026-W06 to 2026-W15 fail at 5.5× the rate of the others."]
+  })
+}
+
+test "a run of small batches is outlined, though it brings no more calls" with scenarios {
+  with_tool(() => {
+    write_log(
+      batches: (1, 16),
+      last_week: 24,
+      batch => if 9 <= batch <= 12 { 1000 } else { 10_000 },
+      (_, _) => 5,
+    )
+    expect findings()
+      == ["Suspect run: units made in 2026-W09 to 2026-W12 fail at 10.3× the rate of the others."]
+  })
+}
+
+test "small batches aren't outlined for news that brings as many calls from each" with scenarios {
+  with_tool(() => {
+    write_log(
+      batches: (1, 16),
+      last_week: 24,
+      batch => if 9 <= batch <= 12 { 2000 } else { 10_000 },
+      (batch, week) => {
+        (if 9 <= batch <= 12 { 1 } else { 5 }) + (if 17 <= week <= 18 { 20 } else { 0 })
+      },
+    )
+
+    expect findings() == [
+      "No run of production weeks stands out.",
+      "Surge: failures across the batches rose to 6.0× a quiet week's in 2026-W17 to 2026-W18.",
+    ]
   })
 }
 
@@ -278,6 +497,26 @@ test "a run that wears out early is outlined without the later weeks, or a surge
   })
 }
 
+test "a rise at age 0 alone is a run, unless the other batches' calls rose too" with scenarios {
+  (elsewhere, finding) = each(
+    (5, "Suspect run: units made in 2026-W09 to 2026-W12 fail at"),
+    (7, "No run of production weeks stands out."),
+  )
+
+  with_tool(() => {
+    write_log(
+      batches: (1, 16),
+      last_week: 20,
+      _ => 10_000,
+      (batch, week) => {
+        if not (9 <= week <= 12) { 5 } else if week == batch { 100 } else { elsewhere }
+      },
+    )
+
+    expect findings()[0].starts_with(finding)
+  })
+}
+
 test "two weeks of news that mostly reach new owners aren't outlined" with scenarios {
   with_tool(() => {
     write_log(
@@ -293,95 +532,7 @@ test "two weeks of news that mostly reach new owners aren't outlined" with scena
   })
 }
 
-// Forty failures in the four weeks from Monday 2026-01-05, and then the calls in `later`.
-fn write_busy_month(later: Str) {
-  var log = copy header
-  for unit in 0..40 {
-    log += "K{unit},2026-W02,2026-01-{(5 + unit % 26).zero_pad(2)}\n"
-  }
-
-  write_file("made", "week,made\n2026-W02,1000\n")
-  write_file("calls", log + later)
-}
-
-test "a lone failure after four silent weeks is refused, unless --as-of is given" with scenarios {
-  with_tool(() => {
-    write_busy_month("TYPO1,2026-W02,2026-03-02")
-    expect run_command("made calls -o map.svg") == refusal(
-      1,
-      "serial TYPO1 failed on 2026-03-02, after four or more weeks with no failure: correct the date, or give --as-of",
-    )
-    expect read_file("map.svg") is none
-    expect caption("made calls --as-of 2026-03-08")
-      == "41 failures up to 2026-03-08, from 41 calls (0 repeats)."
-
-    write_busy_month("LATE1,2026-W02,2026-03-01")
-    expect caption("made calls") == "41 failures up to 2026-03-01, from 41 calls (0 repeats)."
-  })
-}
-
-test "it's named even if its date is in the future, or decades off" with scenarios {
-  with_tool(() => {
-    for date in ["2029-01-05", "2062-01-05"] {
-      write_busy_month("TYPO1,2026-W02,{date}")
-      expect caption("made calls").starts_with("complaints: serial TYPO1 failed on {date}, ")
-    }
-  })
-}
-
-test "a quote mark in a note, or two columns of notes, doesn't stop the run" with scenarios {
-  with_tool(() => {
-    write_file("made", "week,made,line,line\n2026-W02,1000,the 2\" press,\n")
-    write_file(
-      "calls",
-      [
-        "serial,week,failed,note,Note",
-        `K1,2026-W02,2026-01-06,a 2" crack,`,
-        `K2,2026-W02,2026-01-21,"smoke, then ""pop""",called back`,
-        `K3,2026-W02,2026-01-07,a 3" crack,`,
-      ].join("\n"),
-    )
-    expect caption("made calls") == "3 failures up to 2026-01-25, from 3 calls (0 repeats)."
-  })
-}
-
-test "a file that isn't UTF-8 is read as Latin-1, even after a byte-order mark" with scenarios {
-  with_tool(() => {
-    for start in ["", "\u{feff}"] {
-      write_file("made", concat([start, "week,made,plant\n2026-W02,1000,Orl", [0xE9], "ans\n"]))
-      write_file("calls", concat([
-        "{start}serial,week,failed,note\nK1,2026-W02,2026-01-06,caf",
-        [0xE9],
-        "\n",
-        [0xA0],
-        "K1",
-        [0xA0],
-        ",2026-W02,2026-01-07,\n",
-      ]))
-      expect caption("made calls") == "1 failure up to 2026-01-11, from 2 calls (1 repeat)."
-    }
-  })
-}
-
-test "a quote that isn't closed is refused" with scenarios {
-  with_tool(() => {
-    write_file(
-      "calls",
-      "serial,week,failed,note\nK1,2026-W02,2026-01-06,\"smoke\nK2,2026-W02,2026-01-21,no power\n",
-    )
-    expect run_command("made calls") == refusal(1, "calls: line 2: a quote isn't closed")
-  })
-}
-
-// Two batches of 100, with three failures up to 2026-W07.
-fn write_small_sales(sold: Str) {
-  write_file("made", "week,made\n2026-W02,100\n2026-W03,100\n")
-  write_file(
-    "calls",
-    header + "A1,2026-W02,2026-01-14\nA2,2026-W02,2026-01-28\nB1,2026-W03,2026-02-11\n",
-  )
-  write_file("sales", "week,sold,units\n{sold}")
-}
+// ---- Units in stock ----
 
 test "with --sales, only the units that are sold by the log's last week count" with scenarios {
   with_tool(() => {
@@ -393,79 +544,6 @@ test "with --sales, only the units that are sold by the log's last week count" w
     expect caption("made calls --sales sales") == caption("made calls")
   })
 }
-
-test "sales that contradict the other files are refused" with scenarios {
-  (sold, message) = each(
-    (
-      "2026-W02,2026-W03,1\n2026-W02,2026-W06,99\n2026-W03,2026-W03,100\n",
-      "by 2026-W05, more units from 2026-W02 had failed than were sold",
-    ),
-    (
-      "2026-W02,2026-W02,100\n2026-W03,2026-W03,60\n2026-W03,2026-W20,41\n",
-      "more units from 2026-W03 were sold than were made",
-    ),
-    (
-      "2026-W02,2026-W02,100\n2026-W03,2026-W02,60\n",
-      "sales: line 3: units made in 2026-W03 were sold in 2026-W02",
-    ),
-  )
-
-  with_tool(() => {
-    write_small_sales(sold)
-    expect run_command("made calls --sales sales -o map.svg") == refusal(1, message)
-    expect read_file("map.svg") is none
-  })
-}
-
-test "so is a log by whose last week nothing was sold" with scenarios {
-  sold = each("", "2026-W02,2026-W02,0\n2026-W02,2026-W04,100\n")
-  with_tool(() => {
-    write_small_sales(sold)
-    write_file("calls", header)
-    expect run_command("made calls --sales sales")
-      == refusal(1, "no units had been sold by 2026-01-18")
-  })
-}
-
-test "the sales have to be there, and the picture never replaces them" with scenarios {
-  with_tool(() => {
-    expect run_command("made calls --sales x") == refusal(2, "\"x\": no such file or folder")
-    write_small_sales("2026-W02,2026-W02,100\n2026-W03,2026-W03,100\n")
-    before = read_file("sales")
-    expect run_command("made calls --sales sales -o ./sales")
-      == refusal(2, "--out is one of the inputs")
-    expect read_file("sales") == before
-  })
-}
-
-// Writes a log of the batches 2026-W02 to 2026-W13, and their sales. `sales_of` gives a batch's
-// sales as (week, units). `count` is also told the time in service of each of those so far.
-fn write_log_with_sales(
-  last_week: Int,
-  made_each: Int,
-  sales_of: fn(Int) -> List<(Int, Int)>,
-  count: fn(Int, Int, [Int]) -> Int,
-) {
-  write_log(
-    batches: (2, 13),
-    last_week,
-    _ => made_each,
-    (batch, week) => {
-      count(batch, week, sales_of(batch).map(row => week - row.0).filter(time => time >= 0))
-    },
-  )
-
-  var sold = "week,sold,units\n"
-  for batch in 2..=13 {
-    for (week, units) in sales_of(batch) {
-      sold += "{week_name(batch)},{week_name(week)},{units}\n"
-    }
-  }
-
-  write_file("sales", sold)
-}
-
-const with_sales = "made calls --sales sales -o map.svg"
 
 fn in_halves(first: Int, second: Int) -> List<(Int, Int)> { [(first, 25_000), (second, 25_000)] }
 
@@ -482,7 +560,7 @@ test "batches that are sold together, and fail when new, are no run and no surge
   })
 }
 
-test "nor are batches that were sold sooner, and have worn more" with scenarios {
+test "batches that were sold sooner, and have worn more, are no run and no surge" with scenarios {
   with_tool(() => {
     write_log_with_sales(
       last_week: 24,
@@ -521,6 +599,22 @@ test "a run that's mostly in stock is outlined, though it brings no more calls" 
   })
 }
 
+test "neither of two batches is outlined, though one is far worse and half sold" with scenarios {
+  with_tool(() => {
+    write_log(
+      batches: (1, 2),
+      last_week: 10,
+      _ => 1000,
+      (batch, week) => {
+        if batch == 2 { 30 } else { Int(week == 1) }
+      },
+    )
+
+    write_file("sales", "week,sold,units\n2026-W01,2026-W01,1000\n2026-W02,2026-W02,500\n")
+    expect findings(with_sales) == ["No run of production weeks stands out."]
+  })
+}
+
 test "a surge is measured by the units that are in service" with scenarios {
   with_tool(() => {
     write_log_with_sales(
@@ -534,6 +628,37 @@ test "a surge is measured by the units that are in service" with scenarios {
       "No run of production weeks stands out.",
       "Surge: failures across the batches rose to 6.0× a quiet week's in 2026-W19.",
     ]
+  })
+}
+
+test "each run is followed by its numbers, and the picture has the worst one's" with scenarios {
+  with_tool(() => {
+    write_log_with_sales(
+      last_week: 20,
+      made_each: 10_000,
+      batch => if batch == 13 { [] } else { [(batch + 1, 8000)] },
+      (batch, week, served) => {
+        usual = if batch == 4 { 30 } else if batch == 9 { 60 } else { 10 }
+        served.size * usual * if week == 17 { 4 } else { 1 }
+      },
+    )
+
+    expect findings(with_sales)
+        .map(line => Text(line.cut_text(" fail at ").0.cut_text(" rose to ").0))
+      == [
+        "Suspect run: units made in 2026-W04",
+        "In that run: 10,000 made, 570 failed, 7,430 in service, 2,000 in stock.",
+        "Suspect run: units made in 2026-W09",
+        "In that run: 10,000 made, 840 failed, 7,160 in service, 2,000 in stock.",
+        "Surge: failures across the batches",
+        "Not sold yet: 2026-W13 (10,000 in stock).",
+      ]
+
+    drawn = read_file("map.svg") else panic("it was saved")
+    expect drawn.count("In that run: ") == 1
+    expect drawn.contains(
+      ">In that run: 10,000 made, 840 failed, 7,160 in service, 2,000 in stock.<"
+    )
   })
 }
 
@@ -569,36 +694,7 @@ test "stretches with nothing sold are listed, if they were made by the log's end
   })
 }
 
-test "each run is followed by its numbers, and the picture has the worst one's" with scenarios {
-  with_tool(() => {
-    write_log_with_sales(
-      last_week: 20,
-      made_each: 10_000,
-      batch => if batch == 13 { [] } else { [(batch + 1, 8000)] },
-      (batch, week, served) => {
-        usual = if batch == 4 { 30 } else if batch == 9 { 60 } else { 10 }
-        served.size * usual * if week == 17 { 4 } else { 1 }
-      },
-    )
-
-    expect findings(with_sales)
-        .map(line => Text(line.cut_text(" fail at ").0.cut_text(" rose to ").0))
-      == [
-        "Suspect run: units made in 2026-W04",
-        "In that run: 10,000 made, 570 failed, 7,430 in service, 2,000 in stock.",
-        "Suspect run: units made in 2026-W09",
-        "In that run: 10,000 made, 840 failed, 7,160 in service, 2,000 in stock.",
-        "Surge: failures across the batches",
-        "Not sold yet: 2026-W13 (10,000 in stock).",
-      ]
-
-    drawn = read_file("map.svg") else panic("it was saved")
-    expect drawn.count("In that run: ") == 1
-    expect drawn.contains(
-      ">In that run: 10,000 made, 840 failed, 7,160 in service, 2,000 in stock.<"
-    )
-  })
-}
+// ---- The table ----
 
 // Three batches, with six failures up to 2026-W09 and then the calls in `more`.
 fn write_three_batches(more: Str = "") {
@@ -650,7 +746,7 @@ test "the table counts a serial number once, on its earliest date" with scenario
   })
 }
 
-test "its figures are rounded, and have no thousands separators" with scenarios {
+test "the table's figures are rounded, and have no thousands separators" with scenarios {
   with_tool(() => {
     write_file(
       "made",
@@ -676,7 +772,7 @@ test "its figures are rounded, and have no thousands separators" with scenarios 
   })
 }
 
-test "its rows are the listed weeks, oldest first and by their ISO names" with scenarios {
+test "the table's rows are the listed weeks, oldest first and by their ISO names" with scenarios {
   with_tool(() => {
     write_file("made", "week,made\n2021-W03,250\n2021-01-01,800\n2021-W01,0\n2020-12-23,300\n")
     write_file(
@@ -694,6 +790,34 @@ test "its rows are the listed weeks, oldest first and by their ISO names" with s
       "2021-W03,250,0,0.00",
       "all,1350,3,2.22",
     ])
+  })
+}
+
+test "a week that's too young has no figure, and doesn't lower the total's" with scenarios {
+  with_tool(() => {
+    write_three_batches()
+    _ = check_table(7, "", [
+      "2026-W02,1000,3,3.00", "2026-W03,2000,2,1.00", "2026-W04,500,1,", "all,3000,5,1.67",
+    ])
+    _ = check_table(1, "--as-of 2026-01-14", [
+      "2026-W02,1000,1,1.00", "2026-W03,2000,0,", "2026-W04,500,0,", "all,1000,1,1.00",
+    ])
+  })
+}
+
+test "the table ends with --as-of, whatever separator each file has" with scenarios {
+  with_tool(() => {
+    write_file("made", "Week;Made\n2026-W02;800\n2026-W03;2000\n2026-W06;500\n")
+    write_file(
+      "calls",
+      [
+        "serial|week|failed\nA1|2026-W02|2026-01-05\nA2|2026-W02|2026-01-25",
+        "A3|2026-W02|2026-01-26\nB1|2026-W03|2026-01-31\nB2|2026-W03|2026-02-01\n",
+      ].join("\n"),
+    )
+    expect check_table(3, "--as-of 2026-01-31", [
+      "2026-W02,800,2,2.50", "2026-W03,2000,1,", "2026-W06,500,0,", "all,800,2,2.50",
+    ]).starts_with("4 failures up to 2026-01-31, from 5 calls (0 repeats, 1 failed later).")
   })
 }
 
@@ -722,19 +846,7 @@ test "a suspect run is still found and drawn with the table" with scenarios {
   })
 }
 
-test "a week that's too young has no figure, and doesn't lower the total's" with scenarios {
-  with_tool(() => {
-    write_three_batches()
-    _ = check_table(7, "", [
-      "2026-W02,1000,3,3.00", "2026-W03,2000,2,1.00", "2026-W04,500,1,", "all,3000,5,1.67",
-    ])
-    _ = check_table(1, "--as-of 2026-01-14", [
-      "2026-W02,1000,1,1.00", "2026-W03,2000,0,", "2026-W04,500,0,", "all,1000,1,1.00",
-    ])
-  })
-}
-
-test "N has to be a whole number, 1 or more" with scenarios {
+test "the table's N has to be a whole number, 1 or more" with scenarios {
   span = each("0", "-1", "1.5", "13w", "")
   with_tool(() => {
     refused = run_command("made calls --table {span}")
@@ -769,105 +881,5 @@ test "there's no table if the log is refused, or the picture can't be saved" wit
     write_three_batches("Z9,2026-W05,2026-02-26\n")
     expect run_command("made calls --table 4")
       == refusal(1, "serial Z9 was made in 2026-W05, which the production figures don't list")
-  })
-}
-
-test "two runs and a surge are each reported, in order" with scenarios {
-  with_tool(() => {
-    write_log(
-      batches: (1, 16),
-      last_week: 20,
-      _ => 1_000_000,
-      (batch, week) => {
-        usual = if batch is 3 | 4 { 6 } else if batch is 10 | 11 { 10 } else { 2 }
-        if week == 18 { 4 * usual } else { usual }
-      },
-    )
-
-    expect findings() == [
-      "Suspect run: units made in 2026-W03 to 2026-W04 fail at 3.0× the rate of the others.",
-      "Suspect run: units made in 2026-W10 to 2026-W11 fail at 5.0× the rate of the others.",
-      "Surge: failures across the batches rose to 4.0× a quiet week's in 2026-W18.",
-    ]
-  })
-}
-
-test "a rise at age 0 alone is a run, unless the other batches' calls rose too" with scenarios {
-  (elsewhere, finding) = each(
-    (5, "Suspect run: units made in 2026-W09 to 2026-W12 fail at"),
-    (7, "No run of production weeks stands out."),
-  )
-
-  with_tool(() => {
-    write_log(
-      batches: (1, 16),
-      last_week: 20,
-      _ => 10_000,
-      (batch, week) => {
-        if not (9 <= week <= 12) { 5 } else if week == batch { 100 } else { elsewhere }
-      },
-    )
-
-    expect findings()[0].starts_with(finding)
-  })
-}
-
-test "neither of two batches is outlined, though one is far worse and half sold" with scenarios {
-  with_tool(() => {
-    write_log(
-      batches: (1, 2),
-      last_week: 10,
-      _ => 1000,
-      (batch, week) => {
-        if batch == 2 { 30 } else { Int(week == 1) }
-      },
-    )
-
-    write_file("sales", "week,sold,units\n2026-W01,2026-W01,1000\n2026-W02,2026-W02,500\n")
-    expect findings(with_sales) == ["No run of production weeks stands out."]
-  })
-}
-
-test "the table ends with --as-of, whatever separator each file has" with scenarios {
-  with_tool(() => {
-    write_file("made", "Week;Made\n2026-W02;800\n2026-W03;2000\n2026-W06;500\n")
-    write_file(
-      "calls",
-      [
-        "serial|week|failed\nA1|2026-W02|2026-01-05\nA2|2026-W02|2026-01-25",
-        "A3|2026-W02|2026-01-26\nB1|2026-W03|2026-01-31\nB2|2026-W03|2026-02-01\n",
-      ].join("\n"),
-    )
-    expect check_table(3, "--as-of 2026-01-31", [
-      "2026-W02,800,2,2.50", "2026-W03,2000,1,", "2026-W06,500,0,", "all,800,2,2.50",
-    ]).starts_with("4 failures up to 2026-01-31, from 5 calls (0 repeats, 1 failed later).")
-  })
-}
-
-// Two batches, and a log with the `lines` that are given.
-fn write_two_batches(lines: Str) {
-  write_file("made", "week,made\n2026-W02,1000\n2026-W03,2000\n")
-  write_file("calls", lines)
-}
-
-test "a quote that runs on into another call is refused" with scenarios {
-  with_tool(() => {
-    write_two_batches(
-      "serial,week,failed,note\nA1,2026-W02,2026-01-07,\"smoke\nB1,2026-W03,2026-01-21,crack of 2\"\n"
-    )
-    expect run_command("made calls --out map.svg") == refusal(
-      1,
-      "calls: line 2: a quote runs on into another call: close it, or put the note on one line",
-    )
-  })
-}
-
-test "a picture that can't be saved where --out says is reported as such" with scenarios {
-  with_tool(() => {
-    write_two_batches(header + "A1,2026-W02,2026-01-07\nB1,2026-W03,2026-01-21\n")
-    expect run_command("made calls --out ./calls") == refusal(2, "--out is one of the inputs")
-    unsaved = run_command("made calls --table 1 --out nowhere/map.svg")
-    expect unsaved.exit_code == 3 and unsaved.stdout == ""
-    expect unsaved.stderr.starts_with("complaints: couldn't write the picture: ")
   })
 }
