@@ -1,3 +1,5 @@
+import unicode
+
 fn production_problem(rows: Str) -> Text {
   _ = read_production("week,made\n{rows}") catch e { return e.message }
   ""
@@ -19,19 +21,19 @@ test "a serial number's case and surrounding spaces don't matter" {
   expect log == [call, call]
 }
 
-test "nor do the spaces that come with a serial number that's pasted" {
+test "the spaces that come with a pasted serial number don't matter" {
   space = each("\u{a0}", "\u{2009}", "\u{202f}", "\u{3000}")
   log = read_calls("serial,week,failed\n{space}AB1{space},1970-W01,1970-01-04\n")
   expect log.map(call => call.serial) == ["AB1"]
   expect calls_problem("{space},2026-W07,2026-03-01") == "line 2: the serial number is blank"
 }
 
-test "nor do they once a Latin-1 note is added to the file" {
+test "a serial number's spaces still don't matter once a Latin-1 note is added to the file" {
   for code in u32(0x80)..=0xFFFF {
     space = Char.of(code) else continue
     if not space.is_space() { continue }
     row = "{space}AB1{space},1970-W01,1970-01-04,caf"
-    log = read_calls(decode(concat(["serial,week,failed,note\n", row, [0xE9]])))
+    log = read_calls(csv_file.decode(concat(["serial,week,failed,note\n", row, [0xE9]])))
     expect log.map(call => call.serial) == ["AB1"]
   }
 }
@@ -161,7 +163,7 @@ test "whatever is typed in the notes, each call is read or the log is refused" (
   expect log == calls_up_to(3)
 }
 
-test "nor can a column's name swallow a call" {
+test "a column's name can't swallow a call" {
   expect read_calls("serial,week,failed,\"note\nK1,2026-W02,2026-01-06,2\"\n") fails Invalid { .. }
 }
 

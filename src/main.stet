@@ -3,8 +3,9 @@ import cli
 import io
 import system
 import time
+import ./csv_file { Invalid }
 import ./early
-import ./input { Invalid }
+import ./input
 import ./picture
 import ./report { Report }
 import ./weeks { Day }
@@ -34,7 +35,7 @@ Options is cli.Cli {
 type Problem = bad_data(Text) | bad_file(Text) | write_failed(Text)
 
 fn read<T: Owned>(file: cli.File, parse: fn(Str) -> T fails Invalid) -> T {
-  text = input.decode(io.read(file.path())) catch e { fail Problem.bad_file("{e}") }
+  text = csv_file.decode(io.read(file.path())) catch e { fail Problem.bad_file("{e}") }
   parse(text) catch e { fail Problem.bad_data("{file}: {e.message}") }
 }
 

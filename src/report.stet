@@ -1,8 +1,8 @@
 // Works out all that the command has to say about a log.
 import ./analysis { Analysis }
 import ./calls { Call, Failure }
+import ./csv_file { Invalid }
 import ./grid { Cell, Extent, Grid, Mismatch, Units }
-import ./input { Invalid }
 import ./sales { Sale }
 import ./silence
 import ./stock { Account }
