@@ -139,20 +139,3 @@ fn join_into_waves(surge_weeks: [Estimate]) -> List<Wave> {
 
   waves
 }
-
-pub const no_suspect = "No run of production weeks stands out."
-
-pub fn describe_suspect(suspect: Suspect) -> Text {
-  span = weeks.span_name(suspect.run.first, suspect.run.last)
-  "Suspect run: units made in {span} fail at {times(suspect.ratio)} the rate of the others."
-}
-
-pub fn describe_wave(wave: Wave) -> Text {
-  span = weeks.span_name(wave.first, wave.last)
-  "Surge: failures across the batches rose to {times(wave.peak)} a quiet week's in {span}."
-}
-
-// A ratio to almost no failures has no meaningful digits.
-fn times(ratio: F64) -> Text {
-  if ratio > 100.0 { "over 100×" } else { "{ratio.to_fixed(1)}×" }
-}

@@ -3,6 +3,7 @@ import ./grid { Grid, Units }
 import ./markets { Selling }
 import ./planted { Bump, Shape, Wear, World }
 import ./runs { Run }
+import ./sentences
 
 fn analyze(world: World) -> Analysis { Analysis(world.cells(), world.extent()) }
 
@@ -32,7 +33,7 @@ test "each profile shows its own cause and no other" {
 
   expect found.waves.map(wave => (wave.first, wave.last)) == [(30, 31)]
   if shape == :multiplies { expect is_close(found.waves[0].peak, 5.0) }
-  expect found.suspects.map(suspect => describe_suspect(suspect))
+  expect found.suspects.map(suspect => sentences.describe_suspect(suspect))
     == ["Suspect run: units made in 1970-W13 to 1970-W16 fail at 3.0× the rate of the others."]
 }
 
@@ -106,7 +107,7 @@ test "a log with nothing but a bad run has a suspect and no surge" {
   (first, last) = each((0, 0), (0, 2), (8, 8), (8, 11), (16, 19))
   found = analyze_only(cell => first <= cell.batch <= last)
   expect found.suspects.map(suspect => suspect.run) == [Run { first, last }]
-  expect describe_suspect(found.suspects[0]).contains("over 100×")
+  expect sentences.describe_suspect(found.suspects[0]).contains("over 100×")
   expect found.waves.is_empty()
 }
 

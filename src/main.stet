@@ -8,6 +8,7 @@ import ./early
 import ./input
 import ./picture
 import ./report { Report }
+import ./sentences
 import ./weeks { Day }
 
 // Draws failure rates by production week and age as SVG, and outlines any bad run of weeks.
@@ -110,7 +111,7 @@ fn run(options: Options) {
   }
 
   io.print_error(outcome.caption)
-  for line in outcome.findings() { io.print_error(line) }
+  for line in sentences.findings(outcome) { io.print_error(line) }
 }
 
 // Prints the message on standard error, with any control characters escaped, and returns the code.

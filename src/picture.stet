@@ -6,6 +6,7 @@ import ./layout { height, margin, width }
 import ./marks
 import ./profiles
 import ./report { Report }
+import ./sentences
 import ./stock { Account }
 import ./svg
 
@@ -33,18 +34,18 @@ pub fn draw(shown: Report) -> Text {
 fn headlines(found: Analysis, accounts: List<Account>?) -> List<Html> {
   var lines = List<Html>(), surge_y = 118.0
   if found.suspects.max_by(suspect => suspect.ratio) is some(worst) {
-    words = analysis.describe_suspect(worst) + others(found.suspects.size, "outlined")
+    words = sentences.describe_suspect(worst) + others(found.suspects.size, "outlined")
     lines.push(svg.text("finding suspect", margin, 96.0, words))
     if accounts is some(batches) {
-      lines.push(svg.text("suspect", margin, 113.0, stock.describe_run(worst.run, batches)))
+      lines.push(svg.text("suspect", margin, 113.0, sentences.describe_run(worst.run, batches)))
       surge_y = 134.0
     }
   } else {
-    lines.push(svg.text("finding", margin, 96.0, analysis.no_suspect))
+    lines.push(svg.text("finding", margin, 96.0, sentences.no_suspect))
   }
 
   if found.waves.max_by(wave => wave.peak) is some(highest) {
-    words = analysis.describe_wave(highest) + others(found.waves.size, "marked")
+    words = sentences.describe_wave(highest) + others(found.waves.size, "marked")
     lines.push(svg.text("finding surge", margin, surge_y, words))
   }
 

@@ -4,6 +4,7 @@ import ./calls { Call, Failure }
 import ./csv_file { Invalid }
 import ./grid { Cell, Extent, Grid, Mismatch, Units }
 import ./sales { Sale }
+import ./sentences
 import ./silence
 import ./stock { Account }
 import ./weeks { Day, Week }
@@ -142,20 +143,13 @@ pub fn Report.new(
   }
 
   shown = cells.sum(cell => cell.failures)
-  var caption = "{shown.with_noun("failure", "failures")} up to {as_of}"
-  caption += ", from {log.size.with_noun("call", "calls")}"
-  caption += " ({(log.size - failures.size).with_noun("repeat", "repeats")}"
-  if shown < failures.size {
-    caption += ", {(failures.size - shown).with_commas()} failed later"
-  }
-
   Report {
     as_of,
     counted,
     cells,
     extent,
     analysis: Analysis(cells, extent),
-    caption: caption + ").",
+    caption: sentences.caption(calls: log.size, failures: failures.size, shown, as_of),
     accounts: if sold is none { none } else { stock.by_batch(counted) },
   }
 }
@@ -319,18 +313,4 @@ fn explain_lone_late(last: Week, log: [Call]) -> Invalid {
 fn unit(failure: Failure, log: [Call]) -> Text {
   call = log.first_where(call => call.failure == failure) else panic("a failure comes from a call")
   "serial {call.serial} was made in {weeks.name(failure.made_in)}"
-}
-
-// What was found, a sentence to a line.
-pub fn Report.findings(self) -> List<Text> {
-  var lines = List<Text>()
-  for suspect in @analysis.suspects {
-    lines.push(analysis.describe_suspect(suspect))
-    if @accounts is some(batches) { lines.push(stock.describe_run(suspect.run, batches)) }
-  }
-
-  if lines.is_empty() { lines.push(analysis.no_suspect) }
-  lines += @analysis.waves.map(wave => analysis.describe_wave(wave))
-  if @accounts is some(batches) { lines += stock.describe_unsold(batches) }
-  lines
 }

@@ -165,5 +165,5 @@ test "a batch with nothing sold is treated like a shutdown" {
   (held, shut) = (markets.report(world, selling, never_sold: 5000), markets.report(world, selling))
   expect held.cells == shut.cells and held.analysis == shut.analysis
   expect (held.extent.first, held.extent.last) == (shut.extent.first, shut.extent.last)
-  expect held.findings().last() == "Not sold yet: {weeks.name(unsold)} (5,000 in stock)."
+  expect sentences.findings(held).last() == "Not sold yet: {weeks.name(unsold)} (5,000 in stock)."
 }

@@ -1,6 +1,5 @@
 // Where the units are at the end of the log: what to recall, and what to hold.
 import ./grid { Batch, Grid }
-import ./runs { Run }
 import ./weeks { Week }
 
 // Each unit that was made in the weeks from `first` to `last` is in just one of the last three.
@@ -57,7 +56,7 @@ pub spec fn is_in_order(accounts: [Account]) -> Bool {
 }
 
 // Adds up the accounts of the batches from `first` to `last`.
-fn total(batches: [Account], first: Week, last: Week) -> Account {
+pub fn total(batches: [Account], first: Week, last: Week) -> Account {
   inside = batches.filter(batch => first <= batch.first <= last)
   Account {
     first,
@@ -69,21 +68,11 @@ fn total(batches: [Account], first: Week, last: Week) -> Account {
   }
 }
 
-pub fn describe_run(run: Run, batches: [Account]) -> Text {
-  sum = total(batches, run.first, run.last)
-  sold = "{sum.failed.with_commas()} failed, {sum.in_service.with_commas()} in service"
-  "In that run: {sum.made.with_commas()} made, {sold}, {sum.in_stock.with_commas()} in stock."
-}
-
-// A line for each stretch of batches that have had nothing sold. A shutdown has no account, so it
-// doesn't break one.
-pub fn describe_unsold(batches: [Account]) -> List<Text> {
+// An account for each stretch of batches that have had nothing sold. A shutdown has no account, so
+// it doesn't break one.
+pub fn unsold(batches: [Account]) -> List<Account> {
   stretches = batches.chunks_by(batch => batch.is_unsold()).filter(same => same[0].is_unsold())
-  stretches.map(stretch => {
-    sum = total(stretch, stretch[0].first, stretch[stretch.size - 1].last)
-    span = weeks.span_name(sum.first, sum.last)
-    "Not sold yet: {span} ({sum.in_stock.with_commas()} in stock)."
-  })
+  stretches.map(stretch => total(stretch, stretch[0].first, stretch[stretch.size - 1].last))
 }
 
 fn Account.is_unsold(self) -> Bool { @in_stock == @made }
