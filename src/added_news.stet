@@ -107,14 +107,18 @@ fn Spread.mimics(self, run: Run, cells: [Cell]) -> Bool {
   }
 }
 
-// Such news has to fit clearly better than the run does, and by chance it gains up to 1 in deviance
-// for each week. But if the run only stands out in weeks when all the batches' calls were up, the
-// log has shown the news, and it has nothing more to prove.
+// Such news has to fit clearly better than the run does, so this much is added to its deviance. But
+// if the run only stands out in weeks when all the batches' calls were up, the log has shown the
+// news, and it has nothing more to prove.
 fn mimic_handicap(run: Run, main_fit: Model, cells: [Cell], extent: Extent, needed: F64) -> F64 {
   calm = calm_weeks(main_fit, cells)
   gain = fit.grouped(calm, extent, _ => 0).deviance(calm) - run.fit(calm, extent).deviance(calm)
   if gain < needed { return 0.0 }
 
+  // The run usually has to win by `needed`, and adding that here cancels it. The news also has a
+  // free effect in each of the run's weeks, so what it gains by chance is at most a chi-squared
+  // with that many degrees of freedom. The rest is that one's mean, and two of its standard
+  // deviations.
   weeks = F64(Set.of(cells.filter(cell => run.has(cell.batch)).map(cell => cell.week)).size)
   needed + weeks + 2.0 * (2.0 * weeks).sqrt()
 }

@@ -22,11 +22,12 @@ pub data Analysis {
 
 // A surge needn't keep to the usual pattern of ages, so its cells only count toward its own week.
 pub fn Analysis.new(cells: [Cell], extent: Extent) -> Analysis {
-  // The verdict is reached without the weeks that are marked as surges.
+  // The runs are judged without the weeks that are marked as surges. The patches that they're given
+  // were found before that, and may have used those weeks.
   claim identical(
     result.suspects,
     suspects.find(
-      surges.without(cells, Survey(cells, extent).surges),
+      grid.without_weeks(cells, Survey(cells, extent).surges),
       Survey(cells, extent).patches,
       extent,
     ),
@@ -40,7 +41,7 @@ pub fn Analysis.new(cells: [Cell], extent: Extent) -> Analysis {
   claim every suspect in result.suspects {
     suspects.is_worse_without_any_week(
       suspect.run,
-      surges.without(cells, Survey(cells, extent).surges),
+      grid.without_weeks(cells, Survey(cells, extent).surges),
     )
   }
 
@@ -50,7 +51,7 @@ pub fn Analysis.new(cells: [Cell], extent: Extent) -> Analysis {
   }
 
   survey = Survey(cells, extent)
-  quiet = surges.without(cells, survey.surges)
+  quiet = grid.without_weeks(cells, survey.surges)
   bad_runs = suspects.find(quiet, survey.patches, extent)
   prove every surge: Week {
     if are_alike_outside(surge, cells) { bad_runs.is_empty() }
@@ -59,9 +60,11 @@ pub fn Analysis.new(cells: [Cell], extent: Extent) -> Analysis {
     prove bad_runs.is_empty() or suspects.is_worse_without(surge, bad_runs[0].run, quiet)
   }
 
-  // A wave for the owners of some ages may not be marked, but it would bend the profiles as much.
-  waves = survey.patches.filter(odd => odd.along == :weeks and odd.weeks().size <= surges.longest)
-  calm = patch_search.outside(waves, quiet)
+  // News for the owners of some ages may not be marked as a surge, but would bend the profiles as
+  // much.
+  brief_news =
+    survey.patches.filter(odd => odd.along == :weeks and odd.weeks().size <= surges.longest)
+  calm = patch_search.outside(brief_news, quiet)
   model = fit_effects(calm, extent, bad_runs)
   refitted = ranges.refits(model, calm, redrawn => fit_effects(redrawn, extent, bad_runs))
   by_batch = profile(calm, model, refitted, cell => cell.batch, Model.batch_tally)
@@ -87,7 +90,8 @@ fn Survey.new(cells: [Cell], extent: Extent) -> Survey {
   raised = surges.find(cells, extent)
 
   // Each surge could be a patch too, and finding those would only take time.
-  patches = patch_search.find(surges.without(cells, surges.broad(raised, cells, extent)), extent)
+  patches =
+    patch_search.find(grid.without_weeks(cells, surges.broad(raised, cells, extent)), extent)
 
   // A run that fails at some ages crosses a few weeks as a surge does, so look again without it.
   aged = patches.filter(odd => odd.along == :batches)

@@ -274,7 +274,8 @@ fn patch_factor(
   Factor(patches.size + 1, cells.map(cell => patch.level_of(cell, patches, service)), failures)
 }
 
-// One of the three effects during a fit. A level is one age, one week or one group.
+// A set of effects during a fit, of which each cell has one. A level is whatever has an effect: an
+// age, a calendar week, a group of batches, a patch, or in added_news a week's extra calls.
 pub type Factor { level_of_cell: List<Int>, observed: List<F64>, effects: List<F64> }
 
 pub fn Factor.new(size: Int, take level_of_cell: List<Int>, failures: [F64]) -> Factor {

@@ -1,5 +1,5 @@
 import ./markets { Selling }
-import ./patch { Ages, Axis }
+import ./patch { Ages, Orientation }
 import ./planted { Bump, Wear, World }
 
 fn is_close(found: F64, planted: F64) -> Bool { (found / planted - 1.0).abs() < 0.02 }
@@ -94,7 +94,7 @@ test "leveling them gives finite effects, however sparse the log and the sales" 
 
 test "a patch gets an effect of its own, and leaves the others as they were" {
   set_time_limit(120s)
-  along = each(Axis.all)
+  along = each(Orientation.all)
   odd = [Bump { first: 6, last: 9, size: 20.0, oldest: 1 }]
   plain = World { batches: 16, weeks: 24, units: 1_000_000_000, usual: 300.0, wear: :flat }
   world = if along == :batches {

@@ -404,3 +404,11 @@ pub fn Grid.extent(self) -> Extent? {
 }
 
 pub fn Batch.has_sales(self) -> Bool { @sold.any(total => total > 0) }
+
+// Leaves out the cells of some calendar weeks.
+pub fn without_weeks(cells: [Cell], set_aside: [Week]) -> List<Cell> {
+  claim every cell in result { not set_aside.has(cell.week) and cells.has(cell) }
+  claim every cell in cells { set_aside.has(cell.week) or result.has(cell) }
+
+  cells.filter(cell => not set_aside.has(cell.week))
+}

@@ -4,7 +4,7 @@ import io
 import system
 import time
 import ./csv_file { Invalid }
-import ./early
+import ./failure_table
 import ./input
 import ./picture
 import ./report { Report }
@@ -18,7 +18,8 @@ data Options {
   sales: cli.File?,  // CSV with the columns week, sold and units: count only units that are sold
   as_of: Day?,  // the log's last day (default: the latest failure's Sunday, or today if sooner)
   out: cli.File?,  // save the SVG here instead of printing it
-  table_weeks: early.Span?,  // print a CSV table of failures in the first N weeks, and not the SVG
+  // print a CSV table of failures in the first N weeks, and not the SVG
+  table_weeks: failure_table.WeekCount?,
 }
   where table_weeks is none or sales is none,
     "--table can't be used with --sales: the log doesn't say when a failed unit was sold"
@@ -75,7 +76,7 @@ fn run(options: Options) {
     any Report.new(_, _, _, _, _) returned made { identical(made, shown) }
   }
 
-  claim before early.rows(counted, span) {
+  claim before failure_table.rows(counted, span) {
     options.table_weeks == span
       and any Report.new(_, _, _, _, sold) returned made {
         sold is none and identical(made.counted, counted)
@@ -104,7 +105,7 @@ fn run(options: Options) {
   }
 
   if options.table_weeks is some(span) {
-    text = early.csv(early.rows(outcome.counted, span))
+    text = failure_table.csv(failure_table.rows(outcome.counted, span))
     io.with_stdout(add => add(text)) catch e {
       fail Problem.write_failed("couldn't write the table: {e}")
     }

@@ -4,9 +4,10 @@ import ./grid { Cell }
 import ./service { Service }
 import ./weeks { Week }
 
-pub type Axis = batches | weeks
+// Whether a patch lies along columns of the map, or along diagonals.
+pub type Orientation = batches | weeks
 
-pub fn Axis.of(self, cell: Cell) -> Week {
+pub fn Orientation.of(self, cell: Cell) -> Week {
   match self {
     :batches => cell.batch
     :weeks => cell.week
@@ -26,7 +27,7 @@ pub fn age_of(cell: Cell, service: Frozen<Service>?) -> Int {
   }
 }
 
-pub data Patch { along: Axis, first: Week, last: Week, ages: Ages }
+pub data Patch { along: Orientation, first: Week, last: Week, ages: Ages }
 
 pub fn Patch.weeks(self) -> List<Week> {
   List.filled_by(@last - @first + 1, at => Week(@first + at))

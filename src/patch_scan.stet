@@ -2,18 +2,19 @@
 // it.
 import ./fit { Model, Tally }
 import ./grid { Cell, Extent }
-import ./patch { Ages, Axis, Patch }
+import ./patch { Ages, Orientation, Patch }
 
 // `place` is a cell's batch or calendar week, counted from the first.
 type Spot { place: Int, age: Int, tally: Tally }
 
-// Some places or some ages. `score` is the deviance of their tally.
-type Span { first: Int, last: Int, score: F64 = 0.0 }
+// The places or the ages from `first` to `last`, both included. `score` is the deviance of their
+// tally.
+type Stretch { first: Int, last: Int, score: F64 = 0.0 }
 
-fn Span.has(self, at: Int) -> Bool { @first <= at <= @last }
+fn Stretch.has(self, at: Int) -> Bool { @first <= at <= @last }
 
 // Any patches that the model has are left out of what's expected.
-pub fn best(along: Axis, model: Model, cells: [Cell], extent: Extent) -> Patch? {
+pub fn best(along: Orientation, model: Model, cells: [Cell], extent: Extent) -> Patch? {
   size = extent.oldest_age() + 1
   spots = cells.map(cell => Spot {
     place: along.of(cell) - extent.first,
@@ -23,14 +24,14 @@ pub fn best(along: Axis, model: Model, cells: [Cell], extent: Extent) -> Patch? 
 
   // There are too many patches to try them all. So start with the ages below or above a power of
   // two, and then pick the best ages for the places, and the best places for the ages, in turn.
-  var starts = List<Span>(), cut = 1
+  var starts = List<Stretch>(), cut = 1
   while cut < size {
-    starts.extend([Span { first: 0, last: cut - 1 }, Span { first: cut, last: size }])
+    starts.extend([Stretch { first: 0, last: cut - 1 }, Stretch { first: cut, last: size }])
     cut *= 2
   }
 
   var places =
-    try starts.filter_map(ages => best_places(spots, ages, size)).max_by(span => span.score)
+    try starts.filter_map(ages => best_places(spots, ages, size)).max_by(stretch => stretch.score)
   var ages = try best_ages(spots, places, size)
   for _ in 0..2 {
     places = try best_places(spots, ages, size)
@@ -49,28 +50,28 @@ pub fn best(along: Axis, model: Model, cells: [Cell], extent: Extent) -> Patch? 
   }
 }
 
-fn best_ages(spots: [Spot], places: Span, size: Int) -> Span? {
+fn best_ages(spots: [Spot], places: Stretch, size: Int) -> Stretch? {
   var sums = List.filled(size, Tally {})
   for spot in spots {
     if places.has(spot.place) { sums[spot.age] = sums[spot.age].plus(spot.tally) }
   }
 
-  best_span(sums, _ => false)
+  best_stretch(sums, _ => false)
 }
 
 // A place is plainly outside a patch if that gains this much deviance.
 const plainly_outside = 10.0
 
-fn best_places(spots: [Spot], ages: Span, size: Int) -> Span? {
+fn best_places(spots: [Spot], ages: Stretch, size: Int) -> Stretch? {
   var sums = List.filled(size, Tally {})
   for spot in spots {
     if ages.has(spot.age) { sums[spot.place] = sums[spot.place].plus(spot.tally) }
   }
 
   // Two patches can stand out more together than either does, even with sound places between them.
-  whole = try best_span(sums, _ => false)
+  whole = try best_stretch(sums, _ => false)
   level = try fit.total(sums[whole.first..whole.last + 1]).ratio()
-  best_span(
+  best_stretch(
     sums,
     tally => tally.observed < level.sqrt() * tally.expected
       and tally.scaled(level).deviance() - tally.deviance() > plainly_outside,
@@ -78,9 +79,9 @@ fn best_places(spots: [Spot], ages: Span, size: Int) -> Span? {
 }
 
 // The stretch without a gap whose failures are the most clearly above what's expected.
-fn best_span(tallies: [Tally], is_gap: fn(Tally) -> Bool) -> Span? {
+fn best_stretch(tallies: [Tally], is_gap: fn(Tally) -> Bool) -> Stretch? {
   gaps = tallies.map(tally => is_gap(tally))
-  var best: Span? = none, best_score = 0.0
+  var best: Stretch? = none, best_score = 0.0
   for first in 0..tallies.size {
     var sum = Tally {}
     for last in first..tallies.size {
@@ -91,7 +92,7 @@ fn best_span(tallies: [Tally], is_gap: fn(Tally) -> Bool) -> Span? {
       // The square is quicker to work out than the deviance, and is never less.
       if excess * excess > best_score * sum.expected and sum.deviance() > best_score {
         best_score = sum.deviance()
-        best = Span { first, last, score: best_score }
+        best = Stretch { first, last, score: best_score }
       }
     }
   }

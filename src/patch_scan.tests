@@ -1,12 +1,12 @@
 import ./planted { Bump, Wear, World }
 
 // Against the same world with nothing planted in it.
-fn best_in(world: World, along: Axis) -> Patch? {
+fn best_in(world: World, along: Orientation) -> Patch? {
   plain = World { ..world, runs: [], surges: [] }
   best(along, fit.each_batch(plain.cells(), plain.extent()), world.cells(), world.extent())
 }
 
-test "the proposal has the patch's exact edges, along either axis" {
+test "the proposal has the patch's exact edges, in either orientation" {
   (youngest, oldest) = each((0, 0), (0, 2), (3, 5), (6, 99))
   odd = [Bump { first: 9, last: 12, size: 4.0, youngest, oldest }]
   world = World { batches: 20, weeks: 24, usual: 100.0, wear: each(Wear.flat, Wear.early), seed: 1 }

@@ -3,7 +3,7 @@
 import parallel
 import ./fit { Model, Tally }
 import ./grid { Cell, Extent }
-import ./patch { Ages, Axis, Patch }
+import ./patch { Ages, Orientation, Patch }
 import ./patch_scan
 import ./runs { Run, min_ratio }
 
@@ -38,20 +38,20 @@ fn strongest(cells: [Cell], extent: Extent) -> Patch? {
   if cells.is_empty() { return none }
 
   plain = fit.each_batch(cells, extent)
-  misfit = plain.deviance(cells)
+  unpatched = plain.deviance(cells)
   needed = 2.0 * (F64(cells.size) / false_alarms).ln()
   guesses = first_guesses(plain, cells, extent)
-  if not guesses.any(trial => gain(misfit, trial.deviance, cells) >= needed - near_enough) {
+  if not guesses.any(trial => gain(unpatched, trial.deviance, cells) >= needed - near_enough) {
     return none
   }
 
   // A large patch bends that fit to itself, so also start from one that has less to bend.
   by_age = fit.only_wear(cells, extent)
-  by_wear = parallel.map(Axis.all, along => guess_by_wear(along, by_age, cells, extent))
+  by_wear = parallel.map(Orientation.all, along => guess_by_wear(along, by_age, cells, extent))
   trials = follow_up(guesses + by_wear.filter_map(guess => guess), cells, extent)
   raised = trials.filter(trial => is_raised(trial.patch, by_age, cells, extent))
   lead = try best_of(raised, cells, extent)
-  if gain(misfit, lead.misfit, cells) < needed - effect_cost { return none }
+  if gain(unpatched, lead.cost, cells) < needed - effect_cost { return none }
 
   // The lead's closest rival is best seen against the lead's own fit.
   along = lead.trial.patch.along
@@ -60,7 +60,7 @@ fn strongest(cells: [Cell], extent: Extent) -> Patch? {
   rivals = raised.filter(trial => trial.patch.along != along) + follow_up(closest, cells, extent)
   rival = best_of(rivals, cells, extent) else return lead.trial.patch
   (run, news) = if along == :batches { (lead, rival) } else { (rival, lead) }
-  edge = gain(news.misfit, run.misfit, cells)
+  edge = gain(news.cost, run.cost, cells)
   if is_run(run.trial.patch, news.trial.patch, edge, cells, extent) {
     run.trial.patch
   } else {
@@ -68,7 +68,9 @@ fn strongest(cells: [Cell], extent: Extent) -> Patch? {
   }
 }
 
-// Where the cells scatter more than chance allows, a gain in deviance counts for less.
+// Where the cells scatter more than chance allows, a gain in deviance counts for less. A patch may
+// lie in any batches or weeks, so no cells are known to be ordinary, as they are in `weigh`. This
+// goes by all of them instead, in the better of the two fits.
 fn gain(before: F64, after: F64, cells: [Cell]) -> F64 {
   (before - after) / max(min(before, after) / F64(cells.size), 1.0)
 }
@@ -81,9 +83,9 @@ fn Trial.new(patch: Patch, cells: [Cell], extent: Extent) -> Trial {
   Trial { patch, model, deviance: model.deviance(cells) }
 }
 
-// Tries the patch that stands out the most from a fit, along each axis.
+// Tries the patch that stands out the most from a fit, in each orientation.
 fn first_guesses(model: Model, cells: [Cell], extent: Extent) -> List<Trial> {
-  guesses = parallel.map(Axis.all, along => {
+  guesses = parallel.map(Orientation.all, along => {
     patch_scan.best(along, model, cells, extent).map(found => Trial(found, cells, extent))
   })
 
@@ -92,7 +94,7 @@ fn first_guesses(model: Model, cells: [Cell], extent: Extent) -> List<Trial> {
 
 // A patch raises the wear at its own ages, which hides its milder parts. So this starts from the
 // wear of the better half of the batches or the weeks, and then grows the patch in steps.
-fn guess_by_wear(along: Axis, by_age: Model, cells: [Cell], extent: Extent) -> Trial? {
+fn guess_by_wear(along: Orientation, by_age: Model, cells: [Cell], extent: Extent) -> Trial? {
   levels = cells.group_by(cell => along.of(cell)).map((place, own) => {
     (place, fit.total(own.map(cell => by_age.tally(cell))).ratio() else 0.0)
   })
@@ -136,8 +138,9 @@ fn Trial.refinements(self, cells: [Cell], extent: Extent) -> List<Trial> {
 // In deviance, for each effect that a patch is given.
 const effect_cost = 2.0
 
-// `misfit` is the least deviance and cost, with one effect for the patch or one for each band.
-type Graded { trial: Trial, misfit: F64 }
+// `cost` is the deviance plus `effect_cost` for each effect. The patch is given one effect, or one
+// for each band, whichever costs less.
+type Graded { trial: Trial, cost: F64 }
 
 fn best_of(trials: [Trial], cells: [Cell], extent: Extent) -> Graded? {
   var distinct = List<Trial>()
@@ -148,10 +151,10 @@ fn best_of(trials: [Trial], cells: [Cell], extent: Extent) -> Graded? {
   graded = parallel.map(distinct, trial => {
     bands = trial.patch.bands(cells, extent.service)
     in_bands = fit.each_batch(cells, extent, bands).deviance(cells) + effect_cost * F64(bands.size)
-    Graded { trial, misfit: min(trial.deviance + effect_cost, in_bands) }
+    Graded { trial, cost: min(trial.deviance + effect_cost, in_bands) }
   })
 
-  graded.min_by(one => one.misfit)
+  graded.min_by(one => one.cost)
 }
 
 // If the first batches fail more when they're old, it fits just as well that the others are better

@@ -1,6 +1,6 @@
 import ./planted { Bump, Wear, World }
 
-fn found_in(world: World) -> List<(Axis, Int, Int)> {
+fn found_in(world: World) -> List<(Orientation, Int, Int)> {
   find(world.cells(), world.extent()).map(odd => (odd.along, odd.first, odd.last))
 }
 

@@ -44,7 +44,7 @@ pub fn propose(cells: [Cell], extent: Extent, has_room: pure fn(Run) -> Bool) ->
     if best is some(run) { found.push_unique(run) }
   }
 
-  found.min_by(run => misfit(run.fit(cells, extent), cells))
+  found.min_by(run => deviance_with_news_cost(run.fit(cells, extent), cells))
 }
 
 fn search(start: Model, cells: [Cell], extent: Extent, has_room: pure fn(Run) -> Bool) -> Run? {
@@ -61,7 +61,7 @@ fn search(start: Model, cells: [Cell], extent: Extent, has_room: pure fn(Run) ->
 }
 
 // The deviance that a fit leaves, and the cost of the news in it.
-pub fn misfit(model: Model, cells: [Cell]) -> F64 {
+pub fn deviance_with_news_cost(model: Model, cells: [Cell]) -> F64 {
   model.deviance(cells) + news_cost * news_variance(model, cells)
 }
 
@@ -104,7 +104,7 @@ fn scan(columns: Columns, has_room: pure fn(Run) -> Bool) -> Run? {
 
       outside = columns.between(0, from).plus(columns.between(to, count))
       score = inside.scaled(level).deviance() + outside.scaled(level).deviance()
-      run = columns.run(Span { from, to })
+      run = columns.run(ColumnRange { from, to })
       if score > best_score and has_room(run) {
         best = run
         best_score = score
@@ -130,7 +130,7 @@ fn is_step_up(inside: Tally, outside: Tally, step: F64 = min_step) -> Bool {
 }
 
 // The columns from `from` up to but not including `to`.
-type Span { from: Int, to: Int }
+type ColumnRange { from: Int, to: Int }
 
 // The run that stands out the most may have good batches in it, or be long and mild, and outweigh
 // one that's worse, or be only a part of a longer one. Returns that longer run, its own parts that
@@ -147,27 +147,27 @@ pub fn candidates(
   from = rough.batches.count(batch => batch < lead.first)
   to = rough.batches.count(batch => batch <= lead.last)
   count = rough.batches.size
-  inside = rough.even_spans(from, to, needed)
-  outside = rough.even_spans(0, from, needed) + rough.even_spans(to, count, needed)
-  has_other_steps = (inside + outside).any(span => not [0, from, to].has(span.from))
+  inside = rough.even_ranges(from, to, needed)
+  outside = rough.even_ranges(0, from, needed) + rough.even_ranges(to, count, needed)
+  has_other_steps = (inside + outside).any(range => not [0, from, to].has(range.from))
   if not has_other_steps { return [lead] }
 
-  // A step that a fit doesn't know of tilts it, so fit again with an effect for each span.
-  starts = (inside + outside).map(span => rough.batches[span.from])
+  // A step that a fit doesn't know of tilts it, so fit again with an effect for each range.
+  starts = (inside + outside).map(range => rough.batches[range.from])
   model = fit.grouped(cells, extent, batch => starts.count(start => start <= batch))
   columns = Columns(cells, model)
   others = columns.between(0, from).plus(columns.between(to, count))
   level = others.ratio() else panic("some batches are outside the run")
   parts = columns.join_above(min_ratio * level, inside)
   elsewhere = columns.join_above(min_ratio * level, outside)
-    .filter(span => columns.has_steps(span.from, span.to))
+    .filter(range => columns.has_steps(range.from, range.to))
 
-  var spans = parts + elsewhere
-  if columns.whole_run((inside + outside).sorted_by(span => span.from)) is some(whole) {
-    if not spans.has(whole) { spans.insert(0, whole) }
+  var ranges = parts + elsewhere
+  if columns.whole_run((inside + outside).sorted_by(range => range.from)) is some(whole) {
+    if not ranges.has(whole) { ranges.insert(0, whole) }
   }
 
-  spans.map(span => columns.run(span)).filter(run => has_room(run))
+  ranges.map(range => columns.run(range)).filter(run => has_room(run))
 }
 
 // The few batches that are left may be lucky ones, so it takes more to be bad beside them.
@@ -176,34 +176,34 @@ const plain_ratio = 2.0
 // A run that's worse in one part is hard to find in pieces. Its milder part may be most of what the
 // worse one is compared with, and once that's taken out, a trend across the gap fits as well.
 // Returns the run that's bad beside the better end of production, if it's plainly bad throughout.
-fn Columns.whole_run(self, spans: [Span]) -> Span? {
-  ends = [spans[0], spans[spans.size - 1]].filter_map(end => @between(end.from, end.to).ratio())
-  [whole] = @join_above(min_ratio * (try ends.min_by(ratio => ratio)), spans) else return none
+fn Columns.whole_run(self, ranges: [ColumnRange]) -> ColumnRange? {
+  ends = [ranges[0], ranges[ranges.size - 1]].filter_map(end => @between(end.from, end.to).ratio())
+  [whole] = @join_above(min_ratio * (try ends.min_by(ratio => ratio)), ranges) else return none
   rest = try @between(0, whole.from).plus(@between(whole.to, @batches.size)).ratio()
-  if @join_above(plain_ratio * rest, spans) == [whole] { whole } else { none }
+  if @join_above(plain_ratio * rest, ranges) == [whole] { whole } else { none }
 }
 
-fn Columns.run(self, span: Span) -> Run {
-  Run { first: @batches[span.from], last: @batches[span.to - 1] }
+fn Columns.run(self, range: ColumnRange) -> Run {
+  Run { first: @batches[range.from], last: @batches[range.to - 1] }
 }
 
 // Columns are only cut where they differ this much. It's less than `min_step`, since a fit turns
 // most of a step that it doesn't know of into a slope.
 const min_cut = 1.1
 
-// Cuts some columns into spans that have no clear step inside them.
-fn Columns.even_spans(self, from: Int, to: Int, needed: F64) -> List<Span> {
+// Cuts some columns into ranges that have no clear step inside them.
+fn Columns.even_ranges(self, from: Int, to: Int, needed: F64) -> List<ColumnRange> {
   if from == to { return [] }
-  odd = @odd_span(from, to, needed) else return [Span { from, to }]
-  @even_spans(from, odd.from, needed)
-    + @even_spans(odd.from, odd.to, needed)
-    + @even_spans(odd.to, to, needed)
+  odd = @odd_range(from, to, needed) else return [ColumnRange { from, to }]
+  @even_ranges(from, odd.from, needed)
+    + @even_ranges(odd.from, odd.to, needed)
+    + @even_ranges(odd.to, to, needed)
 }
 
 // Finds the part of some columns that's most clearly above or below the rest of them.
-fn Columns.odd_span(self, first: Int, end: Int, needed: F64) -> Span? {
+fn Columns.odd_range(self, first: Int, end: Int, needed: F64) -> ColumnRange? {
   level = try @between(first, end).ratio()
-  var best: Span? = none, best_score = needed
+  var best: ColumnRange? = none, best_score = needed
   for from in first + 1..end {
     for to in from + 1..=end {
       (part, rest) = (@between(from, to), @between(first, from).plus(@between(to, end)))
@@ -211,7 +211,7 @@ fn Columns.odd_span(self, first: Int, end: Int, needed: F64) -> Span? {
 
       score = part.scaled(level).deviance() + rest.scaled(level).deviance()
       if score > best_score {
-        best = Span { from, to }
+        best = ColumnRange { from, to }
         best_score = score
       }
     }
@@ -220,16 +220,16 @@ fn Columns.odd_span(self, first: Int, end: Int, needed: F64) -> Span? {
   best
 }
 
-// Keeps the spans whose ratio is above `level`, and joins those that touch.
-fn Columns.join_above(self, level: F64, spans: [Span]) -> List<Span> {
-  var joined = List<Span>()
-  for span in spans {
-    tally = @between(span.from, span.to)
+// Keeps the ranges whose ratio is above `level`, and joins those that touch.
+fn Columns.join_above(self, level: F64, ranges: [ColumnRange]) -> List<ColumnRange> {
+  var joined = List<ColumnRange>()
+  for range in ranges {
+    tally = @between(range.from, range.to)
     if tally.observed <= level * tally.expected { continue }
-    if edit joined.last() is some(last) and last.to == span.from {
-      last.to = span.to
+    if edit joined.last() is some(last) and last.to == range.from {
+      last.to = range.to
     } else {
-      joined.push(span)
+      joined.push(range)
     }
   }
 

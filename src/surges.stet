@@ -22,7 +22,7 @@ pub fn find(cells: [Cell], extent: Extent) -> List<Week> {
   // A surge distorts the fit that it's measured against, so look again without those found so far.
   var found = List<Week>()
   for _ in 0..3 {
-    quiet = without(cells, found)
+    quiet = grid.without_weeks(cells, found)
     var model = fit.each_batch(quiet, extent)
     model.level_batches(quiet, _ => true)
     raised = find_against(model, cells)
@@ -34,7 +34,11 @@ pub fn find(cells: [Cell], extent: Extent) -> List<Week> {
 
   if extent.service is none { return found }
   found.filter(
-    week => needs_news(week, without(cells, found.filter(other => other != week)), extent)
+    week => needs_news(
+      week,
+      grid.without_weeks(cells, found.filter(other => other != week)),
+      extent,
+    )
   )
 }
 
@@ -56,7 +60,7 @@ const stock_padding = 5.0
 // to match. So a surge also has to stand out from a fit of the other weeks in which none has an
 // effect.
 fn find_without_news(raised: [Week], cells: [Cell], extent: Extent) -> List<Week> {
-  quiet = without(cells, raised)
+  quiet = grid.without_weeks(cells, raised)
 
   // A batch that has only been seen in the raised weeks may simply be bad.
   known = Set.of(quiet.map(cell => cell.batch))
@@ -76,20 +80,12 @@ pub fn broad(raised: [Week], cells: [Cell], extent: Extent) -> List<Week> {
   if raised.is_empty() { return [] }
 
   batches = cells.chunks_by(cell => cell.batch).size
-  usual = fit.only_wear(without(cells, raised), extent)
+  usual = fit.only_wear(grid.without_weeks(cells, raised), extent)
   raised.filter(week => {
     diagonal = cells.filter(cell => cell.week == week)
     up = diagonal.count(cell => F64(cell.failures) > 1.5 * usual.expected(cell))
     diagonal.size >= min(least_broad, batches) and 2 * up > diagonal.size
   })
-}
-
-// Leaves out the cells of some calendar weeks.
-pub fn without(cells: [Cell], set_aside: [Week]) -> List<Cell> {
-  claim every cell in result { not set_aside.has(cell.week) and cells.has(cell) }
-  claim every cell in cells { set_aside.has(cell.week) or result.has(cell) }
-
-  cells.filter(cell => not set_aside.has(cell.week))
 }
 
 // One calendar week's cells, by batch, against what their ages and batches alone would lead to.

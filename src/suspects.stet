@@ -43,7 +43,7 @@ pub fn find(quiet: [Cell], patches: [Patch], extent: Extent) -> List<Suspect> {
 
   var found = List<Run>()
   var set_aside = patches.filter(odd => odd.along == :weeks).flat_map(news => news.weeks())
-  var cells = surges.without(quiet, set_aside)
+  var cells = grid.without_weeks(quiet, set_aside)
 
   // These are judged first, since they would tilt the search for the others.
   var aged = patches.filter(odd => odd.along == :batches).map(odd => {
@@ -69,7 +69,7 @@ pub fn find(quiet: [Cell], patches: [Patch], extent: Extent) -> List<Suspect> {
       // Search again without those weeks, since they may be hiding a real run.
       :rests_on(weeks) => {
         set_aside.extend(weeks)
-        cells = surges.without(cells, weeks)
+        cells = grid.without_weeks(cells, weeks)
       }
       :bad(run) => {
         found.push(run)
@@ -82,7 +82,7 @@ pub fn find(quiet: [Cell], patches: [Patch], extent: Extent) -> List<Suspect> {
   // Pieces that leave less than a quarter are one run, even if a shutdown lies between them.
   sound = batches_in(quiet).count(batch => not found.any(run => run.has(batch)))
   joined = if sound < quarter { [spanning(found)] } else { join_neighbors(found) }
-  kept = surges.without(quiet, set_aside)
+  kept = grid.without_weeks(quiet, set_aside)
   measure(
     joined.map(run => uneven.trimmed(run, apart_from(joined, run, kept), extent)),
     kept,
@@ -139,7 +139,7 @@ fn judge(run: Run, cells: [Cell], extent: Extent, batches: Int) -> Verdict {
   if evidence.score < needed { return :cleared }
 
   strongest = evidence.strongest_week
-  other_weeks = surges.without(cells, [strongest])
+  other_weeks = grid.without_weeks(cells, [strongest])
   if weigh(run, other_weeks, extent) is some(rest) and evidence.ratio > spike_ratio * rest.ratio {
     return :rests_on([strongest])
   }
@@ -348,17 +348,19 @@ fn weigh(run: Run, cells: [Cell], extent: Extent) -> Evidence? {
   if ratio < min_ratio { return none }
 
   alike = fit.grouped(cells, extent, _ => 0)
-  var gains = Map<Week, F64>(), misfits = List<F64>()
+  var gains = Map<Week, F64>(), others_deviances = List<F64>()
   for at, observed in fit.smoothed_failures(cells) {
     cell = cells[at]
-    misfit = Tally { observed, expected: apart.expected(cell) }.deviance()
-    gain = Tally { observed, expected: alike.expected(cell) }.deviance() - misfit
+    deviance = Tally { observed, expected: apart.expected(cell) }.deviance()
+    gain = Tally { observed, expected: alike.expected(cell) }.deviance() - deviance
     gains.get_or_insert(cell.week, 0.0) += gain
-    if not run.has(cell.batch) { misfits.push(misfit) }
+    if not run.has(cell.batch) { others_deviances.push(deviance) }
   }
 
-  // Where the other batches scatter more than chance allows, the evidence counts for less.
-  scatter = max(misfits.sum() / F64(misfits.size), 1.0)
+  // Where the other batches scatter more than chance allows, the evidence counts for less. The
+  // run's own cells are left out of that, or a run whose weeks differ would weaken its own case.
+  // `patch_search.gain` and `uneven.scatter` say why they have to measure it in other ways.
+  scatter = max(others_deviances.sum() / F64(others_deviances.size), 1.0)
   strongest = gains.entry_list().max_by(entry => entry.value) else panic("there are cells")
   score = gains.values().sum() / scatter - run.cost_of_bands()
   Evidence { ratio, score, strongest_week: strongest.key }

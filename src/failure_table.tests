@@ -15,7 +15,7 @@ test "a figure has two decimals, and an exact half is rounded up" {
 }
 
 // Two batches of 1,000 from 1970-W01, which lose a unit every Monday.
-fn lines_of_two(span: Span, as_of: Day) -> List<Text> {
+fn lines_of_two(span: WeekCount, as_of: Day) -> List<Text> {
   failures = List.filled_by(9, week => Failure { made_in: 0, failed_on: day_of(week, 1) })
     + List.filled_by(9, age => Failure { made_in: 1, failed_on: day_of(1 + age, 1) })
   counted = Grid(Map.of_pairs([(1, 1000), (0, 1000)]), failures, as_of)

@@ -1,10 +1,10 @@
-// The table of early failures: how many units in a thousand failed in their first weeks.
+// The table that --table prints: how many units in a thousand failed in their first weeks.
 import ./calls { Failure }
 import ./grid { Batch, Grid, Units }
 import ./weeks { Day, Week }
 
 // How many of a unit's first weeks are counted.
-pub type Span = Int where it >= 1, "must be 1 or more"
+pub type WeekCount = Int where it >= 1, "must be 1 or more"
 
 type Rate = Decimal(2)
 
@@ -14,7 +14,7 @@ pub data Count { made: Int, failed: Int }
 pub data Row { week: Week, count: Count, is_complete: Bool }
 
 // Returns a row for each week that the production figures list, oldest first.
-pub fn rows(counted: Grid, span: Span) -> List<Row> {
+pub fn rows(counted: Grid, span: WeekCount) -> List<Row> {
   claim result.size == counted.batches.size
   claim every at, batch in counted.batches {
     result[at].week == batch.week
@@ -36,7 +36,7 @@ pub proof fn rows_are_true(
   production: Map<Week, Units>,
   failures: [Failure],
   as_of: Day,
-  span: Span,
+  span: WeekCount,
 ) {
   // Each listed week has one row, and the oldest is first.
   claim if Grid(production, failures, as_of) returns counted {
