@@ -3,7 +3,7 @@
 //     exposure × rate at its age × effect of its batch × effect of its calendar week
 //
 // A cell that's in one of the model's patches also has that patch's effect.
-part wear
+part fit_with_stock
 
 import ./grid { Cell, Extent }
 import ./patch { Patch }
@@ -210,7 +210,7 @@ pub fn only_wear(cells: [Cell], extent: Extent, patches: [Patch] = []) -> Model 
 // As `without_news`, but one calendar week has an effect of its own.
 pub fn with_news_in(week: Week, cells: [Cell], extent: Extent) -> Model {
   service = extent.service else panic("it's only asked where units have been in stock")
-  var model = flat_model(cells, extent)
+  var model = first_guess(cells, extent)
   model.settle(service, cells, other => Int(other == week), batch => batch - extent.first)
   model
 }
@@ -223,7 +223,7 @@ fn solve(
   patches: [Patch] = [],
 ) -> Model {
   if extent.service is some(service) {
-    var model = flat_model(cells, extent, patches)
+    var model = first_guess(cells, extent, patches)
     model.settle(service, cells, week => if has_news { week - extent.first } else { 0 }, group_of)
     return model
   }
@@ -244,17 +244,28 @@ fn solve(
     if gain < tolerance { break }
   }
 
-  var model = Model {
+  var model = flat_model(extent, rate: 0.0, patches)
+  for at, edit rate in model.age {
+    if age.observed[at] > 0.0 { rate = age.effects[at] }
+  }
+
+  model.batch = groups.map(at => group.effects[at])
+  model.week = week.effects
+  model.scale_boosts(boost)
+  model
+}
+
+// Every age has the same rate, and all the other effects are 1.
+fn flat_model(extent: Extent, rate: F64, patches: [Patch]) -> Model {
+  size = extent.oldest_age() + 1
+  Model {
     first: extent.first,
-    age: List.filled_by(size, at => if age.observed[at] > 0.0 { age.effects[at] } else { 0.0 }),
-    batch: groups.map(at => group.effects[at]),
-    week: week.effects,
+    age: List.filled(size, rate),
+    batch: List.filled(extent.last - extent.first + 1, 1.0),
+    week: List.filled(size, 1.0),
     patches,
     boosts: List.filled(patches.size + 1, 1.0),
   }
-
-  model.scale_boosts(boost)
-  model
 }
 
 // The effect of being in no patch goes to wear, so that it stays 1.

@@ -73,22 +73,14 @@ fn longest_streak(round: Int) -> Int {
 }
 
 // The model to start from, in which every unit has the same rate.
-fn flat_model(cells: [Cell], extent: Extent, patches: [Patch] = []) -> Model {
-  size = extent.oldest_age() + 1
+fn first_guess(cells: [Cell], extent: Extent, patches: [Patch] = []) -> Model {
   rate = if cells.is_empty() {
     0.0
   } else {
     smoothed_failures(cells).sum() / cells.sum(cell => cell.exposure())
   }
 
-  Model {
-    first: extent.first,
-    age: List.filled(size, rate),
-    batch: List.filled(extent.last - extent.first + 1, 1.0),
-    week: List.filled(size, 1.0),
-    patches,
-    boosts: List.filled(patches.size + 1, 1.0),
-  }
+  flat_model(extent, rate, patches)
 }
 
 // Fits the effects from where they stand. The calendar weeks of one group only move together, and
@@ -110,7 +102,8 @@ fn Model.settle(
   var week = Factor(@week.size + 1, cells.map(cell => week_groups[cell.week - @first]), failures)
   var group = Factor(@week.size + 1, cells.map(cell => batch_groups[cell.batch - @first]), failures)
   var boost = patch_factor(@patches, cells, service, failures)
-  var paces = [Pace(wear.rates), Pace(week.effects), Pace(group.effects), Pace(boost.effects)]
+  var wear_pace = Pace(wear.rates), week_pace = Pace(week.effects)
+  var group_pace = Pace(group.effects), boost_pace = Pace(boost.effects)
   var fitted = copy base, streak = 0
   for round in 1..=max_rounds {
     for at, mean in wear.means {
@@ -127,16 +120,16 @@ fn Model.settle(
     (observed, wear_gain) = wear.adjust_rates(failures, fitted)
     if gain + wear_gain < tolerance_per_week * F64(@age.size) or round == max_rounds { break }
 
-    progress = paces[0].progress(wear.rates, observed)
-      + paces[1].progress(week.effects, week.observed)
-      + paces[2].progress(group.effects, group.observed)
-      + paces[3].progress(boost.effects, boost.observed)
+    progress = wear_pace.progress(wear.rates, observed)
+      + week_pace.progress(week.effects, week.observed)
+      + group_pace.progress(group.effects, group.observed)
+      + boost_pace.progress(boost.effects, boost.observed)
     streak = if progress > 0.0 and streak < longest_streak(round) { streak + 1 } else { 0 }
     momentum = F64(streak) / F64(streak + 3)
-    paces[0].carry_on(edit wear.rates, momentum)
-    paces[1].carry_on(edit week.effects, momentum)
-    paces[2].carry_on(edit group.effects, momentum)
-    paces[3].carry_on(edit boost.effects, momentum)
+    wear_pace.carry_on(edit wear.rates, momentum)
+    week_pace.carry_on(edit week.effects, momentum)
+    group_pace.carry_on(edit group.effects, momentum)
+    boost_pace.carry_on(edit boost.effects, momentum)
     wear.update_means()
   }
 
