@@ -112,7 +112,8 @@ fn Spread.mimics(self, run: Run, cells: [Cell]) -> Bool {
 // news, and it has nothing more to prove.
 fn mimic_handicap(run: Run, main_fit: Model, cells: [Cell], extent: Extent, needed: F64) -> F64 {
   calm = calm_weeks(main_fit, cells)
-  gain = fit.grouped(calm, extent, _ => 0).deviance(calm) - run.fit(calm, extent).deviance(calm)
+  alike = Model(calm, extent, batches: :alike, news: :any_week)
+  gain = alike.deviance(calm) - run.fit(calm, extent).deviance(calm)
   if gain < needed { return 0.0 }
 
   // The run usually has to win by `needed`, and adding that here cancels it. The news also has a

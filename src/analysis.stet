@@ -112,13 +112,9 @@ spec fn are_alike_outside(week: Week, cells: [Cell]) -> Bool {
 
 // An ordinary batch and an average quiet week have effects of 1.
 fn fit_effects(quiet: [Cell], extent: Extent, bad_runs: [Suspect]) -> Model {
-  var model = fit.around_ordinary(
-    quiet,
-    extent,
-    batch => not bad_runs.any(suspect => suspect.run.has(batch)),
-    bad_runs.flat_map(suspect => suspect.run.bands),
-  )
-
+  bad = Set.of(bad_runs.flat_map(suspect => suspect.run.batches()))
+  bands = bad_runs.flat_map(suspect => suspect.run.bands)
+  var model = Model(quiet, extent, batches: :around_ordinary(bad), news: :least, bands)
   model.center_weeks(quiet)
   model
 }

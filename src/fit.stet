@@ -3,6 +3,8 @@
 //     exposure × rate at its age × effect of its batch × effect of its calendar week
 //
 // A cell that's in one of the model's patches also has that patch's effect.
+//
+// Every fit is asked for with `Model.new`, by saying which batches and which weeks may differ.
 part fit_with_stock
 
 import ./grid { Cell, Extent }
@@ -25,6 +27,66 @@ pub data Model {
 
 // `means` has the mean of a model's `age` for each of the service's places.
 pub data InService { service: Frozen<Service>, means: List<F64> }
+
+// Which batches may differ in a fit.
+pub type Batches =
+  // No batch is bad. This is what a run is compared with.
+  | alike
+  // Each has an effect of its own. Ask for this while it isn't known which are bad.
+  | separate
+  // The batches of a group share an effect, as those of a run do. `fit.grouped` makes the list.
+  | grouped(List<Int>)
+  // Each bad batch is measured against the others, which are 1. This is for the profiles.
+  | around_ordinary(bad: Set<Week>)
+
+// Which calendar weeks may differ in a fit.
+pub type News =
+  // They're all alike, so that no steady trend can tilt the other effects.
+  | absent
+  // All but one are alike.
+  | only_in(Week)
+  // Each has an effect of its own, so that news is never evidence against a batch.
+  | any_week
+  // As `any_week`. But where sales come in step, wear and news can stand in for each other, and
+  // this puts such a pattern down to wear. That takes a second fit, if units have waited in stock.
+  | least
+
+// Fits a model to the cells. Wear is always free, and each patch gets an effect of its own.
+pub fn Model.new(
+  cells: [Cell],
+  extent: Extent,
+  batches: Batches,
+  news: News,
+  patches: [Patch] = [],
+) -> Model {
+  match extent.service {
+    some(service) => fit_with_stock(service, cells, extent, batches, news, patches)
+    none => fit_without_stock(cells, extent, batches, news, patches)
+  }
+}
+
+// Puts each batch in a group. The groups are numbered from 0.
+pub fn grouped(extent: Extent, group_of: fn(Week) -> Int) -> Batches {
+  :grouped(List.filled_by(extent.last - extent.first + 1, at => group_of(extent.first + at)))
+}
+
+// The group of each of `count` batches.
+fn Batches.groups(self, count: Int) -> List<Int> {
+  match self {
+    :alike => List.filled(count, 0)
+    :separate | :around_ordinary(_) => List.filled_by(count, at => at)
+    :grouped(groups) => groups
+  }
+}
+
+// The group of each of `count` calendar weeks, from the week `first`.
+fn News.groups(self, first: Week, count: Int) -> List<Int> {
+  match self {
+    :absent => List.filled(count, 0)
+    :only_in(week) => List.filled_by(count, at => Int(first + at == week))
+    :any_week | :least => List.filled_by(count, at => at)
+  }
+}
 
 // Failures that were seen, against those that a model expects.
 pub data Tally { observed: F64 = 0.0, expected: F64 = 0.0 }
@@ -139,107 +201,26 @@ const tolerance = 0.0001
 // A fit that's still moving by then is sliding along a direction that the data hardly decides.
 const max_rounds = 2000
 
-// Gives each batch an effect of its own.
-pub fn each_batch(cells: [Cell], extent: Extent, patches: [Patch] = []) -> Model {
-  with_least_news(cells, extent, patches, batch => batch - extent.first)
-}
-
-// As `grouped`. Where sales come in step, wear and news can stand in for each other, and this puts
-// such a pattern down to wear.
-fn with_least_news(
+fn fit_without_stock(
   cells: [Cell],
   extent: Extent,
+  batches: Batches,
+  news: News,
   patches: [Patch],
-  group_of: fn(Week) -> Int,
 ) -> Model {
-  service = extent.service else return grouped(cells, extent, group_of, patches)
-  var model = solve(cells, extent, has_news: false, group_of, patches)
-  model.settle(service, cells, week => week - extent.first, group_of)
-  model
-}
-
-// Takes the ordinary batches to be alike, at 1, and gives each of the others an effect of its own.
-pub fn around_ordinary(
-  cells: [Cell],
-  extent: Extent,
-  is_ordinary: fn(Week) -> Bool,
-  patches: [Patch] = [],
-) -> Model {
-  if extent.service is none {
-    var model = each_batch(cells, extent, patches)
-    model.level_batches(cells, is_ordinary)
-    return model
-  }
-
-  // A batch that has hardly been sold can't have an effect of its own, so these share one.
-  var model = with_least_news(cells, extent, patches, batch => if is_ordinary(batch) {
-    0
-  } else {
-    batch - extent.first + 1
-  })
-
-  if cells.first_where(cell => is_ordinary(cell.batch)) is some(cell) {
-    level = model.batch[cell.batch - model.first]
-    for edit effect in model.batch { effect /= level }
-    model.scale_wear(level)
-  }
-
-  model
-}
-
-// Gives one effect to each group of batches. The groups are numbered from 0.
-pub fn grouped(
-  cells: [Cell],
-  extent: Extent,
-  group_of: fn(Week) -> Int,
-  patches: [Patch] = [],
-) -> Model {
-  solve(cells, extent, has_news: true, group_of, patches)
-}
-
-// Gives each batch an effect of its own, and takes all the calendar weeks to be alike.
-pub fn without_news(cells: [Cell], extent: Extent) -> Model {
-  solve(cells, extent, has_news: false, batch => batch - extent.first)
-}
-
-// Takes all the batches to be alike, and all the calendar weeks.
-pub fn only_wear(cells: [Cell], extent: Extent, patches: [Patch] = []) -> Model {
-  solve(cells, extent, has_news: false, _ => 0, patches)
-}
-
-// As `without_news`, but one calendar week has an effect of its own.
-pub fn with_news_in(week: Week, cells: [Cell], extent: Extent) -> Model {
-  service = extent.service else panic("it's only asked where units have been in stock")
-  var model = first_guess(cells, extent)
-  model.settle(service, cells, other => Int(other == week), batch => batch - extent.first)
-  model
-}
-
-fn solve(
-  cells: [Cell],
-  extent: Extent,
-  has_news: Bool,
-  group_of: fn(Week) -> Int,
-  patches: [Patch] = [],
-) -> Model {
-  if extent.service is some(service) {
-    var model = first_guess(cells, extent, patches)
-    model.settle(service, cells, week => if has_news { week - extent.first } else { 0 }, group_of)
-    return model
-  }
-
   size = extent.oldest_age() + 1
-  groups = List.filled_by(extent.last - extent.first + 1, at => group_of(extent.first + at))
+  week_groups = news.groups(extent.first, size)
+  batch_groups = batches.groups(extent.last - extent.first + 1)
   failures = smoothed_failures(cells)
   var age = Factor(size, cells.map(cell => cell.age()), failures)
-  var week = Factor(size, cells.map(cell => cell.week - extent.first), failures)
-  var group = Factor(size + 1, cells.map(cell => groups[cell.batch - extent.first]), failures)
+  var week = Factor(size + 1, cells.map(cell => week_groups[cell.week - extent.first]), failures)
+  var group = Factor(size + 1, cells.map(cell => batch_groups[cell.batch - extent.first]), failures)
   var boost = patch_factor(patches, cells, none, failures)
   var fitted = cells.map(cell => cell.exposure())
   for _ in 0..max_rounds {
     var gain = age.adjust(edit fitted)
     if not patches.is_empty() { gain += boost.adjust(edit fitted) }
-    if has_news { gain += week.adjust(edit fitted) }
+    if news is not :absent { gain += week.adjust(edit fitted) }
     gain += group.adjust(edit fitted)
     if gain < tolerance { break }
   }
@@ -249,9 +230,10 @@ fn solve(
     if age.observed[at] > 0.0 { rate = age.effects[at] }
   }
 
-  model.batch = groups.map(at => group.effects[at])
-  model.week = week.effects
+  model.week = week_groups.map(at => week.effects[at])
+  model.batch = batch_groups.map(at => group.effects[at])
   model.scale_boosts(boost)
+  if batches is :around_ordinary(bad) { model.level_batches(cells, batch => not bad.has(batch)) }
   model
 }
 
@@ -371,8 +353,7 @@ pub fn Model.level_batches(edit self, cells: [Cell], is_ordinary: fn(Week) -> Bo
 
   // Moving a trend is only exact for batches that were each sold in one week.
   if @in_service?.service is some(service) {
-    first = @first
-    @settle(service, cells, week => week - first, _ => 0)
+    @settle(service, cells, batches: :alike, news: :any_week)
   }
 
   @center_batches(fitted)

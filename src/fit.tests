@@ -13,7 +13,7 @@ test "the fit separates a bad run, wear and a surge" {
   }
 
   cells = world.cells()
-  var model = each_batch(cells, world.extent())
+  var model = Model(cells, world.extent(), batches: :separate, news: :least)
   model.level_batches(cells, batch => not (25 <= batch <= 29))
   for at in 0..40 {
     is_surge = world.surges[0].first <= at <= 38
@@ -25,15 +25,30 @@ test "the fit separates a bad run, wear and a surge" {
 
 test "batches in one group share an effect" {
   world = World { usual: 1000.0, runs: [Bump { first: 10, last: 14, size: 3.0 }] }
-  model = grouped(world.cells(), world.extent(), batch => if 10 <= batch <= 14 { 1 } else { 0 })
+  groups = grouped(world.extent(), batch => if 10 <= batch <= 14 { 1 } else { 0 })
+  model = Model(world.cells(), world.extent(), batches: groups, news: :any_week)
   expect model.batch[10] == model.batch[14]
   expect is_close(model.batch[10] / model.batch[0], 3.0)
+}
+
+test "news in just one week is measured, with or without stock, and the other weeks stay alike" {
+  world = World {
+    batches: 12,
+    weeks: 16,
+    usual: 500.0,
+    surges: [Bump { first: 13, last: 13, size: 4.0 }],
+  }
+
+  report = markets.report(world, each(Selling.at_once, Selling.steadily))
+  model = Model(report.cells, report.extent, batches: :separate, news: :only_in(13))
+  expect is_close(model.week[13] / model.week[0], 4.0)
+  expect model.week.count(effect => effect == model.week[0]) == 15
 }
 
 test "even a steep drift in quality is moved out of the batches" {
   runs = List.filled_by(40, at => Bump { first: at, last: at, size: 1.15.powi(at) })
   world = World { usual: 1000.0, wear: :flat, runs, units: 1_000_000_000 }
-  var model = each_batch(world.cells(), world.extent())
+  var model = Model(world.cells(), world.extent(), batches: :separate, news: :least)
   model.level_batches(world.cells(), _ => true)
   expect model.batch.all(effect => effect.is_near(1.0, 0.1))
 }
@@ -41,7 +56,7 @@ test "even a steep drift in quality is moved out of the batches" {
 test "leveling the batches changes no expected count, however sparse the log" (seed: u8) {
   world = World { batches: 8, weeks: 10, usual: each(0.0, 0.05, 5.0), seed }
   cells = world.cells()
-  before = each_batch(cells, world.extent())
+  before = Model(cells, world.extent(), batches: :separate, news: :least)
   var after = copy before
   after.level_batches(cells, _ => true)
   for cell in cells {
@@ -51,7 +66,7 @@ test "leveling the batches changes no expected count, however sparse the log" (s
 
 expect [median([]), median([3.0, 1.0, 2.0]), median([4.0, 1.0])] == [none, 2.0, 2.5]
 
-test "the fit separates them where units wait in stock, too" {
+test "the fit separates a bad run, wear and a surge where units wait in stock" {
   set_time_limit(120s)
 
   // After waits, all sales are in even weeks. No fit can then tell news in those from wear.
@@ -66,7 +81,7 @@ test "the fit separates them where units wait in stock, too" {
   }
 
   report = markets.report(world, selling)
-  var model = each_batch(report.cells, report.extent)
+  var model = Model(report.cells, report.extent, batches: :separate, news: :least)
   model.level_batches(report.cells, batch => not (8 <= batch <= 11))
   for at, effect in model.batch {
     expect (effect / planted.size_at(world.runs, at)).is_near(1.0, 0.05)
@@ -84,10 +99,10 @@ test "the fit separates them where units wait in stock, too" {
   }
 }
 
-test "leveling them gives finite effects, however sparse the log and the sales" (seed: u8) {
+test "leveling the batches gives finite effects, however sparse the log and the sales" (seed: u8) {
   world = World { batches: 8, weeks: 14, units: each(30, 1000), usual: each(0.0, 0.05, 5.0), seed }
   report = markets.report(world, Selling.all[Int(seed) % Selling.all.size])
-  var model = each_batch(report.cells, report.extent)
+  var model = Model(report.cells, report.extent, batches: :separate, news: :least)
   model.level_batches(report.cells, _ => true)
   expect report.cells.all(cell => 0.0 < model.expected(cell) < 1000.0)
 }
@@ -106,7 +121,7 @@ test "a patch gets an effect of its own, and leaves the others as they were" {
   // A unit's time in service is only known exactly if its batch is sold all at once.
   report = markets.report(world, each(Selling.at_once, Selling.after_waits))
   patches = [Patch { along, first: 6, last: 9, ages: Ages { youngest: 0, oldest: 1 } }]
-  model = grouped(report.cells, report.extent, _ => 0, patches)
+  model = Model(report.cells, report.extent, batches: :alike, news: :any_week, patches)
   expect is_close(model.boosts[1], 20.0)
   expect report.cells.all(cell => is_close(model.expected(cell), F64(cell.failures)))
 }
@@ -120,6 +135,7 @@ test "a fit that's slow to settle stays finite" {
     Patch { along: :batches, first: 4, last: 7, ages: Ages { youngest, oldest } }
   })
 
-  model = grouped(report.cells, report.extent, batch => Int(4 <= batch <= 7), bands)
+  groups = grouped(report.extent, batch => Int(4 <= batch <= 7))
+  model = Model(report.cells, report.extent, batches: groups, news: :any_week, bands)
   expect model.deviance(report.cells) < 2.0 * F64(report.cells.size)
 }

@@ -2,6 +2,38 @@
 // rate is the mean of its units' rates.
 part of fit
 
+fn fit_with_stock(
+  service: Frozen<Service>,
+  cells: [Cell],
+  extent: Extent,
+  batches: Batches,
+  news: News,
+  patches: [Patch],
+) -> Model {
+  if batches is :around_ordinary(bad) {
+    // A batch that has hardly been sold can't have an effect of its own, so the ordinary share one.
+    pooled = grouped(extent, batch => if bad.has(batch) { batch - extent.first + 1 } else { 0 })
+    var model = fit_with_stock(service, cells, extent, pooled, news, patches)
+    if cells.first_where(cell => not bad.has(cell.batch)) is some(ordinary) {
+      level = model.batch[ordinary.batch - model.first]
+      for edit effect in model.batch { effect /= level }
+      model.scale_wear(level)
+    }
+
+    return model
+  }
+
+  var model = flat_model(extent, starting_rate(cells), patches)
+  if news is :least { model.settle(service, cells, batches, news: :absent) }
+  model.settle(service, cells, batches, news)
+  model
+}
+
+fn starting_rate(cells: [Cell]) -> F64 {
+  if cells.is_empty() { return 0.0 }
+  smoothed_failures(cells).sum() / cells.sum(cell => cell.exposure())
+}
+
 // The effect of wear during a fit.
 pub type Wear {
   service: Frozen<Service>,
@@ -72,31 +104,14 @@ fn longest_streak(round: Int) -> Int {
   if round <= 300 { 100 } else { 25 }
 }
 
-// The model to start from, in which every unit has the same rate.
-fn first_guess(cells: [Cell], extent: Extent, patches: [Patch] = []) -> Model {
-  rate = if cells.is_empty() {
-    0.0
-  } else {
-    smoothed_failures(cells).sum() / cells.sum(cell => cell.exposure())
-  }
-
-  flat_model(extent, rate, patches)
-}
-
 // Fits the effects from where they stand. The calendar weeks of one group only move together, and
-// so do the batches of one. The groups are numbered from 0.
-fn Model.settle(
-  edit self,
-  service: Frozen<Service>,
-  cells: [Cell],
-  week_group: fn(Week) -> Int,
-  batch_group: fn(Week) -> Int,
-) {
+// so do the batches of one.
+fn Model.settle(edit self, service: Frozen<Service>, cells: [Cell], batches: Batches, news: News) {
   if cells.is_empty() { return }
   failures = smoothed_failures(cells)
   base = cells.map(cell => @age_tally(cell).expected)
-  week_groups = List.filled_by(@week.size, at => week_group(@first + at))
-  batch_groups = List.filled_by(@batch.size, at => batch_group(@first + at))
+  week_groups = news.groups(@first, @week.size)
+  batch_groups = batches.groups(@batch.size)
 
   var wear = Wear(service, cells, @age)
   var week = Factor(@week.size + 1, cells.map(cell => week_groups[cell.week - @first]), failures)

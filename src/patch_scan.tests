@@ -3,7 +3,8 @@ import ./planted { Bump, Wear, World }
 // Against the same world with nothing planted in it.
 fn best_in(world: World, along: Orientation) -> Patch? {
   plain = World { ..world, runs: [], surges: [] }
-  best(along, fit.each_batch(plain.cells(), plain.extent()), world.cells(), world.extent())
+  model = Model(plain.cells(), plain.extent(), batches: :separate, news: :least)
+  best(along, model, world.cells(), world.extent())
 }
 
 test "the proposal has the patch's exact edges, in either orientation" {

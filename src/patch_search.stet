@@ -37,7 +37,7 @@ const near_enough = 8.0
 fn strongest(cells: [Cell], extent: Extent) -> Patch? {
   if cells.is_empty() { return none }
 
-  plain = fit.each_batch(cells, extent)
+  plain = Model(cells, extent, batches: :separate, news: :least)
   unpatched = plain.deviance(cells)
   needed = 2.0 * (F64(cells.size) / false_alarms).ln()
   guesses = first_guesses(plain, cells, extent)
@@ -46,7 +46,7 @@ fn strongest(cells: [Cell], extent: Extent) -> Patch? {
   }
 
   // A large patch bends that fit to itself, so also start from one that has less to bend.
-  by_age = fit.only_wear(cells, extent)
+  by_age = Model(cells, extent, batches: :alike, news: :absent)
   by_wear = parallel.map(Orientation.all, along => guess_by_wear(along, by_age, cells, extent))
   trials = follow_up(guesses + by_wear.filter_map(guess => guess), cells, extent)
   raised = trials.filter(trial => is_raised(trial.patch, by_age, cells, extent))
@@ -79,7 +79,7 @@ fn gain(before: F64, after: F64, cells: [Cell]) -> F64 {
 type Trial { patch: Patch, model: Model, deviance: F64 }
 
 fn Trial.new(patch: Patch, cells: [Cell], extent: Extent) -> Trial {
-  model = fit.each_batch(cells, extent, [patch])
+  model = Model(cells, extent, batches: :separate, news: :least, [patch])
   Trial { patch, model, deviance: model.deviance(cells) }
 }
 
@@ -101,11 +101,13 @@ fn guess_by_wear(along: Orientation, by_age: Model, cells: [Cell], extent: Exten
 
   ranked = levels.sorted_by(level => level.1).map(level => level.0)
   better_half = Set.of(ranked.first_items(ranked.size.ceil_div(2)))
-  usual = fit.only_wear(cells.filter(cell => better_half.has(along.of(cell))), extent)
+  better_cells = cells.filter(cell => better_half.has(along.of(cell)))
+  usual = Model(better_cells, extent, batches: :alike, news: :absent)
   comparable = cells.filter(cell => usual.expected(cell) > 0.0)
   var found = try patch_scan.best(along, usual, comparable, extent)
   for _ in 0..4 {
-    next = patch_scan.best(along, fit.only_wear(cells, extent, [found]), cells, extent) else break
+    patched = Model(cells, extent, batches: :alike, news: :absent, [found])
+    next = patch_scan.best(along, patched, cells, extent) else break
     if next == found { break }
     found = next
   }
@@ -150,7 +152,8 @@ fn best_of(trials: [Trial], cells: [Cell], extent: Extent) -> Graded? {
 
   graded = parallel.map(distinct, trial => {
     bands = trial.patch.bands(cells, extent.service)
-    in_bands = fit.each_batch(cells, extent, bands).deviance(cells) + effect_cost * F64(bands.size)
+    banded = Model(cells, extent, batches: :separate, news: :least, bands)
+    in_bands = banded.deviance(cells) + effect_cost * F64(bands.size)
     Graded { trial, cost: min(trial.deviance + effect_cost, in_bands) }
   })
 
@@ -190,7 +193,7 @@ const least_rise = 1.1
 
 // Whether there's any sign that the batches outside the run had more calls in the weeks of `news`.
 fn rose_elsewhere(run: Patch, news: Patch, cells: [Cell], extent: Extent) -> Bool {
-  usual = fit.without_news(outside([news], cells), extent)
+  usual = Model(outside([news], cells), extent, batches: :separate, news: :absent)
   others = outside([run], cells).filter(cell => news.spans(cell) and usual.expected(cell) > 0.0)
   Tally { observed, expected } = fit.total(others.map(cell => usual.tally(cell)))
   observed > min(least_rise * expected, expected + 2.0 * expected.sqrt())
@@ -207,11 +210,11 @@ pub fn rival_news(run: Run, cells: [Cell], extent: Extent) -> Patch? {
   ordinary = apart.batch[other.batch - apart.first]
   alike = Model { ..apart, batch: List.filled(apart.batch.size, ordinary) }
   news = try patch_scan.best(:weeks, alike, cells, extent)
-  rival = fit.grouped(cells, extent, _ => 0, [news])
+  rival = Model(cells, extent, batches: :alike, news: :any_week, [news])
   if gain(apart.deviance(cells), rival.deviance(cells), cells) < cost_of_news { return none }
 
   // It may only fit better because it takes in some other bad batches as well.
-  plain = fit.each_batch(cells, extent).deviance(cells)
+  plain = Model(cells, extent, batches: :separate, news: :least).deviance(cells)
   if gain(plain, Trial(news, cells, extent).deviance, cells) < 2.0 * cost_of_news {
     none
   } else {

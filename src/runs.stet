@@ -10,12 +10,17 @@ pub data Run { first: Week, last: Week, bands: List<Patch> = [] }
 
 pub fn Run.has(self, batch: Week) -> Bool { @first <= batch <= @last }
 
+pub fn Run.batches(self) -> List<Week> {
+  List.filled_by(@last - @first + 1, at => Week(@first + at))
+}
+
 // More deviance than the run's bands are likely to gain by chance.
 pub fn Run.cost_of_bands(self) -> F64 { 2.0 * F64(@bands.size) }
 
 // Fits one effect for the run and one for all the other batches, and one for each of its bands.
 pub fn Run.fit(self, cells: [Cell], extent: Extent) -> Model {
-  fit.grouped(cells, extent, batch => if @has(batch) { 1 } else { 0 }, @bands)
+  groups = fit.grouped(extent, batch => if @has(batch) { 1 } else { 0 })
+  Model(cells, extent, batches: groups, news: :any_week, @bands)
 }
 
 // With enough calls any difference is significant, so a run also has to be this much worse.
@@ -34,12 +39,16 @@ const news_cost = 40.0
 // Returns a run that `has_room` allows.
 pub fn propose(cells: [Cell], extent: Extent, has_room: pure fn(Run) -> Bool) -> Run? {
   // A fit with all batches alike would turn a long run into a slope, so start with each on its own.
-  var model = fit.each_batch(cells, extent)
+  var model = Model(cells, extent, batches: :separate, news: :least)
   model.level_batches(cells, _ => true)
 
   // That fit can be tilted, as by a shutdown, so start from two others as well.
   var found = List<Run>()
-  starts = [model, fit.grouped(cells, extent, _ => 0), fit.without_news(cells, extent)]
+  starts = [
+    model,
+    Model(cells, extent, batches: :alike, news: :any_week),
+    Model(cells, extent, batches: :separate, news: :absent),
+  ]
   for best in parallel.map(starts, start => search(start, cells, extent, has_room)) {
     if best is some(run) { found.push_unique(run) }
   }
@@ -154,7 +163,8 @@ pub fn candidates(
 
   // A step that a fit doesn't know of tilts it, so fit again with an effect for each range.
   starts = (inside + outside).map(range => rough.batches[range.from])
-  model = fit.grouped(cells, extent, batch => starts.count(start => start <= batch))
+  groups = fit.grouped(extent, batch => starts.count(start => start <= batch))
+  model = Model(cells, extent, batches: groups, news: :any_week)
   columns = Columns(cells, model)
   others = columns.between(0, from).plus(columns.between(to, count))
   level = others.ratio() else panic("some batches are outside the run")

@@ -23,7 +23,7 @@ pub fn find(cells: [Cell], extent: Extent) -> List<Week> {
   var found = List<Week>()
   for _ in 0..3 {
     quiet = grid.without_weeks(cells, found)
-    var model = fit.each_batch(quiet, extent)
+    var model = Model(quiet, extent, batches: :separate, news: :least)
     model.level_batches(quiet, _ => true)
     raised = find_against(model, cells)
     confirmed = find_without_news(raised, cells, extent)
@@ -48,8 +48,9 @@ const least_gain = 16.0
 // After weeks of slow sales, a rush may be nearly all there is to show how new units fail, or how
 // good a batch is. So a surge also has to be more than wear and the batches can be bent to explain.
 fn needs_news(week: Week, cells: [Cell], extent: Extent) -> Bool {
-  with_news = fit.with_news_in(week, cells, extent)
-  fit.without_news(cells, extent).deviance(cells) - with_news.deviance(cells) >= least_gain
+  with_news = Model(cells, extent, batches: :separate, news: :only_in(week))
+  without_news = Model(cells, extent, batches: :separate, news: :absent)
+  without_news.deviance(cells) - with_news.deviance(cells) >= least_gain
 }
 
 // Weeks with next to nothing in service would make the usual level 0. So in a fit without news,
@@ -66,7 +67,7 @@ fn find_without_news(raised: [Week], cells: [Cell], extent: Extent) -> List<Week
   known = Set.of(quiet.map(cell => cell.batch))
   padding = if extent.service is none { 0.0 } else { stock_padding }
   find_against(
-    fit.without_news(quiet, extent),
+    Model(quiet, extent, batches: :separate, news: :absent),
     cells.filter(cell => known.has(cell.batch)),
     padding,
   )
@@ -80,7 +81,7 @@ pub fn broad(raised: [Week], cells: [Cell], extent: Extent) -> List<Week> {
   if raised.is_empty() { return [] }
 
   batches = cells.chunks_by(cell => cell.batch).size
-  usual = fit.only_wear(grid.without_weeks(cells, raised), extent)
+  usual = Model(grid.without_weeks(cells, raised), extent, batches: :alike, news: :absent)
   raised.filter(week => {
     diagonal = cells.filter(cell => cell.week == week)
     up = diagonal.count(cell => F64(cell.failures) > 1.5 * usual.expected(cell))

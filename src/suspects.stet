@@ -1,7 +1,7 @@
 // Decides which runs of production weeks are outlined.
 import parallel
 import ./added_news
-import ./fit { Tally }
+import ./fit { Model, Tally }
 import ./grid { Cell, Extent }
 import ./patch { Patch }
 import ./patch_search
@@ -217,10 +217,13 @@ fn measure(bad_runs: [Run], cells: [Cell], extent: Extent) -> List<Suspect> {
   // The batches of an even run share an effect, and those of an uneven one each have their own.
   uneven_runs =
     bad_runs.filter(run => uneven.is_uneven(run, apart_from(bad_runs, run, cells), extent))
-  model = fit.grouped(cells, extent, batch => {
+  groups = fit.grouped(extent, batch => {
     run = bad_runs.first_where(run => run.has(batch)) else return 0
     1 + (if uneven_runs.has(run) { batch } else { run.first }) - extent.first
-  }, bad_runs.flat_map(run => run.bands))
+  })
+
+  bands = bad_runs.flat_map(run => run.bands)
+  model = Model(cells, extent, batches: groups, news: :any_week, bands)
 
   measured = bad_runs.filter_map(run => {
     own = cells.filter(cell => run.has(cell.batch))
@@ -347,7 +350,7 @@ fn weigh(run: Run, cells: [Cell], extent: Extent) -> Evidence? {
   ratio = try apart.ratio(cells.filter(cell => run.has(cell.batch)), other.batch)
   if ratio < min_ratio { return none }
 
-  alike = fit.grouped(cells, extent, _ => 0)
+  alike = Model(cells, extent, batches: :alike, news: :any_week)
   var gains = Map<Week, F64>(), others_deviances = List<F64>()
   for at, observed in fit.smoothed_failures(cells) {
     cell = cells[at]

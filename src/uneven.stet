@@ -21,13 +21,15 @@ pub fn is_uneven(run: Run, cells: [Cell], extent: Extent) -> Bool {
 // Whether an effect for each part of `parted` fits clearly better than one for all of `whole`.
 fn is_better_in_parts(parted: Run, whole: Run, cells: [Cell], extent: Extent) -> Bool {
   length = parted.last - parted.first + 1
-  in_parts = fit.grouped(cells, extent, batch => {
+  groups = fit.grouped(extent, batch => {
     if parted.has(batch) {
       1 + (batch - parted.first) * min(part_count, length) / length
     } else {
       0
     }
   })
+
+  in_parts = Model(cells, extent, batches: groups, news: :any_week)
 
   gain = runs.deviance_with_news_cost(whole.fit(cells, extent), cells)
     - runs.deviance_with_news_cost(in_parts, cells)
@@ -73,7 +75,8 @@ pub fn trimmed(run: Run, cells: [Cell], extent: Extent) -> Run {
   if not run.bands.is_empty() or run.first == run.last { return run }
 
   // The slope tilts neither of these. The second allows for news, but rests on the other batches.
-  for model in [fit.without_news(cells, extent), fit_each(run, cells, extent)] {
+  without_news = Model(cells, extent, batches: :separate, news: :absent)
+  for model in [without_news, fit_each(run, cells, extent)] {
     bad = stretch_at(bad_size, run, model, cells) else continue
     mild = stretch_at(mild_size, run, model, cells) else continue
     if [bad, mild].any(core => has_sound_ends(run, core, cells, extent)) { return bad }
@@ -84,7 +87,8 @@ pub fn trimmed(run: Run, cells: [Cell], extent: Extent) -> Run {
 
 // Gives each of the run's batches an effect of its own.
 fn fit_each(run: Run, cells: [Cell], extent: Extent) -> Model {
-  fit.grouped(cells, extent, batch => if run.has(batch) { 1 + batch - run.first } else { 0 })
+  groups = fit.grouped(extent, batch => if run.has(batch) { 1 + batch - run.first } else { 0 })
+  Model(cells, extent, batches: groups, news: :any_week)
 }
 
 // The stretch of a run that's the likeliest to be `size` times the other batches, and not like
@@ -121,9 +125,11 @@ fn has_sound_ends(run: Run, core: Run, cells: [Cell], extent: Extent) -> Bool {
   if core == run or not is_better_in_parts(core, run, cells, extent) { return false }
 
   sound = fit_each(core, cells, extent)
-  apart = fit.grouped(cells, extent, batch => {
+  groups = fit.grouped(extent, batch => {
     if core.has(batch) { 2 + batch - core.first } else { Int(run.has(batch)) }
   })
+
+  apart = Model(cells, extent, batches: groups, news: :any_week)
 
   gain = (sound.deviance(cells) - apart.deviance(cells)) / scatter(sound, cells)
   less_news = runs.news_variance(sound, cells) - runs.news_variance(apart, cells)
