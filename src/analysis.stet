@@ -1,4 +1,5 @@
 // Tells bad batches, wear and news apart, and measures each.
+import ./exact_check
 import ./fit { Model, Tally }
 import ./grid { Cell, Extent }
 import ./patch { Patch }
@@ -39,7 +40,7 @@ pub fn Analysis.new(cells: [Cell], extent: Extent) -> Analysis {
 
   // No outline rests on those weeks and one more.
   claim every suspect in result.suspects {
-    suspects.is_worse_without_any_week(
+    exact_check.is_worse_without_any_week(
       suspect.run,
       grid.without_weeks(cells, Survey(cells, extent).surges),
     )
@@ -57,7 +58,7 @@ pub fn Analysis.new(cells: [Cell], extent: Extent) -> Analysis {
     if are_alike_outside(surge, cells) { bad_runs.is_empty() }
   } by {
     // A run would be worse than some batch outside that week, where they are all alike.
-    prove bad_runs.is_empty() or suspects.is_worse_without(surge, bad_runs[0].run, quiet)
+    prove bad_runs.is_empty() or exact_check.is_worse_without(surge, bad_runs[0].run, quiet)
   }
 
   // News for the owners of some ages may not be marked as a surge, but would bend the profiles as

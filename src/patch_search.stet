@@ -69,8 +69,8 @@ fn strongest(cells: [Cell], extent: Extent) -> Patch? {
 }
 
 // Where the cells scatter more than chance allows, a gain in deviance counts for less. A patch may
-// lie in any batches or weeks, so no cells are known to be ordinary, as they are in `weigh`. This
-// goes by all of them instead, in the better of the two fits.
+// lie in any batches or weeks, so no cells are known to be ordinary, as they are in
+// `scoring.weigh`. This goes by all of them instead, in the better of the two fits.
 fn gain(before: F64, after: F64, cells: [Cell]) -> F64 {
   (before - after) / max(min(before, after) / F64(cells.size), 1.0)
 }

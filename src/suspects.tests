@@ -150,7 +150,7 @@ test "a faint surge can't tip a close call, even if another week adds more to th
   expect outlined(world) == []
 
   // The same goes for a log that's too long to try every week of a clear case.
-  (cells, extent, needed) = (world.cells(), world.extent(), score_needed(16, false_alarms))
+  (cells, extent, needed) = (world.cells(), world.extent(), score_needed(16))
   run = runs.propose(cells, extent, run => run.last - run.first < 12) else panic("a run looks bad")
   strongest = weigh(run, cells, extent)?.strongest_week else panic("it's bad enough to weigh")
   expect strongest != 15 and deciding_week(run, cells, extent, strongest, needed, 0) is not none
@@ -207,7 +207,7 @@ test "in a log that's too long to try every week, a spike in a few batches isn't
   set_time_limit(120s)
   world = World { batches: 110, weeks: 110, wear: :flat, seed: 1 }
   var cells = world.cells()
-  expect world.weeks > short_log_weeks
+  expect world.weeks > leave_out.short_log_weeks
   for edit cell in cells {
     if 50 <= cell.batch <= 53 and cell.week == 70 { cell.failures += 1000 }
   }
@@ -301,24 +301,6 @@ test "nor can it in a log of over two years" {
   expect outlined(world) == []
 }
 
-// Three batches of 100 units, whose failures are listed by batch and age.
-fn cells_with(failures: [(Week, Int, Int)]) -> List<Cell> {
-  World { batches: 3, weeks: 5 }.cells().map(cell => {
-    count = failures.first_where(((batch, age, _)) => (batch, age) == (cell.batch, cell.age()))?.2
-    Cell { ..cell, failures: count else 0, working: 100 }
-  })
-}
-
-test "a run has to do worse than another batch of its age, in two calendar weeks" {
-  run = Run { first: 0, last: 1 }
-  expect outlasts_any_week(run, cells_with([(0, 0, 1), (0, 1, 1)]))
-
-  // These are one calendar week, ages that batch 2 hasn't reached, and no worse than batch 2.
-  expect not outlasts_any_week(run, cells_with([(0, 1, 90), (1, 0, 90)]))
-  expect not outlasts_any_week(run, cells_with([(0, 3, 90), (0, 4, 90)]))
-  expect not outlasts_any_week(run, cells_with([(0, 0, 5), (0, 1, 5), (2, 0, 5), (2, 1, 6)]))
-}
-
 test "the line is at 1.5 times the others" {
   (size, count) = each((1.47, 0), (1.53, 1))
   world = World { usual: 1000.0, runs: [Bump { first: 12, last: 15, size }], seed: 1 }
@@ -342,19 +324,6 @@ test "one run leaves three batches, or a quarter if that's fewer, and separate r
       expect found.sum(run => run.last - run.first + 1) <= most
     }
   }
-}
-
-// Each cell is 30% off its mean of about 100, which is three standard deviations.
-test "evidence counts for less where the other batches scatter more than chance allows" {
-  runs = [Bump { first: 6, last: 9, size: 2.0 }]
-  world = World { batches: 16, weeks: 16, usual: 100.0, wear: :flat, runs }
-  var cells = world.cells(), rng = random.new(1)
-  for edit cell in cells {
-    cell.failures = cell.failures * (if rng.chance(0.5) { 7 } else { 13 }) / 10
-  }
-
-  score = weigh(Run { first: 6, last: 9 }, cells, world.extent())?.score else 0.0
-  expect 6.0 < plain_verdict.evidence(cells, 6, 9).score / score < 10.0
 }
 
 test "news that both multiplies and adds calls for months isn't outlined" {
@@ -563,15 +532,6 @@ test "nor does it hide a plain run" {
   }
 
   expect outlined_with(each(Selling.all), world) == [Run { first, last }]
-}
-
-test "a run that was shipped late is outlined, though it's better than the others at every age" {
-  runs = [Bump { first: 8, last: 11, size: 3.0 }]
-  world = World { batches: 16, weeks: 26, usual: 1000.0, wear: :steep, runs }
-  report = markets.report(world, :late_run)
-  unaware = report.cells.map(cell => Cell { ..cell, first_sale: 0, last_sale: 0 })
-  expect not outlasts_any_week(Run { first: 8, last: 11 }, unaware)
-  expect report.analysis.suspects.map(suspect => suspect.run) == [Run { first: 8, last: 11 }]
 }
 
 test "months of news aren't outlined where batches sell at different speeds" {

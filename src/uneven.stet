@@ -42,9 +42,9 @@ const median_by_chance = 0.5
 // How many times as much the batches scatter as chance allows, and at least 1. It goes by how far
 // each is from the mean of its two neighbors, so that a slope or a few steps don't count.
 //
-// `weigh` and `patch_search.gain` go by the deviance of single cells. That wouldn't do here, where
-// the question is whether whole batches differ: a small difference between batches hardly shows in
-// a cell, but adds up over a column.
+// `scoring.weigh` and `patch_search.gain` go by the deviance of single cells. That wouldn't do
+// here, where the question is whether whole batches differ: a small difference between batches
+// hardly shows in a cell, but adds up over a column.
 fn scatter(model: Model, cells: [Cell]) -> F64 {
   padded = cells
     .chunks_by(cell => cell.batch)
