@@ -95,7 +95,7 @@ const unlike = 1.25
 // week, and news by batch would always explain that. News by share sold does the same if the run is
 // small, or if it's the others that are in stock.
 fn Spread.mimics(self, run: Run, cells: [Cell]) -> Bool {
-  if not run.bands.is_empty() { return false }  // Its calls don't keep in step with theirs.
+  if not run.is_as_bad_at_every_age() { return false }  // Its calls don't keep in step with theirs.
 
   ours = cells.filter(cell => run.has(cell.batch))
   theirs = cells.filter(cell => not run.has(cell.batch))

@@ -2,8 +2,7 @@
 import ./exact_check
 import ./fit { Model, Tally }
 import ./grid { Cell, Extent }
-import ./patch { Patch }
-import ./patch_search
+import ./patch_search { Patches }
 import ./ranges { Estimate, profile }
 import ./surges
 import ./suspects { Suspect }
@@ -63,8 +62,7 @@ pub fn Analysis.new(cells: [Cell], extent: Extent) -> Analysis {
 
   // News for the owners of some ages may not be marked as a surge, but would bend the profiles as
   // much.
-  brief_news =
-    survey.patches.filter(odd => odd.along == :weeks and odd.weeks().size <= surges.longest)
+  brief_news = survey.patches.news.filter(news => news.weeks().size <= surges.longest)
   calm = patch_search.outside(brief_news, quiet)
   model = fit_effects(calm, extent, bad_runs)
   refitted = ranges.refits(model, calm, redrawn => fit_effects(redrawn, extent, bad_runs))
@@ -85,7 +83,7 @@ pub fn Analysis.new(cells: [Cell], extent: Extent) -> Analysis {
 }
 
 // What has to be known before the runs can be judged.
-data Survey { surges: List<Week>, patches: List<Patch> }
+data Survey { surges: List<Week>, patches: Patches }
 
 fn Survey.new(cells: [Cell], extent: Extent) -> Survey {
   raised = surges.find(cells, extent)
@@ -95,9 +93,8 @@ fn Survey.new(cells: [Cell], extent: Extent) -> Survey {
     patch_search.find(grid.without_weeks(cells, surges.broad(raised, cells, extent)), extent)
 
   // A run that fails at some ages crosses a few weeks as a surge does, so look again without it.
-  aged = patches.filter(odd => odd.along == :batches)
-  if aged.is_empty() { return Survey { surges: raised, patches } }
-  Survey { surges: surges.find(patch_search.outside(aged, cells), extent), patches }
+  if patches.runs.is_empty() { return Survey { surges: raised, patches } }
+  Survey { surges: surges.find(patch_search.outside(patches.runs, cells), extent), patches }
 }
 
 // Outside one calendar week, cells that have a time in service in common fail at the same rate.

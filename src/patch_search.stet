@@ -7,8 +7,11 @@ import ./patch { Ages, Orientation, Patch }
 import ./patch_scan
 import ./runs { Run, min_ratio }
 
+// `runs` lie along batches, and are yet to be judged. `news` lies along calendar weeks.
+pub data Patches { runs: List<Patch>, news: List<Patch> }
+
 // Each patch is found without the batches or the calendar weeks of those before it.
-pub fn find(cells: [Cell], extent: Extent) -> List<Patch> {
+pub fn find(cells: [Cell], extent: Extent) -> Patches {
   var found = List<Patch>()
   while strongest(outside(found, cells), extent) is some(next) { found.push(next) }
 
@@ -20,7 +23,11 @@ pub fn find(cells: [Cell], extent: Extent) -> List<Patch> {
   }
 
   // News may be for new owners or for old ones. Anything else is left to the other checks.
-  found.filter(odd => odd.along == :batches or odd.ages.youngest == 0 or odd.ages.oldest is none)
+  news = found.filter(odd => odd.along == :weeks)
+  Patches {
+    runs: found.filter(odd => odd.along == :batches),
+    news: news.filter(odd => odd.ages.youngest == 0 or odd.ages.oldest is none),
+  }
 }
 
 // Leaves out the batches and the calendar weeks of some patches.

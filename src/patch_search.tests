@@ -1,7 +1,9 @@
 import ./planted { Bump, Wear, World }
 
 fn found_in(world: World) -> List<(Orientation, Int, Int)> {
-  find(world.cells(), world.extent()).map(odd => (odd.along, odd.first, odd.last))
+  found = find(world.cells(), world.extent())
+  expect found.runs.all(odd => odd.along == :batches) and found.news.all(odd => odd.along == :weeks)
+  (found.runs + found.news).map(odd => (odd.along, odd.first, odd.last))
 }
 
 fn plain(seed: Int) -> World {
@@ -21,7 +23,7 @@ test "a run at some ages is told from news at the same ages" {
   expect found_in(World { ..world, surges: odd }) == [(:weeks, 9, odd[0].last)]
 }
 
-test "at a single age, it's news if the other batches' calls rose too" {
+test "a rise at a single age is news if the other batches' calls rose too" {
   odd = Bump { first: 9, last: 12, size: 100.0, oldest: 0 }
   world = World { ..plain(0), seed: none }
   expect found_in(World { ..world, runs: [odd] }) == [(:batches, 9, 12)]

@@ -5,8 +5,16 @@ import ./grid { Cell, Extent }
 import ./patch { Patch }
 import ./weeks { Week }
 
-// If a run fails more at some ages than at others, `bands` has those.
+// Some production weeks. If they fail more at some ages than at others, `bands` has those ages, cut
+// so that each band can have an effect of its own.
 pub data Run { first: Week, last: Week, bands: List<Patch> = [] }
+
+// The run of a patch's batches. `cells` says which ages the other batches have reached.
+pub fn Run.of_patch(found: Patch, cells: [Cell], extent: Extent) -> Run {
+  Run { first: found.first, last: found.last, bands: found.bands(cells, extent.service) }
+}
+
+pub fn Run.is_as_bad_at_every_age(self) -> Bool { @bands.is_empty() }
 
 pub fn Run.has(self, batch: Week) -> Bool { @first <= batch <= @last }
 

@@ -4,8 +4,7 @@ import ./exact_check { is_worse_without_any_week, outlasts_any_week }
 import ./fit { Model }
 import ./grid { Cell, Extent }
 import ./leave_out { can_do_without, deciding_week }
-import ./patch { Patch }
-import ./patch_search
+import ./patch_search { Patches }
 import ./runs { Run, min_ratio }
 import ./scoring { score_needed, weigh }
 import ./uneven
@@ -25,7 +24,7 @@ const least_batches = 3
 
 // Returns the runs in order. `quiet` has the cells of the weeks that had no surge, and `patches`
 // has the runs and the news that only showed at some ages.
-pub fn find(quiet: [Cell], patches: [Patch], extent: Extent) -> List<Suspect> {
+pub fn find(quiet: [Cell], patches: Patches, extent: Extent) -> List<Suspect> {
   claim every suspect in result { is_worse_without_any_week(suspect.run, quiet) }
 
   batches = batches_in(quiet).size
@@ -35,13 +34,11 @@ pub fn find(quiet: [Cell], patches: [Patch], extent: Extent) -> List<Suspect> {
   needed = score_needed(batches)
 
   var found = List<Run>()
-  var set_aside = patches.filter(odd => odd.along == :weeks).flat_map(news => news.weeks())
+  var set_aside = patches.news.flat_map(news => news.weeks())
   var cells = grid.without_weeks(quiet, set_aside)
 
   // These are judged first, since they would tilt the search for the others.
-  var aged = patches.filter(odd => odd.along == :batches).map(odd => {
-    Run { first: odd.first, last: odd.last, bands: odd.bands(cells, extent.service) }
-  })
+  var aged = patches.runs.map(odd => Run.of_patch(odd, cells, extent))
 
   loop {
     others = batches_in(cells)
@@ -56,7 +53,7 @@ pub fn find(quiet: [Cell], patches: [Patch], extent: Extent) -> List<Suspect> {
       :cleared if aged.is_empty() => break
       :cleared => {
         aged.clear()
-        cells.retain(cell => not patches.any(odd => odd.has(cell, extent.service)))
+        cells.retain(cell => not patches.runs.any(odd => odd.has(cell, extent.service)))
       }
 
       // Search again without those weeks, since they may be hiding a real run.
@@ -141,7 +138,7 @@ fn judge(run: Run, cells: [Cell], extent: Extent, batches: Int) -> Verdict {
   if deciding_week(run, cells, extent, strongest, needed) is some(week) { return :rests_on([week]) }
 
   // Nor may news that mostly reached the owners of some ages fit better.
-  if run.bands.is_empty() and patch_search.rival_news(run, cells, extent) is some(news) {
+  if run.is_as_bad_at_every_age() and patch_search.rival_news(run, cells, extent) is some(news) {
     return :rests_on(news.weeks())
   }
 

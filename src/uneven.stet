@@ -15,7 +15,9 @@ const part_count = 4
 const least_gain = 12.0
 
 pub fn is_uneven(run: Run, cells: [Cell], extent: Extent) -> Bool {
-  run.bands.is_empty() and run.first < run.last and is_better_in_parts(run, run, cells, extent)
+  run.is_as_bad_at_every_age()
+    and run.first < run.last
+    and is_better_in_parts(run, run, cells, extent)
 }
 
 // Whether an effect for each part of `parted` fits clearly better than one for all of `whole`.
@@ -72,7 +74,7 @@ const mild_size = 1.25
 
 // Takes off the ends of a run that only looked bad for its slope.
 pub fn trimmed(run: Run, cells: [Cell], extent: Extent) -> Run {
-  if not run.bands.is_empty() or run.first == run.last { return run }
+  if not run.is_as_bad_at_every_age() or run.first == run.last { return run }
 
   // The slope tilts neither of these. The second allows for news, but rests on the other batches.
   without_news = Model(cells, extent, batches: :separate, news: :absent)
