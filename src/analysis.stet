@@ -2,10 +2,10 @@
 import ./exact_check
 import ./fit { Model, Tally }
 import ./grid { Cell, Extent }
-import ./patch_search { Patches }
+import ./patch_search
 import ./ranges { Estimate, profile }
 import ./surges
-import ./suspects { Suspect }
+import ./suspects { Survey, Suspect }
 import ./weeks { Week }
 
 // Surges in consecutive weeks. `peak` compares the highest with an average quiet week.
@@ -80,21 +80,6 @@ pub fn Analysis.new(cells: [Cell], extent: Extent) -> Analysis {
     suspects: bad_runs,
     waves: join_into_waves(by_week.filter(week => survey.surges.has(Week(week.at)))),
   }
-}
-
-// What has to be known before the runs can be judged.
-data Survey { surges: List<Week>, patches: Patches }
-
-fn Survey.new(cells: [Cell], extent: Extent) -> Survey {
-  raised = surges.find(cells, extent)
-
-  // Each surge could be a patch too, and finding those would only take time.
-  patches =
-    patch_search.find(grid.without_weeks(cells, surges.broad(raised, cells, extent)), extent)
-
-  // A run that fails at some ages crosses a few weeks as a surge does, so look again without it.
-  if patches.runs.is_empty() { return Survey { surges: raised, patches } }
-  Survey { surges: surges.find(patch_search.outside(patches.runs, cells), extent), patches }
 }
 
 // Outside one calendar week, cells that have a time in service in common fail at the same rate.
