@@ -1,25 +1,23 @@
 import ./calls { Failure }
 import ./grid { Grid, Units }
 import ./markets { Selling }
-import ./planted { Bump, Shape, Wear, World }
+import ./planted { Audience, Bump, Shape, Timing, Wear, World, usual_wears }
 import ./runs { Run }
 import ./sentences
-
-fn analyze(world: World) -> Analysis { Analysis(world.cells(), world.extent()) }
 
 fn is_close(found: F64, planted: F64) -> Bool { (found / planted - 1.0).abs() < 0.03 }
 
 test "each profile shows its own cause and no other" {
-  wear = each(Wear.flat, Wear.rising, Wear.early)
+  wear = each(usual_wears)
   shape = each(Shape.all)
   runs = [Bump { first: 12, last: 15, size: 3.0 }]
-  found = analyze(World {
+  found = World {
     usual: 1000.0,
     wear,
     shape,
     runs,
     surges: [Bump { first: 30, last: 31, size: 5.0 }],
-  })
+  }.analysis()
 
   expect [found.batches.size, found.ages.size, found.weeks.size] == [40, 40, 40]
   for bar in found.batches {
@@ -39,19 +37,19 @@ test "each profile shows its own cause and no other" {
 
 test "a fault that was never fixed isn't put down to news" {
   (first, last) = each((15, 39), (25, 39), (0, 19))
-  found = analyze(World { usual: 1000.0, runs: [Bump { first, last, size: each(3.0, 10.0) }] })
+  found = World { usual: 1000.0, runs: [Bump { first, last, size: each(3.0, 10.0) }] }.analysis()
   expect found.suspects.map(suspect => suspect.run) == [Run { first, last }]
   expect found.waves.is_empty()
 }
 
 test "a batch that has only seen a surge has no bar" {
-  found = analyze(World { usual: 100.0, surges: [Bump { first: 39, last: 39, size: 5.0 }] })
+  found = World { usual: 100.0, surges: [Bump { first: 39, last: 39, size: 5.0 }] }.analysis()
   expect found.batches.last()?.at == 38
   expect found.weeks.last()?.at == 39
 }
 
 test "young batches aren't flattered by the ages that they haven't reached" {
-  found = analyze(World { usual: 1000.0, wear: :rising, batches: 10, weeks: each(10, 60) })
+  found = World { usual: 1000.0, wear: :rising, batches: 10, weeks: each(10, 60) }.analysis()
   expect found.batches.all(bar => is_close(bar.value, 1.0))
 }
 
@@ -124,7 +122,7 @@ test "a bad run that only fails at certain ages is still a bad run" {
 
 test "each profile shows its own cause where units wait in stock, too" {
   set_time_limit(120s)
-  wear = each(Wear.flat, Wear.rising, Wear.early)
+  wear = each(usual_wears)
   runs = [Bump { first: 8, last: 11, size: 3.0 }]
   surges = [Bump { first: 23, last: 23, size: 5.0 }]
   world = World { batches: 16, weeks: 26, usual: 500.0, wear, runs, surges }
@@ -143,22 +141,6 @@ test "each profile shows its own cause where units wait in stock, too" {
   }
 }
 
-// The times in service at which a run fails more.
-type Timing = on_arrival | when_new | less_and_less | for_a_while | when_old | more_and_more
-
-fn Timing.bumps(self, first: Int, last: Int) -> List<Bump> {
-  run = Bump { first, last, size: 60.0 }
-  match self {
-    :on_arrival => [Bump { ..run, size: 150.0, oldest: 0 }]
-    :when_new => [Bump { ..run, oldest: 2 }]
-    :less_and_less => List.filled_by(5, age => Bump { ..run, size: 0.4.powi(age - 5), oldest: age })
-    :for_a_while => [Bump { ..run, youngest: 4, oldest: 6 }]
-    :when_old => [Bump { ..run, size: 8.0, youngest: 8 }]
-    :more_and_more =>
-      List.filled_by(8, n => Bump { ..run, size: F64(18 - 2 * n), youngest: 14 - n })
-  }
-}
-
 fn spans(found: Analysis) -> (List<(Int, Int)>, List<(Int, Int)>) {
   (
     found.suspects.map(suspect => (suspect.run.first, suspect.run.last)),
@@ -170,11 +152,11 @@ test "a run is outlined exactly and isn't a surge, whatever the ages at which it
   set_time_limit(120s)
   (timing, (first, last)) = (each(Timing.all), each((0, 3), (3, 10), (8, 11), (12, 14)))
   for seed in 0..6 {
-    wear = [Wear.flat, Wear.rising, Wear.early][seed % 3]
+    wear = usual_wears[seed % 3]
     surges: List<Bump> = if seed < 3 { [] } else { [Bump { first: 21, last: 21, size: 6.0 }] }
     runs = timing.bumps(first, last)
     world = World { batches: 18, weeks: 28, usual: 20.0, wear, runs, surges, seed }
-    expect spans(analyze(world)) == ([(first, last)], surges.map(news => (news.first, news.last)))
+    expect spans(world.analysis()) == ([(first, last)], surges.map(news => (news.first, news.last)))
   }
 }
 
@@ -186,7 +168,7 @@ test "so is a long one whose weeks aren't equally bad" {
   })
 
   world = World { batches: 33, weeks: 37, usual: 8.0, wear: :flat, runs, seed: each(0..4) }
-  expect spans(analyze(world)) == ([(4, 18)], [])
+  expect spans(world.analysis()) == ([(4, 18)], [])
 }
 
 test "so it is where units wait in stock" {
@@ -199,7 +181,7 @@ test "so it is where units wait in stock" {
 test "such a run's ratio and bars cover its whole life, and it's in no other profile" {
   runs = each(Timing.when_new, Timing.for_a_while, Timing.when_old).bumps(6, 9)
   world = World { batches: 16, weeks: 24, units: 1_000_000_000, usual: 1000.0, runs }
-  found = analyze(world)
+  found = world.analysis()
   sound = World { ..world, runs: [] }
   for bar in found.batches {
     own = world.cells().filter(cell => cell.batch == bar.at)
@@ -216,22 +198,6 @@ test "such a run's ratio and bars cover its whole life, and it's in no other pro
   for bar in found.ages { expect is_close(1000.0 * bar.value, world.wear.at(bar.at)) }
 }
 
-// Whose owners a wave of news mostly reaches. It raises all the others' calls a little.
-type Audience = newest | new | less_and_less | old
-
-fn Audience.bumps(self, first: Int, last: Int) -> List<Bump> {
-  news = Bump { first, last, size: 15.0 }
-  most: List<Bump> = match self {
-    :newest => [Bump { ..news, oldest: 0 }]
-    :new => [Bump { ..news, oldest: 2 }]
-    :less_and_less =>
-      List.filled_by(5, age => Bump { ..news, size: 0.5.powi(age - 5), oldest: age })
-    :old => [Bump { ..news, youngest: first - 2 }]
-  }
-
-  most + [Bump { ..news, size: 1.4 }]
-}
-
 // The last of these waves is still going on when the log ends.
 test "news is never outlined, whatever the ages that it reaches, and doesn't hide a run" {
   set_time_limit(120s)
@@ -239,16 +205,16 @@ test "news is never outlined, whatever the ages that it reaches, and doesn't hid
   surges = audience.bumps(first, first + length - 1)
   for seed in 0..6 {
     runs: List<Bump> = if seed < 4 { [] } else { [Bump { first: 4, last: 6, size: 3.0 }] }
-    wear = [Wear.flat, Wear.rising, Wear.early][seed % 3]
+    wear = usual_wears[seed % 3]
     world = World { batches: 20, weeks: 20, usual: 8.0, wear, runs, surges, seed }
-    expect spans(analyze(world)).0 == runs.map(run => (run.first, run.last))
+    expect spans(world.analysis()).0 == runs.map(run => (run.first, run.last))
   }
 }
 
 test "a wave of such news shows in its own profile, and in no other" {
   quiet = World { batches: 16, weeks: 24, usual: 1000.0, wear: :flat }
   world = World { ..quiet, surges: each(Audience.all).bumps(12, 13) }
-  found = analyze(world)
+  found = world.analysis()
   expect found.batches.all(bar => is_close(bar.value, 1.0))
   expect found.ages.all(bar => is_close(bar.value, 1.0))
   for bar in found.weeks {

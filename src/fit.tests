@@ -1,13 +1,13 @@
 import ./markets { Selling }
 import ./patch { Ages, Orientation }
-import ./planted { Bump, Wear, World }
+import ./planted { Bump, Wear, World, usual_wears }
 
 fn is_close(found: F64, planted: F64) -> Bool { (found / planted - 1.0).abs() < 0.02 }
 
 test "the fit separates a bad run, wear and a surge" {
   world = World {
     usual: 1000.0,
-    wear: each(Wear.flat, Wear.rising, Wear.early),
+    wear: each(usual_wears),
     runs: [Bump { first: 25, last: 29, size: 3.0 }],
     surges: [Bump { first: each(12, 27, 38), last: 38, size: 4.0 }],
   }

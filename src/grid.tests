@@ -108,7 +108,7 @@ test "the oldest batch with more sold than made is refused, whenever they were s
   expect Grid(production(), [], weeks.sunday(5), sold) fails :oversold(0)
 }
 
-test "so is the oldest with more failures than sales, in its first such week" {
+test "the oldest batch with more failures than sales is refused, in its first such week" {
   failures = [failure(3, 3), failure(2, 2), failure(0, 5), failure(0, 4), failure(0, 3)]
   sold = [sale(0, 1, 1), sale(0, 6, 999)]
   expect Grid(production(), failures, weeks.sunday(9), sold) fails :failed_unsold(0, 4)

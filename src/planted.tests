@@ -1,6 +1,7 @@
 // Makes up logs whose causes are known, for the tests to find.
 import random
 import time { Date }
+import ./analysis { Analysis }
 import ./calls { Call, Failure }
 import ./grid { Cell, Extent, Units }
 import ./report { Report }
@@ -9,6 +10,9 @@ import ./weeks { Day, Week }
 
 // How the rate changes with age. Each is about 1 on average over a year.
 pub type Wear = flat | rising | steep | early
+
+// Every kind but the steep one, under which the young cells have next to no failures.
+pub const usual_wears: List<Wear> = [:flat, :rising, :early]
 
 pub fn Wear.at(self, age: Int) -> F64 {
   match self {
@@ -33,6 +37,42 @@ pub fn size_at(bumps: [Bump], week: Int, served: Int = 0) -> F64 {
     bump.first <= week <= bump.last and bump.youngest <= served <= bump.oldest
   })?.size else 1.0
 }
+
+pub fn one_week(week: Int, size: F64) -> List<Bump> { [Bump { first: week, last: week, size }] }
+
+// The times in service at which a run fails more.
+pub type Timing = on_arrival | when_new | less_and_less | for_a_while | when_old | more_and_more
+
+pub fn Timing.bumps(self, first: Int, last: Int) -> List<Bump> {
+  run = Bump { first, last, size: 60.0 }
+  match self {
+    :on_arrival => [Bump { ..run, size: 150.0, oldest: 0 }]
+    :when_new => [Bump { ..run, oldest: 2 }]
+    :less_and_less => List.filled_by(5, age => Bump { ..run, size: 0.4.powi(age - 5), oldest: age })
+    :for_a_while => [Bump { ..run, youngest: 4, oldest: 6 }]
+    :when_old => [Bump { ..run, size: 8.0, youngest: 8 }]
+    :more_and_more =>
+      List.filled_by(8, n => Bump { ..run, size: F64(18 - 2 * n), youngest: 14 - n })
+  }
+}
+
+// Whose owners a wave of news mostly reaches. It raises all the others' calls a little.
+pub type Audience = newest | new | less_and_less | old
+
+pub fn Audience.bumps(self, first: Int, last: Int) -> List<Bump> {
+  news = Bump { first, last, size: 15.0 }
+  most: List<Bump> = match self {
+    :newest => [Bump { ..news, oldest: 0 }]
+    :new => [Bump { ..news, oldest: 2 }]
+    :less_and_less =>
+      List.filled_by(5, age => Bump { ..news, size: 0.5.powi(age - 5), oldest: age })
+    :old => [Bump { ..news, youngest: first - 2 }]
+  }
+
+  most + [Bump { ..news, size: 1.4 }]
+}
+
+pub type Weekday = Int where 1 <= it <= 7
 
 pub data World {
   batches: Int = 40,
@@ -94,6 +134,9 @@ pub fn World.cells(self) -> List<Cell> {
 
   cells
 }
+
+// Goes straight from the cells, which is quicker than `report`.
+pub fn World.analysis(self) -> Analysis { Analysis(@cells(), @extent()) }
 
 // What the command makes of this world's production figures and calls.
 pub fn World.report(self, sold: List<Sale>? = none) -> Report {

@@ -1,4 +1,3 @@
-import ./analysis { Analysis }
 import ./markets { Selling }
 import ./planted { Bump, Wear, World, size_at }
 
@@ -13,7 +12,7 @@ fn coverage(base: World, selling: Selling? = none) -> Map<Kind, F64> {
     world = World { ..base, seed }
     found = match selling {
       some(way) => markets.report(world, way).analysis
-      none => Analysis(world.cells(), world.extent())
+      none => world.analysis()
     }
 
     for bar in found.batches {
@@ -61,7 +60,7 @@ test "about 95% of the ranges hold the planted value, for each kind of bar" {
   for _, share in shares { expect share >= 0.91 }
 }
 
-test "so they do where units wait in stock" {
+test "about 95% of the ranges hold the planted value where units wait in stock" {
   set_time_limit(120s)
   (selling, wear) = each((Selling.unevenly, Wear.early), (Selling.late_run, Wear.flat))
   runs = [Bump { first: 2, last: 3, size: 3.0 }]

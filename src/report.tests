@@ -1,9 +1,8 @@
 // These tests go from production figures and calls to the findings, as the command does.
 import ./markets
-import ./planted { Bump, Shape, Wear, World }
+import ./planted { Bump, Shape, Wear, Weekday, World, one_week }
 
 type Small = Int where 0 <= it <= 5
-type Weekday = Int where 1 <= it <= 7
 
 test "the calls lead back to the cells that they were made up from" (
   shut: Small,
@@ -30,8 +29,6 @@ test "the calls lead back to the cells that they were made up from" (
 fn outlined(world: World) -> List<(Int, Int)> {
   world.report().analysis.suspects.map(suspect => (suspect.run.first, suspect.run.last))
 }
-
-fn one_week(week: Int, size: F64) -> List<Bump> { [Bump { first: week, last: week, size }] }
 
 // Twenty weeks of production, with one thing that's out of the ordinary around weeks 6 to 9.
 type Oddity =

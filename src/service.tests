@@ -61,7 +61,7 @@ test "the times in service are those of a plain model" (drawn: [[(Few, Few); 8];
   check_shares(batches, 8)
 }
 
-test "so they are if nearly every unit fails, week after week" {
+test "the times in service are a plain model's if nearly every unit fails, week after week" {
   check_shares([batch_of(0, [(1001, 1000)] + List.filled(149, (1000, 1000)))], 150)
 }
 

@@ -1,5 +1,5 @@
 import ./markets { Selling }
-import ./planted { Bump, Shape, Wear, World }
+import ./planted { Bump, Shape, Wear, World, usual_wears }
 
 fn found_in(world: World) -> List<Week> { find(world.cells(), world.extent()) }
 
@@ -40,7 +40,7 @@ test "however few the batches, a surge is seldom made up and seldom missed" {
   batches = each(3, 2, 4, 6, 12)
   var made_up = 0, missed = 0
   for seed in 0..100 {
-    wear = [Wear.flat, Wear.rising, Wear.early][seed % 3]
+    wear = usual_wears[seed % 3]
     quiet = World { batches, weeks: 30, usual: [20.0, 100.0][seed % 2], wear, seed }
     if not found_in(quiet).is_empty() { made_up += 1 }
 
@@ -104,7 +104,7 @@ test "a surge is found in its week, however the units were sold" {
     batches: 20,
     weeks: 26,
     usual: 20.0,
-    wear: each(Wear.flat, Wear.rising, Wear.early),
+    wear: each(usual_wears),
     surges: [Bump { first: week, last: week, size: 5.0 }],
     shape: each(Shape.multiplies, Shape.adds_to_rate),
     seed: 1,

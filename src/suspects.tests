@@ -2,7 +2,7 @@ import random
 import ./analysis { Analysis }
 import ./markets { Selling }
 import ./plain_verdict
-import ./planted { Bump, Shape, Wear, World }
+import ./planted { Bump, Shape, Wear, Weekday, World, usual_wears }
 
 fn outlined_in(cells: [Cell], extent: Extent) -> List<Run> {
   Analysis(cells, extent).suspects.map(suspect => suspect.run)
@@ -79,8 +79,6 @@ test "a surge in one week is never outlined" (
   expect is_outlined_without(week, with_surge(World { usual, shape, wear, seed }, week, strength))
 }
 
-type Weekday = Int where 1 <= it <= 7
-
 test "nor is it with a shutdown, a week that's cut short and units that run out" (
   week: WeekOfSmallWorld,
   strength: Strength,
@@ -122,7 +120,7 @@ test "the score and the ratio are those of a plain fit" {
     weeks: 18,
     units: 100_000,
     usual: 500.0,
-    wear: each(Wear.flat, Wear.rising, Wear.early),
+    wear: each(usual_wears),
     runs: [Bump { first, last, size: 2.0 }],
     surges: [Bump { first: 8, last: 17, size: 1.5 }],
     shutdown: [7, 10],
@@ -376,7 +374,7 @@ test "a good first batch isn't outlined with a bad one across a shutdown" {
 // A threefold run among a few batches, or beside a shutdown. Either leaves the trend in doubt.
 fn tiltable_world(seed: Int) -> World {
   var rng = random.new(seed)
-  world = World { usual: 50.0, wear: [Wear.flat, Wear.rising, Wear.early][rng.below(3)], seed }
+  world = World { usual: 50.0, wear: usual_wears[rng.below(3)], seed }
   if seed % 4 == 0 {
     batches = 3 + rng.below(2)
     bad = rng.below(batches)
@@ -478,7 +476,7 @@ test "a plain run is outlined exactly, whatever its length and place, through we
         batches,
         weeks: batches + 6,
         usual: 200.0,
-        wear: [Wear.flat, Wear.rising, Wear.early][last % 3],
+        wear: usual_wears[last % 3],
         runs: [Bump { first, last, size: 3.0 }],
         surges: [Bump { first: batches + 2, last: batches + 2, size: 5.0 }],
         shape: Shape.all[first % 4],
@@ -525,7 +523,7 @@ test "nor does it hide a plain run" {
     batches: 16,
     weeks: 28,
     usual: 50.0,
-    wear: each(Wear.flat, Wear.rising, Wear.early),
+    wear: each(usual_wears),
     runs: [Bump { first, last, size: 3.0 }],
     surges: [Bump { first: 24, last: 24, size: 5.0 }],
     seed: 1,
@@ -594,10 +592,10 @@ test "a run whose weeks differ is outlined exactly, at a ratio between its milde
   })
 
   for seed in 0..6 {
-    wear = [Wear.flat, Wear.rising, Wear.early][seed % 3]
+    wear = usual_wears[seed % 3]
     surges = [Bump { first: 17, last: 17, size: [1.0, 5.0][seed % 2] }]
     world = World { batches: 24, weeks: 30, usual: 30.0, wear, runs, surges, seed }
-    found = Analysis(world.cells(), world.extent()).suspects
+    found = world.analysis().suspects
     expect found.map(suspect => (suspect.run.first, suspect.run.last)) == [(first, last)]
     expect 3.0 < found[0].ratio < 9.0
   }
