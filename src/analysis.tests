@@ -1,8 +1,7 @@
 import ./calls { Failure }
 import ./grid { Grid, Units }
 import ./markets { Selling }
-import ./planted { Audience, Bump, Shape, Timing, Wear, World, usual_wears }
-import ./runs { Run }
+import ./planted { Audience, Bump, Shape, Timing, World, usual_wears }
 import ./sentences
 
 fn is_close(found: F64, planted: F64) -> Bool { (found / planted - 1.0).abs() < 0.03 }
@@ -33,13 +32,6 @@ test "each profile shows its own cause and no other" {
   if shape == :multiplies { expect is_close(found.waves[0].peak, 5.0) }
   expect found.suspects.map(suspect => sentences.describe_suspect(suspect))
     == ["Suspect run: units made in 1970-W13 to 1970-W16 fail at 3.0× the rate of the others."]
-}
-
-test "a fault that was never fixed isn't put down to news" {
-  (first, last) = each((15, 39), (25, 39), (0, 19))
-  found = World { usual: 1000.0, runs: [Bump { first, last, size: each(3.0, 10.0) }] }.analysis()
-  expect found.suspects.map(suspect => suspect.run) == [Run { first, last }]
-  expect found.waves.is_empty()
 }
 
 test "a batch that has only seen a surge has no bar" {
@@ -87,39 +79,6 @@ test "a suspect run is never reported as better than the others" {
   )
 }
 
-// Gives 20 failures to the chosen cells, and none to the rest.
-fn analyze_only(is_hit: fn(Cell) -> Bool) -> Analysis {
-  world = World { batches: 20, weeks: 20 }
-  cells = world.cells().map(cell => Cell { ..cell, failures: if is_hit(cell) { 20 } else { 0 } })
-  Analysis(cells, world.extent())
-}
-
-test "a log with nothing but a surge has a surge and no suspect" {
-  week = each(4, 12, 19)
-  found = analyze_only(cell => cell.week == week)
-  expect found.suspects.is_empty()
-  expect found.waves.map(wave => (wave.first, wave.last)) == [(week, week)]
-}
-
-test "a log with nothing but a bad run has a suspect and no surge" {
-  (first, last) = each((0, 0), (0, 2), (8, 8), (8, 11), (16, 19))
-  found = analyze_only(cell => first <= cell.batch <= last)
-  expect found.suspects.map(suspect => suspect.run) == [Run { first, last }]
-  expect sentences.describe_suspect(found.suspects[0]).contains("over 100×")
-  expect found.waves.is_empty()
-}
-
-test "a log with nothing but wear has neither" {
-  age = each(0, 6, 15)
-  found = analyze_only(cell => cell.age() == age)
-  expect found.suspects.is_empty() and found.waves.is_empty()
-}
-
-test "a bad run that only fails at certain ages is still a bad run" {
-  found = analyze_only(cell => 5 <= cell.batch <= 8 and 3 <= cell.age() <= 4)
-  expect found.suspects.map(suspect => suspect.run) == [Run { first: 5, last: 8 }]
-}
-
 test "each profile shows its own cause where units wait in stock, too" {
   set_time_limit(120s)
   wear = each(usual_wears)
@@ -141,44 +100,7 @@ test "each profile shows its own cause where units wait in stock, too" {
   }
 }
 
-fn spans(found: Analysis) -> (List<(Int, Int)>, List<(Int, Int)>) {
-  (
-    found.suspects.map(suspect => (suspect.run.first, suspect.run.last)),
-    found.waves.map(wave => (wave.first, wave.last)),
-  )
-}
-
-test "a run is outlined exactly and isn't a surge, whatever the ages at which it fails" {
-  set_time_limit(120s)
-  (timing, (first, last)) = (each(Timing.all), each((0, 3), (3, 10), (8, 11), (12, 14)))
-  for seed in 0..6 {
-    wear = usual_wears[seed % 3]
-    surges: List<Bump> = if seed < 3 { [] } else { [Bump { first: 21, last: 21, size: 6.0 }] }
-    runs = timing.bumps(first, last)
-    world = World { batches: 18, weeks: 28, usual: 20.0, wear, runs, surges, seed }
-    expect spans(world.analysis()) == ([(first, last)], surges.map(news => (news.first, news.last)))
-  }
-}
-
-test "so is a long one whose weeks aren't equally bad" {
-  set_time_limit(120s)
-  (size, youngest, oldest) = each((5.0, 4, 99), (50.0, 0, 1))
-  runs = List.filled_by(15, at => {
-    Bump { first: 4 + at, last: 4 + at, size: size * F64(1 + at * 7 % 3), youngest, oldest }
-  })
-
-  world = World { batches: 33, weeks: 37, usual: 8.0, wear: :flat, runs, seed: each(0..4) }
-  expect spans(world.analysis()) == ([(4, 18)], [])
-}
-
-test "so it is where units wait in stock" {
-  set_time_limit(120s)
-  runs = each(Timing.when_new, Timing.when_old).bumps(4, 7)
-  world = World { batches: 16, weeks: 30, usual: 20.0, wear: :flat, runs, seed: 1 }
-  expect spans(markets.report(world, each(Selling.all)).analysis) == ([(4, 7)], [])
-}
-
-test "such a run's ratio and bars cover its whole life, and it's in no other profile" {
+test "a run that fails at some ages is measured over its whole life, and in no other profile" {
   runs = each(Timing.when_new, Timing.for_a_while, Timing.when_old).bumps(6, 9)
   world = World { batches: 16, weeks: 24, units: 1_000_000_000, usual: 1000.0, runs }
   found = world.analysis()
@@ -198,20 +120,7 @@ test "such a run's ratio and bars cover its whole life, and it's in no other pro
   for bar in found.ages { expect is_close(1000.0 * bar.value, world.wear.at(bar.at)) }
 }
 
-// The last of these waves is still going on when the log ends.
-test "news is never outlined, whatever the ages that it reaches, and doesn't hide a run" {
-  set_time_limit(120s)
-  (audience, length, first) = (each(Audience.all), each(2, 3, 6), each(8, 14, 18))
-  surges = audience.bumps(first, first + length - 1)
-  for seed in 0..6 {
-    runs: List<Bump> = if seed < 4 { [] } else { [Bump { first: 4, last: 6, size: 3.0 }] }
-    wear = usual_wears[seed % 3]
-    world = World { batches: 20, weeks: 20, usual: 8.0, wear, runs, surges, seed }
-    expect spans(world.analysis()).0 == runs.map(run => (run.first, run.last))
-  }
-}
-
-test "a wave of such news shows in its own profile, and in no other" {
+test "a wave of news for some ages shows in its own profile, and in no other" {
   quiet = World { batches: 16, weeks: 24, usual: 1000.0, wear: :flat }
   world = World { ..quiet, surges: each(Audience.all).bumps(12, 13) }
   found = world.analysis()

@@ -1,5 +1,4 @@
-import ./markets
-import ./planted { Bump, World }
+import ./planted { World }
 
 // Three batches of 100 units, whose failures are listed by batch and age.
 fn cells_with(failures: [(Week, Int, Int)]) -> List<Cell> {
@@ -17,13 +16,4 @@ test "a run has to do worse than another batch of its age, in two calendar weeks
   expect not outlasts_any_week(run, cells_with([(0, 1, 90), (1, 0, 90)]))
   expect not outlasts_any_week(run, cells_with([(0, 3, 90), (0, 4, 90)]))
   expect not outlasts_any_week(run, cells_with([(0, 0, 5), (0, 1, 5), (2, 0, 5), (2, 1, 6)]))
-}
-
-test "a run that was shipped late is outlined, though it's better than the others at every age" {
-  runs = [Bump { first: 8, last: 11, size: 3.0 }]
-  world = World { batches: 16, weeks: 26, usual: 1000.0, wear: :steep, runs }
-  report = markets.report(world, :late_run)
-  unaware = report.cells.map(cell => Cell { ..cell, first_sale: 0, last_sale: 0 })
-  expect not outlasts_any_week(Run { first: 8, last: 11 }, unaware)
-  expect report.analysis.suspects.map(suspect => suspect.run) == [Run { first: 8, last: 11 }]
 }

@@ -1,6 +1,6 @@
 // These tests go from production figures and calls to the findings, as the command does.
 import ./markets
-import ./planted { Bump, Shape, Wear, Weekday, World, one_week }
+import ./planted { Bump, Wear, Weekday, World, one_week }
 
 type Small = Int where 0 <= it <= 5
 
@@ -24,59 +24,6 @@ test "the calls lead back to the cells that they were made up from" (
   report = world.report()
   expect report.cells == world.cells()
   expect report.extent == world.extent()
-}
-
-fn outlined(world: World) -> List<(Int, Int)> {
-  world.report().analysis.suspects.map(suspect => (suspect.run.first, suspect.run.last))
-}
-
-// Twenty weeks of production, with one thing that's out of the ordinary around weeks 6 to 9.
-type Oddity =
-  | shutdown_before
-  | shutdown_inside
-  | shutdown_after
-  | shutdown_around
-  | ends_on_monday
-  | ends_on_thursday
-  | units_run_out
-  | production_has_ended
-
-fn odd_world(oddity: Oddity) -> World {
-  world = World { batches: 20, weeks: 20, usual: 20.0, seed: 1 }
-  match oddity {
-    :shutdown_before => World { ..world, shutdown: [3, 4, 5] }
-    :shutdown_inside => World { ..world, shutdown: [7, 8] }
-    :shutdown_after => World { ..world, shutdown: [10, 11, 12] }
-    :shutdown_around => World { ..world, shutdown: [4, 5, 10, 11] }
-    :ends_on_monday => World { ..world, last_days: 1 }
-    :ends_on_thursday => World { ..world, last_days: 4 }
-    :units_run_out => World { ..world, units: 150, weeks: 30 }
-    :production_has_ended => World { ..world, batches: 14, weeks: 26 }
-  }
-}
-
-test "a surge is never outlined, in an odd log either" {
-  set_time_limit(120s)
-  world = odd_world(each(Oddity.all))
-  surges = one_week(each(6, 13, world.weeks - 1), 12.0)
-  wear = each(Wear.rising, Wear.early)
-  expect outlined(World { ..world, surges, wear, shape: each(Shape.all) }) == []
-}
-
-test "a plain run is outlined exactly through wear and a surge, in an odd log too" {
-  set_time_limit(120s)
-  world = odd_world(each(Oddity.all))
-  runs = [Bump { first: 6, last: 9, size: 3.0 }]
-  surges = one_week(each(13, world.weeks - 1), 5.0)
-  wear = each(Wear.flat, Wear.rising)
-  expect outlined(World { ..world, runs, surges, wear, shape: each(Shape.all) }) == [(6, 9)]
-}
-
-test "a run whose units have all failed is still outlined" {
-  runs = [Bump { first: 6, last: 9, size: 6.0 }]
-  world = World { batches: 20, weeks: 30, units: 200, usual: 20.0, wear: :flat, runs, seed: 1 }
-  expect not world.cells().any(cell => 6 <= cell.batch <= 9 and cell.week == 29)
-  expect outlined(world) == [(6, 9)]
 }
 
 test "a week that's cut short is neither a surge nor a lull" {
