@@ -12,7 +12,7 @@
 9. The picture never replaces an input file, and the sales are one.
 
 ## Other rules
-These are the rules that aren't in SPEC.md, README.md or a page that it links to.
+These are the rules that aren't in SPEC.md, README.md or LIMITS.md.
 
 ### Reading the files
 - Commas, semicolons, tabs and bars all work as separators. Column names are compared as serial numbers are, without ASCII case or surrounding spaces of any kind.
